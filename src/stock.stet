@@ -1,0 +1,42 @@
+// What only a dealer knows: the order of the undealt pile, and who got each other card.
+import random
+import ./cards { Card, full_deck }
+import ./game { DeviceId }
+
+// Who each card was dealt to, whether it's on its way, in their hand or already discarded.
+pub type Holders = Map<Card, DeviceId>
+
+pub type Stock { pub readonly pile: List<Card>, pub readonly holders: Holders }
+  // Every card has been dealt, or else is in the pile once.
+  claim every card: Card { @pile.count_of(card) == Int(not @holders.has(card)) }
+
+// Makes a pile of all the cards that nobody has been dealt.
+pub fn Stock.shuffled(take holders: Holders, edit rng: random.Rng) -> Stock {
+  claim identical(result.holders, old holders)
+
+  var pile = full_deck().filter(card => not holders.has(card))
+  rng.shuffle(edit pile)
+  Stock { pile, holders }
+}
+
+pub fn Stock.dealt_to(self, player: DeviceId) -> List<Card> {
+  claim every card: Card { result.has(card) == (@holders.get(card) == player) }
+
+  @holders.keys().filter(card => @holders.get(card) == player)
+}
+
+// Deals until the player has had `total` cards this round, and returns the new ones. Asking for a
+// total, and not for one more, makes a repeated request harmless.
+pub fn Stock.deal_up_to(edit self, player: DeviceId, total: Int) -> List<Card> {
+  // A card is never taken back, or dealt to a second player.
+  claim every card, holder in old @holders { @holders.get(card) == holder }
+
+  var dealt = List<Card>()
+  for _ in @dealt_to(player).size..total {
+    card = @pile.pop() else panic("a round ends before its pile runs out")
+    @holders[card] = player
+    dealt.push(card)
+  }
+
+  dealt
+}

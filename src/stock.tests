@@ -1,0 +1,26 @@
+fn fresh_stock(seed: Int) -> Stock {
+  var rng = random.new(seed)
+  Stock.shuffled(Map(), edit rng)
+}
+
+test "the order of the pile depends on the shuffle" {
+  expect fresh_stock(1).pile != fresh_stock(2).pile
+  expect fresh_stock(1).pile.sorted() == full_deck()
+}
+
+test "a repeated or overtaken request deals nothing more" {
+  var stock = fresh_stock(1)
+  hand = stock.deal_up_to(3, 4)
+  drawn = stock.deal_up_to(3, 5)
+  expect hand.size == 4 and drawn.size == 1
+  expect stock.deal_up_to(3, each(4, 5)).is_empty()
+  expect stock.dealt_to(3) == hand + drawn
+  expect stock.dealt_to(2).is_empty()
+  expect stock.pile.size == 47
+}
+
+test "a rebuilt pile has just the cards that nobody was dealt" (dealt: List<Card>, seed: Int) {
+  var rng = random.new(seed)
+  stock = Stock.shuffled(Map.of(dealt, card => (card, 0)), edit rng)
+  expect stock.pile.sorted() == full_deck().filter(card => not dealt.has(card))
+}
