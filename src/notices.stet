@@ -1,0 +1,25 @@
+// What a device shows on its screen. A person sees nothing else.
+import ./cards { Card }
+import ./game { DeviceId, Play }
+
+pub type Notice =
+  | asked_to_draw
+  | dealt(to: DeviceId, cards: List<Card>)
+  | received(cards: List<Card>, hand: List<Card>)
+  | played(Play)
+  | turn(DeviceId)
+  | won(DeviceId)
+  | pile_ran_out
+
+pub type Screen = List<Notice>
+
+// Why a device won't do what its owner asks.
+pub table Refusal | reason: Str {
+  not_playing     | "only a seated player can"
+  round_over      | "the round is over"
+  out_of_turn     | "it's someone else's turn"
+  already_drawn   | "a turn has only one draw"
+  not_drawn       | "a turn begins with a draw"
+  card_on_its_way | "the drawn card hasn't arrived"
+  not_held        | "that card isn't in the hand"
+}
