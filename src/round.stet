@@ -1,0 +1,83 @@
+// One round: all of the devices, and the messages between them. This module has no say in timing.
+// Its caller picks which device acts next, and may deliver a message late, twice or never.
+import random
+import ./cards { Card }
+import ./device { Device }
+import ./game { DeviceId, Table }
+import ./messages { Message, News }
+import ./notices { Screen }
+import ./stock { Stock }
+
+pub type MessageId = Size
+
+pub type Action = tick | draw | discard(Card?) | receive(MessageId)
+
+pub type Place = pile | unsettled(DeviceId) | hand(DeviceId) | discards
+
+pub type Round {
+  pub readonly devices: List<Device>,
+  pub readonly mail: Map<MessageId, Message> = Map(),
+  next_message: MessageId = 0,
+
+  // The rest is what an observer of every device would know. No device reads it.
+  pub readonly table: Table,  // with every play so far
+  pub readonly stock: Stock,  // as the dealer has it
+}
+
+pub fn Round.new(
+  people: Size,
+  dealer: DeviceId,
+  players: [DeviceId],
+  edit rng: random.Rng,
+) -> Round {
+  require dealer < people and players.all(player => player < people and player != dealer)
+
+  news = News { dealer, table: Table.new(players) }
+  var devices = List<Device>()
+  for id in 0..people { devices.push(Device(id, news, seed: rng.next())) }
+  :dealing(stock) = devices[dealer].role else panic("the first dealer begins with a pile")
+  Round { devices, table: news.table, stock }
+}
+
+// Has one device take one step, and returns the message that it sent.
+pub fn Round.act(edit self, id: DeviceId, action: Action, edit screen: Screen) -> MessageId? {
+  edit device = @devices[id]
+  sent: Message? = match action {
+    :tick => device.tick()
+    :draw => device.draw(edit screen)
+    :discard(choice) => device.discard(choice, edit screen)
+    :receive(message) => device.receive(@mail[message], edit screen)
+  }
+
+  if device.news.table.plays.size > @table.plays.size { @table = device.news.table }
+  if device.role is :dealing(stock) { @stock = stock }
+
+  @mail[@next_message] = try sent
+  @next_message += 1
+  @next_message - 1
+}
+
+// Frees a message that won't be delivered again.
+pub fn Round.forget(edit self, message: MessageId) { @mail.swap_remove(message) }
+
+// Looks for the card in the dealer's pile, on each player's device and among the discards.
+pub fn Round.places(self, card: Card) -> List<Place> {
+  var places = List<Place>()
+  for each_card in @stock.pile {
+    if each_card == card { places.push(:pile) }
+  }
+
+  for play in @table.plays {
+    if play.card == card { places.push(:discards) }
+  }
+
+  for device in @devices {
+    :player(player) = device.role else continue
+    if player.hand(device.news.table).has(card) { places.push(:hand(device.id)) }
+    if @stock.holders.get(card) == device.id and not player.received.has(card) {
+      places.push(:unsettled(device.id))
+    }
+  }
+
+  places
+}

@@ -1,0 +1,61 @@
+import ./cards { full_deck }
+
+const ann = 0
+const bo = 1
+const dee = 2
+const people = 3
+
+fn new_round(seed: Int) -> Round {
+  var rng = random.new(seed)
+  Round(people, dee, [ann, bo], edit rng)
+}
+
+fn Round.step(edit self, id: DeviceId, action: Action) -> MessageId? {
+  var screen = Screen()
+  @act(id, action, edit screen) catch _ { none }
+}
+
+fn Round.deliver(edit self, message: MessageId?, to: DeviceId) -> MessageId? {
+  @step(to, :receive(message else panic("a message was sent")))
+}
+
+fn Round.count(self, place: Place) -> Int { full_deck().count(card => @places(card) == [place]) }
+
+test "a card goes from the pile, through an unsettled draw and a hand, to the discards" {
+  var round = new_round(1)
+  expect round.count(:pile) == 52
+
+  request = round.step(ann, :draw)
+  cards = round.deliver(request, dee)
+  expect round.count(:pile) == 47 and round.count(:unsettled(ann)) == 5
+
+  _ = round.deliver(cards, ann)
+  _ = round.step(ann, :discard(none))
+  expect round.count(:pile) == 47 and round.count(:hand(ann)) == 4 and round.count(:discards) == 1
+}
+
+// Has any device do anything. A message may arrive at any time after it's sent, and any number of
+// times, though recent ones are the likeliest.
+fn Round.random_step(edit self, edit rng: random.Rng) {
+  id = rng.below(people)
+  if rng.chance(0.4) or @mail.is_empty() {
+    _ = @step(id, [Action.tick, :tick, :draw, :discard(none)][rng.below(4)])
+    return
+  }
+
+  reach = if rng.chance(0.9) { min(@mail.size, 4) } else { @mail.size }
+  message = @mail.size - 1 - rng.below(reach)
+  if @mail[message].is_for(id) { _ = @deliver(message, id) }
+}
+
+test "the rules hold in any order of steps" (seed: Int) {
+  var round = new_round(seed), rng = random.new(seed)
+  for step in 0..1000 {
+    round.random_step(edit rng)
+    if step % 50 == 0 { expect full_deck().all(card => round.places(card).size == 1) }
+    for device in round.devices {
+      plays = device.news.table.plays
+      expect plays == round.table.plays[..plays.size]
+    }
+  }
+}
