@@ -14,6 +14,18 @@ pub type Body =
 
 pub data Message { from: DeviceId, news: News, body: Body }
 
+// A body without its contents, which is how a script names it.
+pub type Kind = beat | draw | cards | play
+
+pub fn Message.kind(self) -> Kind {
+  match @body {
+    :beat => :beat
+    :draw(_) => :draw
+    :cards(_, _) => :cards
+    :play => :play
+  }
+}
+
 pub fn Message.is_for(self, device: DeviceId) -> Bool {
   device != @from and match @body {
     :beat | :play => true
