@@ -4,7 +4,7 @@ import random
 import ./cards { Card }
 import ./game { DeviceId, Table, is_winning, weakest_card }
 import ./messages { Body, Message, News }
-import ./notices { Refusal, Screen }
+import ./notices { Refusal, Screen, standing }
 import ./player { Player }
 import ./stock { Stock }
 
@@ -104,13 +104,7 @@ fn Device.learn(edit self, news: News, edit screen: Screen) {
 
 fn show_plays(before: Table, after: Table, edit screen: Screen) {
   for play in after.plays[before.plays.size..] { screen.push(:played(play)) }
-  if after.winner is some(winner) {
-    screen.push(:won(winner))
-  } else if after.is_over() {
-    screen.push(:pile_ran_out)
-  } else {
-    screen.push(:turn(after.turn))
-  }
+  screen.push(standing(after))
 }
 
 // A player repeats whatever seems to have been lost. This is also how the first hand is asked for.

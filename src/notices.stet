@@ -1,6 +1,6 @@
 // What a device shows on its screen. A person sees nothing else.
 import ./cards { Card }
-import ./game { DeviceId, Play }
+import ./game { DeviceId, Play, Table }
 
 pub type Notice =
   | asked_to_draw
@@ -12,6 +12,12 @@ pub type Notice =
   | pile_ran_out
 
 pub type Screen = List<Notice>
+
+// Says whose turn it is, or how the round ended.
+pub fn standing(table: Table) -> Notice {
+  if table.winner is some(winner) { return :won(winner) }
+  if table.is_over() { :pile_ran_out } else { :turn(table.turn) }
+}
 
 // Why a device won't do what its owner asks.
 pub table Refusal | reason: Str {

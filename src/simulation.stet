@@ -1,0 +1,128 @@
+// Runs a script: passes time, carries the devices' messages and records their screens.
+import random
+import ./game { DeviceId }
+import ./network { Delivery, Network, Ticks }
+import ./notices { Screen }
+import ./round { Action, Round }
+import ./script { Line, Move, Script }
+import ./transcript { Transcript }
+
+// The time that passes after a deal or a move. On a sound network, that's enough to complete it.
+const move_ticks = 3
+
+type Simulation {
+  people: Size,
+  rng: random.Rng,
+  network: Network,
+  transcript: Transcript,
+  round: Round? = none,
+  rounds_dealt: Size = 0,
+}
+
+// Returns what the viewer saw, or what everyone did.
+pub fn run(script: Script, viewer: DeviceId?) -> Text {
+  var simulation = Simulation(script, viewer)
+  for line in script.lines { simulation.follow(line) }
+  simulation.summarize()
+  simulation.transcript.text
+}
+
+fn Simulation.new(script: Script, viewer: DeviceId?) -> Simulation {
+  var rng = random.new(script.seed)
+  network = Network(rng.next())
+  Simulation {
+    people: script.names.size,
+    rng,
+    network,
+    transcript: Transcript(script.names, viewer),
+  }
+}
+
+fn Simulation.current_round(self) -> edit Round {
+  @round else panic("a script deals before anyone moves or waits")
+}
+
+fn Simulation.follow(edit self, line: Line) {
+  if line.step is not :deal(_, _) | :look { @transcript.add_script_line(@network.now, line.text) }
+  match line.step {
+    :deal(dealer, players) => {
+      @deal(dealer, players)
+      @wait(move_ticks)
+    }
+    :move(person, move) => {
+      @move(person, move)
+      @wait(move_ticks)
+    }
+    :fault(fault) => @network.add_fault(fault)
+    :noise(percent) => @network.set_noise(percent)
+    :mend => @network.mend()
+    :wait(ticks) => @wait(ticks)
+    :look => {
+      @summarize()
+      @transcript.add_gap()
+    }
+  }
+}
+
+fn Simulation.summarize(edit self) {
+  if @round is some(round) { @transcript.add_summary(@network.now, round) }
+}
+
+fn Simulation.deal(edit self, dealer: DeviceId, players: [DeviceId]) {
+  @summarize()
+  @network.empty()
+  @round = Round(@people, dealer, players, edit @rng)
+  @rounds_dealt += 1
+  @transcript.add_heading(@rounds_dealt, dealer, players)
+
+  // The dealer's first beat goes out at once.
+  var screen = Screen()
+  @step(dealer, :tick, edit screen)
+}
+
+fn Simulation.move(edit self, person: DeviceId, move: Move) {
+  action: Action = match move {
+    :draw => :draw
+    :discard(choice) => :discard(choice)
+  }
+
+  var screens = List.filled(@people, Screen())
+  @try_step(person, action, edit screens[person]) catch refusal {
+    @transcript.add_refusal(@network.now, person, move, refusal)
+  }
+
+  @transcript.add_screens(@network.now, screens)
+}
+
+fn Simulation.wait(edit self, ticks: Ticks) {
+  for _ in 0..ticks { @tick() }
+}
+
+fn Simulation.tick(edit self) {
+  var screens = List.filled(@people, Screen())
+  arrivals = @network.advance()
+  for Delivery { message, to } in arrivals { @step(to, :receive(message), edit screens[to]) }
+  for Delivery { message, .. } in arrivals {
+    if not @network.is_carrying(message) { @current_round().forget(message) }
+  }
+
+  for person in 0..@people { @step(person, :tick, edit screens[person]) }
+  @transcript.add_screens(@network.now, screens)
+}
+
+fn Simulation.step(edit self, device: DeviceId, action: Action, edit screen: Screen) {
+  @try_step(device, action, edit screen) catch _ {
+    panic("a device refuses only its owner's moves")
+  }
+}
+
+// Has a device act, and hands what it sends to the network.
+fn Simulation.try_step(edit self, device: DeviceId, action: Action, edit screen: Screen) {
+  id = @current_round().act(device, action, edit screen) else return
+  message = @current_round().mail[id]
+  for to in 0..@people {
+    if message.is_for(to) { @network.send(message, Delivery { message: id, to }) }
+  }
+
+  if not @network.is_carrying(id) { @current_round().forget(id) }
+}

@@ -1,0 +1,118 @@
+// Puts a run into words.
+import ./cards { card_name, card_names, deck_size, full_deck }
+import ./device { Device }
+import ./game { DeviceId, Table }
+import ./notices { Notice, Refusal, Screen, standing }
+import ./round { Round }
+import ./script { Move }
+
+// With a viewer, it has only what that person's device showed. Without one, it has everything.
+pub type Transcript { names: List<Text>, viewer: DeviceId?, pub readonly text: Text = "" }
+
+pub fn Transcript.new(names: [Text], viewer: DeviceId?) -> Transcript {
+  Transcript { names: copy names, viewer }
+}
+
+fn Transcript.is_shown(self, person: DeviceId) -> Bool { @viewer is none or @viewer == person }
+
+fn Transcript.add(edit self, line: Str) { @text.add("{line}\n") }
+
+fn Transcript.add_at(edit self, tick: Int, line: Str) { @add("{"{tick}".pad_start(5)}  {line}") }
+
+fn Transcript.list(self, people: [DeviceId]) -> Text { people.map(id => @names[id][..]).join(", ") }
+
+pub fn Transcript.add_gap(edit self) {
+  if not @text.is_empty() and not @text.ends_with("\n\n") { @add("") }
+}
+
+pub fn Transcript.add_heading(edit self, number: Int, dealer: DeviceId, players: [DeviceId]) {
+  @add_gap()
+  @add("Round {number}: {@names[dealer]} deals to {@list(players)}")
+}
+
+// A script may name a card that's still in a hand, so a viewer isn't shown its lines.
+pub fn Transcript.add_script_line(edit self, tick: Int, line: Str) {
+  if @viewer is none { @add_at(tick, "> {line}") }
+}
+
+pub fn Transcript.add_refusal(edit self, tick: Int, person: DeviceId, move: Move, why: Refusal) {
+  if not @is_shown(person) { return }
+  verb = match move {
+    :draw => "draw"
+    :discard(_) => "discard"
+  }
+
+  @add_at(tick, "[{@names[person]}] Can't {verb}: {why.reason}.")
+}
+
+// Takes each person's screen. People who saw the same things share their lines.
+pub fn Transcript.add_screens(edit self, tick: Int, screens: [Screen]) {
+  var audiences = Map<List<Text>, List<DeviceId>>()
+  for person, screen in screens {
+    if screen.is_empty() or not @is_shown(person) { continue }
+    audiences.get_or_insert(screen.map(notice => @wording(notice)), []).push(person)
+  }
+
+  for lines, people in audiences {
+    for line in lines { @add_at(tick, "[{@list(people)}] {line}") }
+  }
+}
+
+fn Transcript.wording(self, notice: Notice) -> Text {
+  match notice {
+    :asked_to_draw => "You ask for a card."
+    :dealt(to, cards) => "You deal {card_names(cards)} to {@names[to]}."
+    :received(cards, hand) if cards.size == hand.size => "You're dealt {card_names(hand)}."
+    :received(cards, hand) => "You draw {card_names(cards)}, and hold {card_names(hand)}."
+    :played(play) => "{@names[play.player]} discards {card_name(play.card)}."
+    :turn(player) => "It's {@names[player]}'s turn."
+    :won(player) => "{@names[player]} wins with four of a suit."
+    :pile_ran_out => "The pile has run out, and nobody wins."
+  }
+}
+
+// Says where the cards are, and what each person can see now.
+pub fn Transcript.add_summary(edit self, tick: Int, round: Round) {
+  @add_gap()
+  @add("At tick {tick}")
+  if @viewer is none { @add("  {census(round)}") }
+  for device in round.devices {
+    if not @is_shown(device.id) { continue }
+    @add("  {@names[device.id]} {@private_view(device)}")
+    @add("    {@public_view(device.news.table)}")
+  }
+}
+
+fn census(round: Round) -> Text {
+  places = full_deck().flat_map(card => round.places(card))
+  pile = places.count(place => place is :pile)
+  hands = places.count(place => place is :hand(_))
+  discards = places.count(place => place is :discards)
+  unsettled = places.count(place => place is :unsettled(_))
+  "{deck_size} cards: {pile} undealt, {hands} in hands, {discards} discarded, {unsettled} unsettled"
+}
+
+fn Transcript.private_view(self, device: Device) -> Text {
+  table = device.news.table
+  match device.role {
+    :idle => "sits out, and has seen no hand."
+    :player(player) => {
+      waiting = if player.is_waiting() { ", with a draw unsettled" } else { "" }
+      "plays, and holds {card_names(player.hand(table))}{waiting}."
+    }
+    :dealing(stock) => {
+      hands = table.seats.map(id => {
+        cards = stock.dealt_to(id).filter(card => not table.is_discarded(card))
+        "{@names[id]} has {card_names(cards)}"
+      })
+
+      "deals from a pile of {stock.pile.size}. {hands.join("; ")}."
+    }
+  }
+}
+
+fn Transcript.public_view(self, table: Table) -> Text {
+  discards = table.plays.map(play => card_name(play.card))
+  pile = if discards.is_empty() { "No discards." } else { "Discards: {discards.join(" ")}." }
+  "{pile} {@wording(standing(table))}"
+}
