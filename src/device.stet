@@ -2,29 +2,49 @@
 // it. Each step changes that state, adds to the screen, and sends at most one message.
 import random
 import ./cards { Card }
-import ./game { DeviceId, Table, is_winning, weakest_card }
-import ./messages { Body, Message, News }
+import ./game { DeviceId, Play, Table, is_winning, weakest_card }
+import ./messages { Body, Message, News, Term }
 import ./notices { Refusal, Screen, standing }
 import ./player { Player }
-import ./stock { Stock }
+import ./stock { Holders, Stock }
 
 // A device repeats itself once in this many ticks. That's longer than a request and its reply take.
 const beat_ticks = 3
 
-pub type Role = idle | player(Player) | dealing(Stock)
+// A dealer who hasn't been heard for this long may have gone.
+const patience_ticks = 4 * beat_ticks
+
+// Each idle device waits this much longer than the one before it, so that usually just one steps
+// in.
+const stagger_ticks = 2 * beat_ticks
+
+pub type Role =
+  | idle
+  | player(Player)
+  | collecting(Records)  // It has taken over, and doesn't have every hand yet.
+  | dealing(Stock)
+  | retired  // It has seen hands, and another device has taken over since.
+
+// The hand records that a successor has so far.
+pub data Records { heard: List<DeviceId> = [], holders: Holders = Map() }
+
+pub fn Records.missing(self, table: Table) -> List<DeviceId> {
+  table.seats.filter(player => not @heard.has(player))
+}
 
 pub type Device {
   pub readonly id: DeviceId,
   pub readonly news: News,
   pub readonly role: Role,
   rng: random.Rng,
-  age: Size = 0,  // the ticks for which it has been awake
+  age: Size = 0,      // the ticks for which it has been awake
+  silence: Size = 0,  // those since it heard from the dealer
 }
 
 // The people at the table agree in person on who deals and who plays, so all begin with that news.
 pub fn Device.new(id: DeviceId, news: News, seed: u64) -> Device {
   var rng = random.new(seed)
-  role: Role = if id == news.dealer {
+  role: Role = if id == news.term.dealer {
     :dealing(Stock.shuffled(Map(), edit rng))
   } else if news.table.seats.has(id) {
     :player(Player {})
@@ -38,10 +58,21 @@ pub fn Device.new(id: DeviceId, news: News, seed: u64) -> Device {
 fn Device.message(self, take body: Body) -> Message { Message { from: @id, news: @news, body } }
 
 // Lets one tick pass.
-pub fn Device.tick(edit self) -> Message? {
+pub fn Device.tick(edit self, edit screen: Screen) -> Message? {
   is_due = @age % beat_ticks == 0
   @age += 1
-  if is_due and @role is :dealing(_) { @message(:beat) } else { none }
+  @silence += 1
+  if @role is :player(_) and @silence == patience_ticks and not @news.table.is_over() {
+    screen.push(:silent(@news.term.dealer))
+  }
+
+  if not is_due { return none }
+  match @role {
+    :dealing(_) => @message(:beat)
+    :collecting(_) => @message(:call)
+    :player(_) => if @silence >= patience_ticks { @message(:alarm) } else { none }
+    :idle | :retired => none
+  }
 }
 
 // Asks the dealer for this turn's card.
@@ -69,13 +100,15 @@ pub fn Device.discard(edit self, choice: Card?, edit screen: Screen) -> Message 
 
   var table = @news.table
   table.play(card, has_won: is_winning(hand.filter(kept => kept != card)))
-  show_plays(@news.table, table, edit screen)
+  screen.push(:played(Play { player: @id, card }))
+  screen.push(standing(table))
   @news.table = table
   @message(:play)
 }
 
 fn check_turn(id: DeviceId, news: News) {
   if news.table.is_over() { fail Refusal.round_over }
+  if news.is_paused { fail Refusal.paused }
   if news.table.turn != id { fail Refusal.out_of_turn }
 }
 
@@ -84,34 +117,66 @@ pub fn Device.receive(edit self, message: Message, edit screen: Screen) -> Messa
   require message.is_for(@id)
 
   @learn(message.news, edit screen)
+  is_current = message.news.term == @news.term
+  if is_current and message.from == @news.term.dealer { @silence = 0 }
+
+  // Only messages of the current term move cards. So once a player has answered a successor, no
+  // earlier dealer can add to that hand.
   match message.body {
     :beat => @remind(message.news)
-    :draw(total) => @deal(message.from, total, edit screen)
+    :draw(total) => if is_current { @deal(message.from, total, edit screen) } else { none }
     :cards(_, cards) => {
-      @take_cards(cards, edit screen)
+      if is_current {
+        @take_cards(cards, edit screen)
+      } else {
+        screen.push(:dropped_cards(message.from))
+      }
+
       none
     }
     :play => none
+    :alarm => @take_over(edit screen)
+    :call => if is_current { @hand_record() } else { @remind(message.news) }
+    :hand(cards, wanted) => if is_current {
+      @collect(message.from, cards, wanted, edit screen)
+    } else {
+      none
+    }
   }
 }
 
-fn Device.learn(edit self, news: News, edit screen: Screen) {
-  if news.table.plays.size > @news.table.plays.size {
-    show_plays(@news.table, news.table, edit screen)
-    @news.table = news.table
+fn Device.learn(edit self, theirs: News, edit screen: Screen) {
+  news = @news.merged(theirs)
+  show_changes(@news, news, edit screen)
+  if news.term != @news.term {
+    @silence = 0
+    if @role is :collecting(_) | :dealing(_) {
+      @role = :retired
+      screen.push(:retired)
+    }
   }
+
+  @news = news
 }
 
-fn show_plays(before: Table, after: Table, edit screen: Screen) {
-  for play in after.plays[before.plays.size..] { screen.push(:played(play)) }
-  screen.push(standing(after))
+fn show_changes(before: News, after: News, edit screen: Screen) {
+  plays = after.table.plays[before.table.plays.size..]
+  for play in plays { screen.push(:played(play)) }
+
+  is_handover = after.term != before.term or after.is_paused != before.is_paused
+  dealer = after.term.dealer
+  if is_handover {
+    screen.push(if after.is_paused { :paused(dealer) } else { :resumed(dealer) })
+  }
+
+  if (is_handover or plays.size > 0) and not after.is_paused { screen.push(standing(after.table)) }
 }
 
 // A player repeats whatever seems to have been lost. This is also how the first hand is asked for.
 fn Device.remind(self, theirs: News) -> Message? {
   :player(player) = @role else return none
-  if player.is_waiting() { return @message(:draw(player.wanted)) }
-  if theirs.table.plays.size < @news.table.plays.size { @message(:play) } else { none }
+  if player.is_waiting() and not @news.is_paused { return @message(:draw(player.wanted)) }
+  if theirs != @news { @message(:play) } else { none }
 }
 
 fn Device.deal(edit self, to: DeviceId, total: Int, edit screen: Screen) -> Message? {
@@ -127,4 +192,58 @@ fn Device.take_cards(edit self, cards: [Card], edit screen: Screen) {
   arrived = cards.filter(card => not player.received.has(card))
   player.received.extend(cards)
   if not arrived.is_empty() { screen.push(:received(arrived, player.hand(@news.table))) }
+}
+
+// Called when a player can't hear the dealer. This device has to have lost the dealer too, so that
+// one bad link doesn't unseat a dealer whom the others can hear.
+fn Device.take_over(edit self, edit screen: Screen) -> Message? {
+  if @role is not :idle | :retired or @news.table.is_over() { return none }
+  if @silence < patience_ticks + stagger_ticks * @place_in_line() { return none }
+
+  screen.push(:took_over(@news.term.dealer))
+  @news.term = Term { number: @news.term.number + 1, dealer: @id }
+  @news.is_paused = true
+  @role = :collecting(Records {})
+  @message(:call)
+}
+
+// Counts the devices before this one that are neither seated nor the dealer.
+fn Device.place_in_line(self) -> Int {
+  @id - @news.table.seats.count(seat => seat < @id) - Int(@news.term.dealer < @id)
+}
+
+fn Device.hand_record(self) -> Message? {
+  :player(player) = @role else return none
+  @message(:hand(player.received.keys(), player.wanted))
+}
+
+// Adds a player's record, and resumes play if it was the last. A draw that never reached the player
+// is in no record, so its card goes back in the pile, and the player asks for another.
+fn Device.collect(
+  edit self,
+  player: DeviceId,
+  cards: [Card],
+  wanted: Int,
+  edit screen: Screen,
+) -> Message? {
+  :collecting(records) = edit @role else return none
+  if records.heard.has(player) { return none }
+
+  records.heard.push(player)
+  for card in cards { records.holders[card] = player }
+  hand = cards.filter(card => not @news.table.is_discarded(card))
+  screen.push(:record(player, hand, wanted - cards.size))
+
+  missing = records.missing(@news.table)
+  if not missing.is_empty() {
+    screen.push(:waiting_for(missing))
+    return none
+  }
+
+  stock = Stock.shuffled(records.holders, edit @rng)
+  screen.push(:reshuffled(stock.pile.size))
+  screen.push(standing(@news.table))
+  @role = :dealing(stock)
+  @news.is_paused = false
+  @message(:beat)
 }

@@ -4,10 +4,10 @@ import ./cards { full_deck }
 const ann = 0
 const bo = 1
 const dee = 2
+const eve = 3
+const flo = 4
 
-fn new_device(id: DeviceId) -> Device {
-  Device(id, News { dealer: dee, table: Table.new([ann, bo]) }, seed: 1)
-}
+fn new_device(id: DeviceId) -> Device { Device(id, News.opening(dee, [ann, bo]), seed: 1) }
 
 fn Device.hear(edit self, message: Message?) -> Message? {
   var screen = Screen()
@@ -15,8 +15,9 @@ fn Device.hear(edit self, message: Message?) -> Message? {
 }
 
 fn Device.next_message(edit self) -> Message? {
+  var screen = Screen()
   for _ in 0..beat_ticks {
-    if @tick() is some(message) { return message }
+    if @tick(edit screen) is some(message) { return message }
   }
 
   none
@@ -77,5 +78,86 @@ test "a lost discard is repeated when the dealer is heard to be behind" {
 test "cards go only to the player who asked" {
   var dealer = new_device(dee), player = new_device(ann), screen = Screen()
   cards = dealer.hear(player.draw(edit screen)) else panic("the dealer replies")
-  expect [ann, bo, dee, 3].filter(id => cards.is_for(id)) == [ann]
+  expect [ann, bo, dee, eve].filter(id => cards.is_for(id)) == [ann]
+}
+
+fn Device.wait(edit self, ticks: Int) {
+  var screen = Screen()
+  for _ in 0..ticks { _ = @tick(edit screen) }
+}
+
+// Lets the dealer's silence run out, and returns the successor's call.
+fn raise_alarm(edit player: Device, edit successor: Device) -> Message? {
+  player.wait(patience_ticks)
+  successor.wait(patience_ticks + stagger_ticks)
+  successor.hear(player.next_message())
+}
+
+test "a takeover needs both an alarm and a silence, and idle devices wait in line" {
+  var player = new_device(ann), first = new_device(eve), second = new_device(flo)
+  player.wait(patience_ticks)
+  alarm = player.next_message()
+  expect first.hear(alarm) is none
+
+  first.wait(patience_ticks)
+  second.wait(patience_ticks)
+  expect first.role is :idle
+  expect first.hear(alarm)?.body == :call and second.hear(alarm) is none
+
+  second.wait(stagger_ticks)
+  expect second.hear(alarm)?.body == :call
+}
+
+test "a successor waits for every hand, and leaves them out of the pile" {
+  var dealer = new_device(dee), successor = new_device(eve), screen = Screen()
+  var first = new_device(ann), second = new_device(bo)
+  serve(edit dealer, edit first)
+  serve(edit dealer, edit second)
+  _ = first.hear(dealer.hear(first.draw(edit screen)))
+
+  call = raise_alarm(edit first, edit successor)
+  record = first.hear(call) else panic("a player answers a call")
+  expect [ann, bo, dee, eve, flo].filter(id => record.is_for(id)) == [eve]
+  expect successor.hear(record) is none and successor.hear(record) is none
+  expect first.discard(none, edit screen) fails :paused
+
+  _ = first.hear(successor.hear(second.hear(call)))
+  held = first.hand() + second.hand()
+  expect held.size == 9
+  expect successor.role is :dealing(stock) and (stock.pile + held).sorted() == full_deck()
+  expect first.discard(none, edit screen) succeeds
+}
+
+test "a card that arrives after the call is dropped, and the successor deals another" {
+  var dealer = new_device(dee), successor = new_device(eve), screen = Screen()
+  var first = new_device(ann), second = new_device(bo)
+  serve(edit dealer, edit first)
+  late = dealer.hear(first.draw(edit screen))
+
+  call = raise_alarm(edit first, edit successor)
+  _ = successor.hear(first.hear(call))
+  _ = first.hear(late)
+  expect first.hand().size == 4
+
+  _ = successor.hear(second.hear(call))
+  serve(edit successor, edit first)
+  expect first.hand().size == 5
+  expect successor.role is :dealing(stock) and stock.dealt_to(ann).sorted() == first.hand().sorted()
+}
+
+test "a dealer who returns hears of the successor from a player, and stops" {
+  var dealer = new_device(dee), successor = new_device(eve), player = new_device(ann)
+  call = raise_alarm(edit player, edit successor)
+  _ = player.hear(call)
+  _ = dealer.hear(player.hear(dealer.next_message()))
+  expect dealer.role is :retired and dealer.next_message() is none
+}
+
+test "of two successors at once, the one who is later in the list wins" {
+  var player = new_device(ann), first = new_device(eve), second = new_device(flo)
+  first_call = raise_alarm(edit player, edit first)
+  second_call = raise_alarm(edit player, edit second)
+  _ = first.hear(second_call)
+  _ = second.hear(first_call)
+  expect first.role is :retired and second.role is :collecting(_)
 }

@@ -3,19 +3,48 @@
 import ./cards { Card }
 import ./game { DeviceId, Table }
 
+// One device's spell as dealer. Two that take over at once may pick the same number, so the dealer
+// breaks the tie.
+pub data Term { number: Size, dealer: DeviceId }
+
+pub fn Term.is_after(self, other: Term) -> Bool {
+  @number > other.number or (@number == other.number and @dealer > other.dealer)
+}
+
 // All that the sender knows in public. Every message carries it.
-pub data News { dealer: DeviceId, table: Table }
+pub data News {
+  term: Term,       // the latest that it has heard of
+  is_paused: Bool,  // whether that term's dealer is still collecting hands
+  table: Table,
+}
+
+pub fn News.opening(dealer: DeviceId, players: [DeviceId]) -> News {
+  News { term: Term { number: 1, dealer }, is_paused: false, table: Table.new(players) }
+}
+
+// Keeps whichever is newer of each part.
+pub fn News.merged(self, other: News) -> News {
+  is_later = other.term.is_after(@term) or (other.term == @term and not other.is_paused)
+  News {
+    term: if is_later { other.term } else { @term },
+    is_paused: if is_later { other.is_paused } else { @is_paused },
+    table: if other.table.plays.size > @table.plays.size { other.table } else { @table },
+  }
+}
 
 pub type Body =
   | beat                                    // The dealer is still here.
   | draw(total: Int)                        // A player asks to be dealt up to this many cards.
   | cards(to: DeviceId, cards: List<Card>)  // These are all that the player has been dealt.
   | play                                    // A player passes on the news.
+  | alarm                                   // A player can't hear the dealer.
+  | call                                    // A successor asks for the players' hand records.
+  | hand(cards: List<Card>, wanted: Int)    // A player has had these, and has asked for so many.
 
 pub data Message { from: DeviceId, news: News, body: Body }
 
 // A body without its contents, which is how a script names it.
-pub type Kind = beat | draw | cards | play
+pub type Kind = beat | draw | cards | play | alarm | call | hand
 
 pub fn Message.kind(self) -> Kind {
   match @body {
@@ -23,13 +52,16 @@ pub fn Message.kind(self) -> Kind {
     :draw(_) => :draw
     :cards(_, _) => :cards
     :play => :play
+    :alarm => :alarm
+    :call => :call
+    :hand(_, _) => :hand
   }
 }
 
 pub fn Message.is_for(self, device: DeviceId) -> Bool {
   device != @from and match @body {
-    :beat | :play => true
-    :draw(_) => device == @news.dealer
+    :beat | :play | :alarm | :call => true
+    :draw(_) | :hand(_, _) => device == @news.term.dealer
     :cards(to, _) => device == to
   }
 }

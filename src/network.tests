@@ -1,8 +1,7 @@
-import ./game { Table }
 import ./messages { News }
 
 fn Network.send_beat(edit self) {
-  message = Message { from: 0, news: News { dealer: 0, table: Table.new([1]) }, body: :beat }
+  message = Message { from: 0, news: News.opening(0, [1]), body: :beat }
   @send(message, Delivery { message: 7, to: 1 })
 }
 

@@ -10,6 +10,15 @@ pub type Notice =
   | turn(DeviceId)
   | won(DeviceId)
   | pile_ran_out
+  | silent(dealer: DeviceId)
+  | took_over(from: DeviceId)
+  | paused(dealer: DeviceId)
+  | record(player: DeviceId, hand: List<Card>, missing: Int)
+  | waiting_for(List<DeviceId>)
+  | reshuffled(undealt: Int)
+  | resumed(dealer: DeviceId)
+  | retired
+  | dropped_cards(from: DeviceId)
 
 pub type Screen = List<Notice>
 
@@ -23,6 +32,7 @@ pub fn standing(table: Table) -> Notice {
 pub table Refusal | reason: Str {
   not_playing     | "only a seated player can"
   round_over      | "the round is over"
+  paused          | "play is paused until the new dealer has every hand"
   out_of_turn     | "it's someone else's turn"
   already_drawn   | "a turn has only one draw"
   not_drawn       | "a turn begins with a draw"

@@ -4,7 +4,7 @@ import random
 import ./cards { Card }
 import ./device { Device }
 import ./game { DeviceId, Table }
-import ./messages { Message, News }
+import ./messages { Message, News, Term }
 import ./notices { Screen }
 import ./stock { Stock }
 
@@ -21,7 +21,8 @@ pub type Round {
 
   // The rest is what an observer of every device would know. No device reads it.
   pub readonly table: Table,  // with every play so far
-  pub readonly stock: Stock,  // as the dealer has it
+  term: Term,                 // the latest in which play began
+  pub readonly stock: Stock,  // as that term's dealer last had it
 }
 
 pub fn Round.new(
@@ -32,25 +33,28 @@ pub fn Round.new(
 ) -> Round {
   require dealer < people and players.all(player => player < people and player != dealer)
 
-  news = News { dealer, table: Table.new(players) }
+  news = News.opening(dealer, players)
   var devices = List<Device>()
   for id in 0..people { devices.push(Device(id, news, seed: rng.next())) }
   :dealing(stock) = devices[dealer].role else panic("the first dealer begins with a pile")
-  Round { devices, table: news.table, stock }
+  Round { devices, table: news.table, term: news.term, stock }
 }
 
 // Has one device take one step, and returns the message that it sent.
 pub fn Round.act(edit self, id: DeviceId, action: Action, edit screen: Screen) -> MessageId? {
   edit device = @devices[id]
   sent: Message? = match action {
-    :tick => device.tick()
+    :tick => device.tick(edit screen)
     :draw => device.draw(edit screen)
     :discard(choice) => device.discard(choice, edit screen)
     :receive(message) => device.receive(@mail[message], edit screen)
   }
 
   if device.news.table.plays.size > @table.plays.size { @table = device.news.table }
-  if device.role is :dealing(stock) { @stock = stock }
+  if device.role is :dealing(stock) and not @term.is_after(device.news.term) {
+    @term = device.news.term
+    @stock = stock
+  }
 
   @mail[@next_message] = try sent
   @next_message += 1

@@ -3,7 +3,7 @@ import ./cards { full_deck }
 const ann = 0
 const bo = 1
 const dee = 2
-const people = 3
+const people = 5
 
 fn new_round(seed: Int) -> Round {
   var rng = random.new(seed)

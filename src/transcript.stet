@@ -1,7 +1,8 @@
 // Puts a run into words.
 import ./cards { card_name, card_names, deck_size, full_deck }
 import ./device { Device }
-import ./game { DeviceId, Table }
+import ./game { DeviceId }
+import ./messages { News }
 import ./notices { Notice, Refusal, Screen, standing }
 import ./round { Round }
 import ./script { Move }
@@ -68,6 +69,19 @@ fn Transcript.wording(self, notice: Notice) -> Text {
     :turn(player) => "It's {@names[player]}'s turn."
     :won(player) => "{@names[player]} wins with four of a suit."
     :pile_ran_out => "The pile has run out, and nobody wins."
+    :silent(dealer) => "{@names[dealer]} has gone quiet."
+    :took_over(from) => "You take over from {@names[from]}, and call for the hands."
+    :paused(dealer) => "{@names[dealer]} is taking over. Play is paused."
+    :record(player, hand, 0) => "{@names[player]} holds {card_names(hand)}."
+    :record(player, hand, missing) => {
+      owed = missing.with_noun("card", "cards")
+      "{@names[player]} holds {card_names(hand)}, and is owed {owed} that never arrived."
+    }
+    :waiting_for(players) => "You're waiting for {@list(players)}."
+    :reshuffled(undealt) => "Every hand is in. You shuffle the {undealt} cards that nobody has had."
+    :resumed(dealer) => "{@names[dealer]} is the dealer now. Play resumes."
+    :retired => "You're no longer the dealer."
+    :dropped_cards(from) => "Late cards from {@names[from]} are dropped unseen."
   }
 }
 
@@ -79,7 +93,7 @@ pub fn Transcript.add_summary(edit self, tick: Int, round: Round) {
   for device in round.devices {
     if not @is_shown(device.id) { continue }
     @add("  {@names[device.id]} {@private_view(device)}")
-    @add("    {@public_view(device.news.table)}")
+    @add("    {@public_view(device.news)}")
   }
 }
 
@@ -100,6 +114,8 @@ fn Transcript.private_view(self, device: Device) -> Text {
       waiting = if player.is_waiting() { ", with a draw unsettled" } else { "" }
       "plays, and holds {card_names(player.hand(table))}{waiting}."
     }
+    :retired => "sits out, and has dealt this round."
+    :collecting(records) => "is taking over, and waits for {@list(records.missing(table))}."
     :dealing(stock) => {
       hands = table.seats.map(id => {
         cards = stock.dealt_to(id).filter(card => not table.is_discarded(card))
@@ -111,8 +127,9 @@ fn Transcript.private_view(self, device: Device) -> Text {
   }
 }
 
-fn Transcript.public_view(self, table: Table) -> Text {
-  discards = table.plays.map(play => card_name(play.card))
+fn Transcript.public_view(self, news: News) -> Text {
+  discards = news.table.plays.map(play => card_name(play.card))
   pile = if discards.is_empty() { "No discards." } else { "Discards: {discards.join(" ")}." }
-  "{pile} {@wording(standing(table))}"
+  state: Notice = if news.is_paused { :paused(news.term.dealer) } else { standing(news.table) }
+  "{pile} {@wording(state)}"
 }
