@@ -29,3 +29,17 @@ test "bad input is reported, and nothing runs" with scenarios {
       == refused("line 3: nobody is named C")
   })
 }
+
+const walk_away: Str = embed "../examples/walk-away.txt"
+const walk_away_output: Str = embed "../examples/walk-away.out"
+
+test "a draw in flight is settled when the dealer walks away" with scenarios {
+  with_tool(() => {
+    expect run_command("", input: walk_away) == CommandResult { stdout: walk_away_output }
+
+    // The first dealer sent Bo the four of hearts, and the second sent the queen of diamonds.
+    seen = run_command("--as Bo", input: walk_away).stdout
+    expect seen.contains("Late cards from Dee are dropped unseen") and not seen.contains("4H")
+    expect seen.contains("You draw QD")
+  })
+}

@@ -21,7 +21,7 @@ pub type Round {
 
   // The rest is what an observer of every device would know. No device reads it.
   pub readonly table: Table,  // with every play so far
-  term: Term,                 // the latest in which play began
+  pub readonly term: Term,    // the latest in which play began
   pub readonly stock: Stock,  // as that term's dealer last had it
 }
 

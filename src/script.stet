@@ -9,6 +9,8 @@ pub type Move = draw | discard(Card?)
 pub type Step =
   | deal(dealer: DeviceId, players: List<DeviceId>)
   | move(DeviceId, Move)
+  | leave(DeviceId)
+  | come_back(DeviceId)
   | fault(Fault)
   | noise(Percent)
   | mend
@@ -29,7 +31,7 @@ const keywords: List<Text> = [
 ]
 
 // The script so far, and what its lines have set up.
-type Parser { script: Script = Script {}, has_dealt: Bool = false }
+type Parser { script: Script = Script {}, has_dealt: Bool = false, away: Set<DeviceId> = Set() }
 
 pub fn parse(text: Str) -> Script {
   var parser = Parser {}
@@ -58,13 +60,24 @@ fn Parser.add_line(edit self, words: [Str]) {
     }
     else => {
       step = @step(words)
-      if step is :deal(_, _) { @has_dealt = true }
-      if not @has_dealt and step is :move(_, _) | :wait(_) | :look {
-        fail Problem { text: "no round has begun. Begin one as in: Dee deals to Ann Bo" }
-      }
-
+      @note(step)
       @script.lines.push(Line { text: words.join(" "), step })
     }
+  }
+}
+
+// Checks that the step can come next, and notes what it changes.
+fn Parser.note(edit self, step: Step) {
+  match step {
+    :deal(_, _) => @has_dealt = true
+    :leave(person) => @away.add(person)
+    :come_back(person) => if not @away.swap_remove(person) {
+      fail Problem { text: "{@script.names[person]} isn't away" }
+    }
+    :move(_, _) | :wait(_) | :look => if not @has_dealt {
+      fail Problem { text: "no round has begun. Begin one as in: Dee deals to Ann Bo" }
+    }
+    :fault(_) | :noise(_) | :mend => {}
   }
 }
 
@@ -90,10 +103,12 @@ fn Parser.step(self, words: [Str]) -> Step {
     ["mend"] => :mend
     ["wait", count] => :wait(ticks(count))
     ["look"] => :look
-    [name, "deals", "to", _, ..] => @deal(@person(name), words[3..])
-    [name, "draws"] => :move(@person(name), :draw)
-    [name, "discards"] => :move(@person(name), :discard(none))
-    [name, "discards", card] => :move(@person(name), :discard(named_card(card)))
+    [name, "deals", "to", _, ..] => @deal(@present(name), words[3..])
+    [name, "draws"] => :move(@present(name), :draw)
+    [name, "discards"] => :move(@present(name), :discard(none))
+    [name, "discards", card] => :move(@present(name), :discard(named_card(card)))
+    [name, "leaves"] => :leave(@present(name))
+    [name, "returns"] => :come_back(@person(name))
     else => fail Problem { text: "can't make sense of '{words.join(" ")}'" }
   }
 }
@@ -101,7 +116,7 @@ fn Parser.step(self, words: [Str]) -> Step {
 fn Parser.deal(self, dealer: DeviceId, names: [Str]) -> Step {
   var players = List<DeviceId>()
   for name in names {
-    player = @person(name)
+    player = @present(name)
     if player == dealer { fail Problem { text: "{name} can't both deal and play" } }
     if players.has(player) { fail Problem { text: "{name} is named twice" } }
     if players.size == max_players {
@@ -142,6 +157,12 @@ fn Parser.fault(self, effect: Effect, words: [Str]) -> Step {
 
 fn Parser.person(self, name: Str) -> DeviceId {
   @script.names.find(name) else fail Problem { text: "nobody is named {name}" }
+}
+
+fn Parser.present(self, name: Str) -> DeviceId {
+  person = @person(name)
+  if @away.has(person) { fail Problem { text: "{name} is away" } }
+  person
 }
 
 fn named_card(word: Str) -> Card {

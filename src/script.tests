@@ -20,6 +20,7 @@ test step_of {
   "Bo draws"            => :move(1, :draw)
   "Bo discards"         => :move(1, :discard(none))
   "Bo discards 10C"     => :move(1, :discard(9))
+  "Dee leaves"          => :leave(2)
   "noise 100"           => :noise(100)
   "mend"                => :mend
   "wait 0"              => :wait(0)
@@ -35,16 +36,20 @@ test "a fault may name a kind, a sender and a receiver" {
 }
 
 test problem_after_opening {
-  "Cy draws"           => "3: nobody is named Cy"
-  "Ann sings"          => "3: can't make sense of 'Ann sings'"
-  "Ann discards 1H"    => "3: expected a card such as 7H, but found '1H'"
-  "Dee deals to Dee"   => "3: Dee can't both deal and play"
-  "Dee deals to Bo Bo" => "3: Bo is named twice"
-  "wait -1"            => "3: expected a number from 0 to 4294967295, but found '-1'"
-  "wait 4294967296"    => "3: expected a number from 0 to 4294967295, but found '4294967296'"
-  "noise 101"          => "3: expected a number from 0 to 100, but found '101'"
-  "seed 2"             => "3: the seed has to come before the first round"
-  "people Cy"          => "3: the people are already named"
+  "Cy draws"                        => "3: nobody is named Cy"
+  "Ann sings"                       => "3: can't make sense of 'Ann sings'"
+  "Ann discards 1H"                 => "3: expected a card such as 7H, but found '1H'"
+  "Dee deals to Dee"                => "3: Dee can't both deal and play"
+  "Dee deals to Bo Bo"              => "3: Bo is named twice"
+  "wait -1"                         => "3: expected a number from 0 to 4294967295, but found '-1'"
+  "wait 4294967296"                 => "3: expected a number from 0 to 4294967295, but found '4294967296'"
+  "noise 101"                       => "3: expected a number from 0 to 100, but found '101'"
+  "seed 2"                          => "3: the seed has to come before the first round"
+  "Bo returns"                      => "3: Bo isn't away"
+  "Bo leaves\nBo draws"             => "4: Bo is away"
+  "Bo leaves\nDee deals to Bo"      => "4: Bo is away"
+  "Bo leaves\nBo returns\nBo draws" => "none"
+  "people Cy"                       => "3: the people are already named"
 }
 
 test problem_in {

@@ -17,6 +17,7 @@ type Simulation {
   transcript: Transcript,
   round: Round? = none,
   rounds_dealt: Size = 0,
+  away: Set<DeviceId> = Set(),  // Their devices sleep, and keep what they know.
 }
 
 // Returns what the viewer saw, or what everyone did.
@@ -53,6 +54,8 @@ fn Simulation.follow(edit self, line: Line) {
       @move(person, move)
       @wait(move_ticks)
     }
+    :leave(person) => @away.add(person)
+    :come_back(person) => @away.swap_remove(person)
     :fault(fault) => @network.add_fault(fault)
     :noise(percent) => @network.set_noise(percent)
     :mend => @network.mend()
@@ -65,7 +68,7 @@ fn Simulation.follow(edit self, line: Line) {
 }
 
 fn Simulation.summarize(edit self) {
-  if @round is some(round) { @transcript.add_summary(@network.now, round) }
+  if @round is some(round) { @transcript.add_summary(@network.now, round, @away) }
 }
 
 fn Simulation.deal(edit self, dealer: DeviceId, players: [DeviceId]) {
@@ -111,6 +114,7 @@ fn Simulation.tick(edit self) {
 }
 
 fn Simulation.step(edit self, device: DeviceId, action: Action, edit screen: Screen) {
+  if @away.has(device) { return }
   @try_step(device, action, edit screen) catch _ {
     panic("a device refuses only its owner's moves")
   }

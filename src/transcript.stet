@@ -51,7 +51,9 @@ pub fn Transcript.add_screens(edit self, tick: Int, screens: [Screen]) {
   var audiences = Map<List<Text>, List<DeviceId>>()
   for person, screen in screens {
     if screen.is_empty() or not @is_shown(person) { continue }
-    audiences.get_or_insert(screen.map(notice => @wording(notice)), []).push(person)
+    var lines = screen.map(notice => @wording(notice))
+    lines.dedup()
+    audiences.get_or_insert(lines, []).push(person)
   }
 
   for lines, people in audiences {
@@ -86,14 +88,18 @@ fn Transcript.wording(self, notice: Notice) -> Text {
 }
 
 // Says where the cards are, and what each person can see now.
-pub fn Transcript.add_summary(edit self, tick: Int, round: Round) {
+pub fn Transcript.add_summary(edit self, tick: Int, round: Round, away: Set<DeviceId>) {
   @add_gap()
   @add("At tick {tick}")
   if @viewer is none { @add("  {census(round)}") }
   for device in round.devices {
     if not @is_shown(device.id) { continue }
-    @add("  {@names[device.id]} {@private_view(device)}")
+    presence = if away.has(device.id) { " (away)" } else { "" }
+    @add("  {@names[device.id]}{presence} {@private_view(device)}")
     @add("    {@public_view(device.news)}")
+    if @viewer is none and round.term.is_after(device.news.term) {
+      @add("    (Out of date: {@names[round.term.dealer]} has taken over since.)")
+    }
   }
 }
 
