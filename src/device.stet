@@ -2,7 +2,7 @@
 // it. Each step changes that state, adds to the screen, and sends at most one message.
 import random
 import ./cards { Card }
-import ./game { DeviceId, Play, Table, is_winning, weakest_card }
+import ./game { DeviceId, Table, is_winning, weakest_card }
 import ./messages { Body, Message, News, Term }
 import ./notices { Refusal, Screen, standing }
 import ./player { Player }
@@ -57,12 +57,14 @@ pub fn Device.new(id: DeviceId, news: News, seed: u64) -> Device {
 
 fn Device.message(self, take body: Body) -> Message { Message { from: @id, news: @news, body } }
 
+fn Device.is_seated(self) -> Bool { @news.table.seats.has(@id) }
+
 // Lets one tick pass.
 pub fn Device.tick(edit self, edit screen: Screen) -> Message? {
   is_due = @age % beat_ticks == 0
   @age += 1
   @silence += 1
-  if @role is :player(_) and @silence == patience_ticks and not @news.table.is_over() {
+  if @is_seated() and @silence == patience_ticks and not @news.table.is_over() {
     screen.push(:silent(@news.term.dealer))
   }
 
@@ -70,9 +72,27 @@ pub fn Device.tick(edit self, edit screen: Screen) -> Message? {
   match @role {
     :dealing(_) => @message(:beat)
     :collecting(_) => @message(:call)
+    :player(_) if not @is_seated() => if @news.table.has_room() { @message(:join) } else { none }
     :player(_) => if @silence >= patience_ticks { @message(:alarm) } else { none }
     :idle | :retired => none
   }
+}
+
+// Asks for a seat, which the next player to discard will give. From now on this device won't take
+// over, since it may have been seated without knowing it.
+pub fn Device.join(edit self, edit screen: Screen) -> Message {
+  match @role {
+    :idle => {}
+    :player(_) => fail Refusal.already_playing
+    :collecting(_) | :dealing(_) | :retired => fail Refusal.has_dealt
+  }
+
+  if @news.table.is_over() { fail Refusal.round_over }
+  if not @news.table.has_room() { fail Refusal.no_room }
+
+  @role = :player(Player {})
+  screen.push(:asked_to_join)
+  @message(:join)
 }
 
 // Asks the dealer for this turn's card.
@@ -98,15 +118,15 @@ pub fn Device.discard(edit self, choice: Card?, edit screen: Screen) -> Message 
   card = choice else weakest_card(hand) else panic("a player who has drawn holds a card")
   if not hand.has(card) { fail Refusal.not_held }
 
-  var table = @news.table
-  table.play(card, has_won: is_winning(hand.filter(kept => kept != card)))
-  screen.push(:played(Play { player: @id, card }))
-  screen.push(standing(table))
-  @news.table = table
+  var news = @news
+  news.table.play(card, is_winning(hand.filter(kept => kept != card)), player.newcomers)
+  show_changes(@news, news, edit screen)
+  @news = news
   @message(:play)
 }
 
 fn check_turn(id: DeviceId, news: News) {
+  if not news.table.seats.has(id) { fail Refusal.not_playing }
   if news.table.is_over() { fail Refusal.round_over }
   if news.is_paused { fail Refusal.paused }
   if news.table.turn != id { fail Refusal.out_of_turn }
@@ -135,6 +155,10 @@ pub fn Device.receive(edit self, message: Message, edit screen: Screen) -> Messa
       none
     }
     :play => none
+    :join => {
+      if edit @role is :player(player) { player.newcomers.push_unique(message.from) }
+      none
+    }
     :alarm => @take_over(edit screen)
     :call => if is_current { @hand_record() } else { @remind(message.news) }
     :hand(cards, wanted) => if is_current {
@@ -162,6 +186,9 @@ fn Device.learn(edit self, theirs: News, edit screen: Screen) {
 fn show_changes(before: News, after: News, edit screen: Screen) {
   plays = after.table.plays[before.table.plays.size..]
   for play in plays { screen.push(:played(play)) }
+  for player in after.table.seats {
+    if not before.table.seats.has(player) { screen.push(:seated(player)) }
+  }
 
   is_handover = after.term != before.term or after.is_paused != before.is_paused
   dealer = after.term.dealer
@@ -175,6 +202,7 @@ fn show_changes(before: News, after: News, edit screen: Screen) {
 // A player repeats whatever seems to have been lost. This is also how the first hand is asked for.
 fn Device.remind(self, theirs: News) -> Message? {
   :player(player) = @role else return none
+  if not @is_seated() { return none }
   if player.is_waiting() and not @news.is_paused { return @message(:draw(player.wanted)) }
   if theirs != @news { @message(:play) } else { none }
 }
@@ -214,6 +242,7 @@ fn Device.place_in_line(self) -> Int {
 
 fn Device.hand_record(self) -> Message? {
   :player(player) = @role else return none
+  if not @is_seated() { return none }
   @message(:hand(player.received.keys(), player.wanted))
 }
 

@@ -161,3 +161,40 @@ test "of two successors at once, the one who is later in the list wins" {
   _ = second.hear(first_call)
   expect first.role is :retired and second.role is :collecting(_)
 }
+
+test "a device that has dealt, or has called for hands, can't join" {
+  var dealer = new_device(dee), successor = new_device(eve), player = new_device(ann)
+  var screen = Screen()
+  expect dealer.join(edit screen) fails :has_dealt
+  _ = dealer.hear(raise_alarm(edit player, edit successor))
+  expect dealer.join(edit screen) fails :has_dealt
+  expect successor.join(edit screen) fails :has_dealt
+  expect player.join(edit screen) fails :already_playing
+}
+
+test "a newcomer gets no cards before a seat, and never takes over" {
+  var dealer = new_device(dee), newcomer = new_device(eve), player = new_device(ann)
+  var screen = Screen()
+  _ = newcomer.join(edit screen)
+  expect newcomer.hear(dealer.next_message()) is none
+  expect newcomer.draw(edit screen) fails :not_playing
+  expect raise_alarm(edit player, edit newcomer) is none
+}
+
+test "a successor waits for a newcomer whom it first hears of from a record" {
+  var dealer = new_device(dee), successor = new_device(eve), newcomer = new_device(flo)
+  var first = new_device(ann), second = new_device(bo), screen = Screen()
+  _ = first.hear(newcomer.join(edit screen))
+  _ = first.hear(dealer.hear(first.draw(edit screen)))
+  _ = dealer.hear(first.discard(first.hand()[0], edit screen))  // The suggested card would win.
+  serve(edit dealer, edit newcomer)
+  expect newcomer.hand().size == 4
+
+  call = raise_alarm(edit second, edit successor)
+  _ = successor.hear(second.hear(call))
+  _ = successor.hear(first.hear(call))
+  expect successor.role is :collecting(records) and records.missing(successor.news.table) == [flo]
+
+  _ = successor.hear(newcomer.hear(call))
+  expect successor.role is :dealing(stock) and stock.pile.size == 52 - 5 - 4
+}

@@ -32,6 +32,9 @@ pub fn Table.cards_left(self) -> Int { deck_size - @seats.size * hand_size - @pl
 
 pub fn Table.is_over(self) -> Bool { @winner is not none or @cards_left() == 0 }
 
+// There has to be a card left to draw after a newcomer's hand is dealt.
+pub fn Table.has_room(self) -> Bool { not @is_over() and @cards_left() > hand_size }
+
 pub fn Table.is_discarded(self, card: Card) -> Bool { @plays.any(play => play.card == card) }
 
 pub fn Table.turns_taken(self, player: DeviceId) -> Int {
@@ -39,11 +42,18 @@ pub fn Table.turns_taken(self, player: DeviceId) -> Int {
 }
 
 // Ends the current turn. The table learns whether the hand that's kept has won, but not its cards.
-pub fn Table.play(edit self, card: Card, has_won: Bool) {
+//
+// Newcomers are seated as part of a play. A successor hears from whoever made the last play, so it
+// learns of everyone who may hold cards, even if the old dealer told nobody.
+pub fn Table.play(edit self, card: Card, has_won: Bool, newcomers: [DeviceId] = []) {
   claim @plays == old @plays + [Play { player: old @turn, card }]
 
   @plays.push(Play { player: @turn, card })
   if has_won { @winner = @turn }
+  for newcomer in newcomers {
+    if @has_room() { @seats.push_unique(newcomer) }
+  }
+
   seat = @seats.find(@turn) else panic("the turn belongs to a seated player")
   @turn = @seats[(seat + 1) % @seats.size]
 }

@@ -37,6 +37,7 @@ pub type Body =
   | draw(total: Int)                        // A player asks to be dealt up to this many cards.
   | cards(to: DeviceId, cards: List<Card>)  // These are all that the player has been dealt.
   | play                                    // A player passes on the news.
+  | join                                    // A newcomer asks for a seat.
   | alarm                                   // A player can't hear the dealer.
   | call                                    // A successor asks for the players' hand records.
   | hand(cards: List<Card>, wanted: Int)    // A player has had these, and has asked for so many.
@@ -44,7 +45,7 @@ pub type Body =
 pub data Message { from: DeviceId, news: News, body: Body }
 
 // A body without its contents, which is how a script names it.
-pub type Kind = beat | draw | cards | play | alarm | call | hand
+pub type Kind = beat | draw | cards | play | join | alarm | call | hand
 
 pub fn Message.kind(self) -> Kind {
   match @body {
@@ -52,6 +53,7 @@ pub fn Message.kind(self) -> Kind {
     :draw(_) => :draw
     :cards(_, _) => :cards
     :play => :play
+    :join => :join
     :alarm => :alarm
     :call => :call
     :hand(_, _) => :hand
@@ -60,7 +62,7 @@ pub fn Message.kind(self) -> Kind {
 
 pub fn Message.is_for(self, device: DeviceId) -> Bool {
   device != @from and match @body {
-    :beat | :play | :alarm | :call => true
+    :beat | :play | :join | :alarm | :call => true
     :draw(_) | :hand(_, _) => device == @news.term.dealer
     :cards(to, _) => device == to
   }

@@ -4,9 +4,11 @@ import ./game { DeviceId, Play, Table }
 
 pub type Notice =
   | asked_to_draw
+  | asked_to_join
   | dealt(to: DeviceId, cards: List<Card>)
   | received(cards: List<Card>, hand: List<Card>)
   | played(Play)
+  | seated(DeviceId)
   | turn(DeviceId)
   | won(DeviceId)
   | pile_ran_out
@@ -38,4 +40,7 @@ pub table Refusal | reason: Str {
   not_drawn       | "a turn begins with a draw"
   card_on_its_way | "the drawn card hasn't arrived"
   not_held        | "that card isn't in the hand"
+  has_dealt       | "a device that has dealt can't play in the same round"
+  already_playing | "this device is already in the game"
+  no_room         | "there aren't enough cards left for another hand"
 }

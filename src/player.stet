@@ -1,10 +1,11 @@
-// What only a player's own device knows.
+// What only a player's own device knows. A newcomer is a player from the moment that they ask.
 import ./cards { Card }
 import ./game { DeviceId, Table, hand_size }
 
 pub data Player {
   received: Set<Card> = Set(),  // every card that has arrived this round, even if since discarded
-  wanted: Int = hand_size,      // how many have been asked for
+  wanted: Int = hand_size,  // how many have been asked for
+  newcomers: List<DeviceId> = [],  // who has asked for a seat
 }
 
 pub fn Player.hand(self, table: Table) -> List<Card> {

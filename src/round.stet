@@ -10,7 +10,7 @@ import ./stock { Stock }
 
 pub type MessageId = Size
 
-pub type Action = tick | draw | discard(Card?) | receive(MessageId)
+pub type Action = tick | draw | discard(Card?) | join | receive(MessageId)
 
 pub type Place = pile | unsettled(DeviceId) | hand(DeviceId) | discards
 
@@ -47,6 +47,7 @@ pub fn Round.act(edit self, id: DeviceId, action: Action, edit screen: Screen) -
     :tick => device.tick(edit screen)
     :draw => device.draw(edit screen)
     :discard(choice) => device.discard(choice, edit screen)
+    :join => device.join(edit screen)
     :receive(message) => device.receive(@mail[message], edit screen)
   }
 

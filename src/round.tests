@@ -39,7 +39,8 @@ test "a card goes from the pile, through an unsettled draw and a hand, to the di
 fn Round.random_step(edit self, edit rng: random.Rng) {
   id = rng.below(people)
   if rng.chance(0.4) or @mail.is_empty() {
-    _ = @step(id, [Action.tick, :tick, :draw, :discard(none)][rng.below(4)])
+    usual = [Action.tick, :tick, :draw, :discard(none)][rng.below(4)]
+    _ = @step(id, if rng.chance(0.005) { :join } else { usual })
     return
   }
 

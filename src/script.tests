@@ -20,6 +20,7 @@ test step_of {
   "Bo draws"            => :move(1, :draw)
   "Bo discards"         => :move(1, :discard(none))
   "Bo discards 10C"     => :move(1, :discard(9))
+  "Dee joins"           => :move(2, :join)
   "Dee leaves"          => :leave(2)
   "noise 100"           => :noise(100)
   "mend"                => :mend

@@ -87,6 +87,7 @@ fn Simulation.move(edit self, person: DeviceId, move: Move) {
   action: Action = match move {
     :draw => :draw
     :discard(choice) => :discard(choice)
+    :join => :join
   }
 
   var screens = List.filled(@people, Screen())

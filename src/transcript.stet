@@ -41,6 +41,7 @@ pub fn Transcript.add_refusal(edit self, tick: Int, person: DeviceId, move: Move
   verb = match move {
     :draw => "draw"
     :discard(_) => "discard"
+    :join => "join"
   }
 
   @add_at(tick, "[{@names[person]}] Can't {verb}: {why.reason}.")
@@ -64,10 +65,12 @@ pub fn Transcript.add_screens(edit self, tick: Int, screens: [Screen]) {
 fn Transcript.wording(self, notice: Notice) -> Text {
   match notice {
     :asked_to_draw => "You ask for a card."
+    :asked_to_join => "You ask for a seat."
     :dealt(to, cards) => "You deal {card_names(cards)} to {@names[to]}."
     :received(cards, hand) if cards.size == hand.size => "You're dealt {card_names(hand)}."
     :received(cards, hand) => "You draw {card_names(cards)}, and hold {card_names(hand)}."
     :played(play) => "{@names[play.player]} discards {card_name(play.card)}."
+    :seated(player) => "{@names[player]} takes a seat."
     :turn(player) => "It's {@names[player]}'s turn."
     :won(player) => "{@names[player]} wins with four of a suit."
     :pile_ran_out => "The pile has run out, and nobody wins."
@@ -116,6 +119,7 @@ fn Transcript.private_view(self, device: Device) -> Text {
   table = device.news.table
   match device.role {
     :idle => "sits out, and has seen no hand."
+    :player(_) if not table.seats.has(device.id) => "has asked for a seat, and has no cards."
     :player(player) => {
       waiting = if player.is_waiting() { ", with a draw unsettled" } else { "" }
       "plays, and holds {card_names(player.hand(table))}{waiting}."
