@@ -97,10 +97,9 @@ pub fn Device.join(edit self, edit screen: Screen) -> Message {
 
 // Asks the dealer for this turn's card.
 pub fn Device.draw(edit self, edit screen: Screen) -> Message {
-  :player(player) = edit @role else fail Refusal.not_playing
-  check_turn(@id, @news)
-  if player.has_drawn(@id, @news.table) { fail Refusal.already_drawn }
+  if @draw_refusal() is some(refusal) { fail refusal }
 
+  :player(player) = edit @role else panic("only a player may draw")
   player.wanted += 1
   total = player.wanted
   screen.push(:asked_to_draw)
@@ -109,11 +108,9 @@ pub fn Device.draw(edit self, edit screen: Screen) -> Message {
 
 // Ends the turn with the chosen card, or else the suggested one. This doesn't need the dealer.
 pub fn Device.discard(edit self, choice: Card?, edit screen: Screen) -> Message {
-  :player(player) = @role else fail Refusal.not_playing
-  check_turn(@id, @news)
-  if not player.has_drawn(@id, @news.table) { fail Refusal.not_drawn }
-  if player.is_waiting() { fail Refusal.card_on_its_way }
+  if @discard_refusal() is some(refusal) { fail refusal }
 
+  :player(player) = @role else panic("only a player may discard")
   hand = player.hand(@news.table)
   card = choice else weakest_card(hand) else panic("a player who has drawn holds a card")
   if not hand.has(card) { fail Refusal.not_held }
@@ -125,11 +122,26 @@ pub fn Device.discard(edit self, choice: Card?, edit screen: Screen) -> Message 
   @message(:play)
 }
 
-fn check_turn(id: DeviceId, news: News) {
-  if not news.table.seats.has(id) { fail Refusal.not_playing }
-  if news.table.is_over() { fail Refusal.round_over }
-  if news.is_paused { fail Refusal.paused }
-  if news.table.turn != id { fail Refusal.out_of_turn }
+pub fn Device.draw_refusal(self) -> Refusal? {
+  :player(player) = @role else return :not_playing
+  if @turn_refusal() is some(refusal) { return refusal }
+  if player.has_drawn(@id, @news.table) { :already_drawn } else { none }
+}
+
+pub fn Device.discard_refusal(self) -> Refusal? {
+  :player(player) = @role else return :not_playing
+  if @turn_refusal() is some(refusal) { return refusal }
+  if not player.has_drawn(@id, @news.table) { return :not_drawn }
+  if player.is_waiting() { :card_on_its_way } else { none }
+}
+
+fn Device.turn_refusal(self) -> Refusal? {
+  if not @is_seated() { return :not_playing }
+  if @news.table.is_over() { return :round_over }
+
+  // A hand record that has been sent has to stay true until the pile is rebuilt.
+  if @news.is_paused { return :paused }
+  if @news.table.turn != @id { :out_of_turn } else { none }
 }
 
 // Handles a message, and returns the reply.

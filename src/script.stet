@@ -15,6 +15,7 @@ pub type Step =
   | noise(Percent)
   | mend
   | wait(Ticks)
+  | autoplay(Ticks)
   | look
 
 pub data Line { text: Text, step: Step }
@@ -27,7 +28,7 @@ type Problem { text: Text }
 
 // Nobody can have one of these as a name.
 const keywords: List<Text> = [
-  "people", "seed", "lose", "hold", "delay", "repeat", "noise", "mend", "wait", "look",
+  "people", "seed", "lose", "hold", "delay", "repeat", "noise", "mend", "wait", "autoplay", "look",
 ]
 
 // The script so far, and what its lines have set up.
@@ -74,7 +75,7 @@ fn Parser.note(edit self, step: Step) {
     :come_back(person) => if not @away.swap_remove(person) {
       fail Problem { text: "{@script.names[person]} isn't away" }
     }
-    :move(_, _) | :wait(_) | :look => if not @has_dealt {
+    :move(_, _) | :wait(_) | :autoplay(_) | :look => if not @has_dealt {
       fail Problem { text: "no round has begun. Begin one as in: Dee deals to Ann Bo" }
     }
     :fault(_) | :noise(_) | :mend => {}
@@ -102,6 +103,7 @@ fn Parser.step(self, words: [Str]) -> Step {
     ["noise", count] => :noise(percent(count))
     ["mend"] => :mend
     ["wait", count] => :wait(ticks(count))
+    ["autoplay", count] => :autoplay(ticks(count))
     ["look"] => :look
     [name, "deals", "to", _, ..] => @deal(@present(name), words[3..])
     [name, "draws"] => :move(@present(name), :draw)

@@ -25,6 +25,7 @@ test step_of {
   "noise 100"           => :noise(100)
   "mend"                => :mend
   "wait 0"              => :wait(0)
+  "autoplay 50"         => :autoplay(50)
   "look"                => :look
 }
 

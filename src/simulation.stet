@@ -60,6 +60,7 @@ fn Simulation.follow(edit self, line: Line) {
     :noise(percent) => @network.set_noise(percent)
     :mend => @network.mend()
     :wait(ticks) => @wait(ticks)
+    :autoplay(ticks) => @autoplay(ticks)
     :look => {
       @summarize()
       @transcript.add_gap()
@@ -100,6 +101,27 @@ fn Simulation.move(edit self, person: DeviceId, move: Move) {
 
 fn Simulation.wait(edit self, ticks: Ticks) {
   for _ in 0..ticks { @tick() }
+}
+
+// Everyone who is present moves as soon as they can. It stops early once they all know that the
+// round is over.
+fn Simulation.autoplay(edit self, ticks: Ticks) {
+  for _ in 0..ticks {
+    if @has_ended_for_all() { return }
+    for person in 0..@people {
+      if @away.has(person) { continue }
+      if @current_round().devices[person].draw_refusal() is none { @move(person, :draw) }
+      if @current_round().devices[person].discard_refusal() is none {
+        @move(person, :discard(none))
+      }
+    }
+
+    @tick()
+  }
+}
+
+fn Simulation.has_ended_for_all(self) -> Bool {
+  @current_round().devices.all(device => @away.has(device.id) or device.news.table.is_over())
 }
 
 fn Simulation.tick(edit self) {

@@ -1,0 +1,107 @@
+// These tests run generated nights, and judge them by what people see.
+import ./cards { Card, full_deck, parse_card }
+import ./messages { Kind }
+import ./network { Effect, Fault, Percent }
+import ./script { Step }
+
+const names: List<Text> = ["Ann", "Bo", "Cy", "Dee", "Eve", "Flo"]
+
+// Cy and Flo may join. Dee and Eve never do, so some device can always deal.
+const joiners: List<DeviceId> = [2, 5]
+
+fn Simulation.take_step(edit self, take step: Step) { @follow(Line { text: "", step }) }
+
+fn random_fault(edit rng: random.Rng) -> Fault {
+  ticks = Ticks(rng.below(60))
+  Fault {
+    effect: rng.choice([Effect.lose, :hold, :delay(ticks), :repeat(ticks)]) else :lose,
+    kind: if rng.chance(0.6) { rng.choice(Kind.all) } else { none },
+    from: if rng.chance(0.5) { rng.below(names.size) } else { none },
+    to: if rng.chance(0.5) { rng.below(names.size) } else { none },
+  }
+}
+
+fn Simulation.random_trouble(self, edit rng: random.Rng) -> Step {
+  person = rng.below(names.size)
+  joiner = joiners[rng.below(joiners.size)]
+  match rng.below(10) {
+    0 | 1 => :leave(@current_round().term.dealer)
+    2 => :leave(person)
+    3 | 4 | 5 => :come_back(rng.choice(@away.keys()) else person)
+    6 => :fault(random_fault(edit rng))
+    7 => :noise(Percent(rng.below(70)))
+    8 if not @away.has(joiner) => :move(joiner, :join)
+    else => :mend
+  }
+}
+
+// Plays a round through every kind of trouble, and then lets it finish in peace.
+fn stormy_night(seed: u64, viewer: DeviceId?) -> Simulation {
+  var simulation = Simulation(Script { names, seed }, viewer), rng = random.new(seed)
+  simulation.take_step(:deal(3, [0, 1]))
+  for _ in 0..40 {
+    simulation.take_step(simulation.random_trouble(edit rng))
+    simulation.take_step(:autoplay(Ticks(rng.below(15))))
+    round = simulation.current_round()
+    expect full_deck().all(card => round.places(card).size == 1)
+  }
+
+  simulation.take_step(:mend)
+  for person in 0..names.size { simulation.take_step(:come_back(person)) }
+  simulation.take_step(:autoplay(500))
+  simulation.summarize()
+  simulation
+}
+
+fn cards_in(text: Str) -> List<Card> {
+  text.words().filter_map(word => parse_card(word.trim_chars(ascii_set(".,;"))))
+}
+
+// Reads from a transcript each card that's announced as dealt to this person.
+fn cards_dealt(text: Str, name: Str) -> List<Card> {
+  text.lines()
+    .filter(line => line.contains("[{name}] You draw") or line.contains("[{name}] You're dealt"))
+    .flat_map(line => cards_in(line.cut_text("and hold").0))
+}
+
+test "after any trouble, the round is played out and no card is dealt twice" (seed: u64) {
+  set_time_limit(120s)
+  simulation = stormy_night(seed, viewer: none)
+  round = simulation.current_round()
+  expect round.table.is_over()
+  expect round.devices.all(device => device.news.table == round.table)
+
+  var seen = List<Card>()
+  for person, name in names {
+    dealt = cards_dealt(simulation.transcript.text, name)
+    seen.extend(dealt)
+
+    // A newcomer who is seated just before the end may not have been dealt in.
+    turns = round.table.turns_taken(person)
+    if turns > 0 { expect dealt.size == 4 + turns } else { expect dealt.size is 0 | 4 }
+  }
+
+  expect Set.of(seen).size == seen.size
+}
+
+test "a player sees only their own cards and the discards" (seed: u64) {
+  set_time_limit(120s)
+  viewer: DeviceId = each(0, 2)
+  simulation = stormy_night(seed, viewer)
+  round = simulation.current_round()
+  if round.devices[viewer].role is :player(_) | :idle {
+    for card in cards_in(simulation.transcript.text) {
+      expect round.places(card) == [:discards] or round.places(card) == [:hand(viewer)]
+    }
+  }
+}
+
+test "messages are freed once they've been delivered" {
+  var simulation = Simulation(Script { names }, viewer: none)
+  simulation.take_step(:noise(50))
+  simulation.take_step(:deal(3, [0, 1]))
+  simulation.take_step(:wait(1000))
+  simulation.take_step(:mend)
+  simulation.take_step(:wait(100))
+  expect simulation.current_round().mail.size <= 1
+}
