@@ -198,3 +198,16 @@ test "a successor waits for a newcomer whom it first hears of from a record" {
   _ = successor.hear(newcomer.hear(call))
   expect successor.role is :dealing(stock) and stock.pile.size == 52 - 5 - 4
 }
+
+test "a record from a successor's earlier takeover isn't trusted in its next" {
+  var successor = new_device(eve), rival = new_device(flo), player = new_device(ann)
+  call = raise_alarm(edit player, edit successor)
+  stale = player.hear(call)
+  _ = rival.hear(call)
+  _ = successor.hear(raise_alarm(edit player, edit rival))
+  expect successor.role is :retired
+
+  _ = raise_alarm(edit player, edit successor)
+  _ = successor.hear(stale)
+  expect successor.role is :collecting(records) and records.heard.is_empty()
+}
