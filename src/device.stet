@@ -6,6 +6,7 @@ import ./game { DeviceId, Table, is_winning, weakest_card }
 import ./messages { Body, Message, News, Term }
 import ./notices { Refusal, Screen, standing }
 import ./player { Player }
+import ./steps { adds_record, is_step, is_truthful }
 import ./stock { Holders, Stock }
 
 // A device repeats itself once in this many ticks. That's longer than a request and its reply take.
@@ -61,6 +62,8 @@ fn Device.is_seated(self) -> Bool { @news.table.seats.has(@id) }
 
 // Lets one tick pass.
 pub fn Device.tick(edit self, edit screen: Screen) -> Message? {
+  claim is_step(old self, none, self) and is_truthful(self, result)
+
   is_due = @age % beat_ticks == 0
   @age += 1
   @silence += 1
@@ -81,6 +84,9 @@ pub fn Device.tick(edit self, edit screen: Screen) -> Message? {
 // Asks for a seat, which the next player to discard will give. From now on this device won't take
 // over, since it may have been seated without knowing it.
 pub fn Device.join(edit self, edit screen: Screen) -> Message {
+  claim if succeeds { is_step(old self, none, self) and is_truthful(self, result) }
+  claim if fails { identical(self, old self) }
+
   match @role {
     :idle => {}
     :player(_) => fail Refusal.already_playing
@@ -97,6 +103,9 @@ pub fn Device.join(edit self, edit screen: Screen) -> Message {
 
 // Asks the dealer for this turn's card.
 pub fn Device.draw(edit self, edit screen: Screen) -> Message {
+  claim if succeeds { is_step(old self, none, self) and is_truthful(self, result) }
+  claim if fails { identical(self, old self) }
+
   if @draw_refusal() is some(refusal) { fail refusal }
 
   :player(player) = edit @role else panic("only a player may draw")
@@ -108,6 +117,9 @@ pub fn Device.draw(edit self, edit screen: Screen) -> Message {
 
 // Ends the turn with the chosen card, or else the suggested one. This doesn't need the dealer.
 pub fn Device.discard(edit self, choice: Card?, edit screen: Screen) -> Message {
+  claim if succeeds { is_step(old self, none, self) and is_truthful(self, result) }
+  claim if fails { identical(self, old self) }
+
   if @discard_refusal() is some(refusal) { fail refusal }
 
   :player(player) = @role else panic("only a player may discard")
@@ -147,6 +159,7 @@ fn Device.turn_refusal(self) -> Refusal? {
 // Handles a message, and returns the reply.
 pub fn Device.receive(edit self, message: Message, edit screen: Screen) -> Message? {
   require message.is_for(@id)
+  claim is_step(old self, message, self) and is_truthful(self, result)
 
   @learn(message.news, edit screen)
   is_current = message.news.term == @news.term
@@ -228,6 +241,7 @@ fn Device.deal(edit self, to: DeviceId, total: Int, edit screen: Screen) -> Mess
 }
 
 fn Device.take_cards(edit self, cards: [Card], edit screen: Screen) {
+  if not @is_seated() { return }
   :player(player) = edit @role else return
   arrived = cards.filter(card => not player.received.has(card))
   player.received.extend(cards)
@@ -267,6 +281,21 @@ fn Device.collect(
   wanted: Int,
   edit screen: Screen,
 ) -> Message? {
+  claim @id == old @id and @news.term == old @news.term and @news.table == old @news.table
+  claim is_truthful(self, result)
+  claim if old @role is :collecting(before) and not before.heard.has(player) {
+    match @role {
+      :collecting(records) => @news == old @news
+        and records.heard == before.heard + [player]
+        and adds_record(before.holders, player, cards, records.holders)
+      :dealing(stock) => adds_record(before.holders, player, cards, stock.holders)
+        and every seat in @news.table.seats { seat == player or before.heard.has(seat) }
+      else => false
+    }
+  } else {
+    identical(self, old self)
+  }
+
   :collecting(records) = edit @role else return none
   if records.heard.has(player) { return none }
 

@@ -47,6 +47,8 @@ pub fn Table.turns_taken(self, player: DeviceId) -> Int {
 // learns of everyone who may hold cards, even if the old dealer told nobody.
 pub fn Table.play(edit self, card: Card, has_won: Bool, newcomers: [DeviceId] = []) {
   claim @plays == old @plays + [Play { player: old @turn, card }]
+  claim every seat in old @seats { @seats.has(seat) }
+  claim every seat in @seats { (old @seats).has(seat) or newcomers.has(seat) }
 
   @plays.push(Play { player: @turn, card })
   if has_won { @winner = @turn }

@@ -29,7 +29,10 @@ pub fn Stock.dealt_to(self, player: DeviceId) -> List<Card> {
 // total, and not for one more, makes a repeated request harmless.
 pub fn Stock.deal_up_to(edit self, player: DeviceId, total: Int) -> List<Card> {
   // A card is never taken back, or dealt to a second player.
-  claim every card, holder in old @holders { @holders.get(card) == holder }
+  claim every card: Card {
+    @holders.get(card) == (old @holders).get(card)
+      or (not (old @holders).has(card) and @holders.get(card) == player)
+  }
 
   var dealt = List<Card>()
   for _ in @dealt_to(player).size..total {
