@@ -6,7 +6,7 @@ import ./game { DeviceId, Table, is_winning, weakest_card }
 import ./messages { Body, Message, News, Term }
 import ./notices { Refusal, Screen, standing }
 import ./player { Player }
-import ./steps { adds_record, is_step, is_truthful }
+import ./steps { adds_record, is_fresh, is_step, is_truthful }
 import ./stock { Holders, Stock }
 
 // A device repeats itself once in this many ticks. That's longer than a request and its reply take.
@@ -44,6 +44,8 @@ pub type Device {
 
 // The people at the table agree in person on who deals and who plays, so all begin with that news.
 pub fn Device.new(id: DeviceId, news: News, seed: u64) -> Device {
+  claim result.id == id and is_fresh(result, news)
+
   var rng = random.new(seed)
   role: Role = if id == news.term.dealer {
     :dealing(Stock.shuffled(Map(), edit rng))

@@ -56,7 +56,7 @@ test "the rules hold in any order of steps" (seed: Int) {
     if step % 50 == 0 { expect full_deck().all(card => round.places(card).size == 1) }
     for device in round.devices {
       plays = device.news.table.plays
-      expect plays == round.table.plays[..plays.size]
+      expect plays == round.overview.table.plays[..plays.size]
     }
   }
 }

@@ -25,7 +25,7 @@ fn Simulation.random_trouble(self, edit rng: random.Rng) -> Step {
   person = rng.below(names.size)
   joiner = joiners[rng.below(joiners.size)]
   match rng.below(10) {
-    0 | 1 => :leave(@current_round().term.dealer)
+    0 | 1 => :leave(@current_round().overview.term.dealer)
     2 => :leave(person)
     3 | 4 | 5 => :come_back(rng.choice(@away.keys()) else person)
     6 => :fault(random_fault(edit rng))
@@ -68,8 +68,8 @@ test "after any trouble, the round is played out and no card is dealt twice" (se
   set_time_limit(120s)
   simulation = stormy_night(seed, viewer: none)
   round = simulation.current_round()
-  expect round.table.is_over()
-  expect round.devices.all(device => device.news.table == round.table)
+  expect round.overview.table.is_over()
+  expect round.devices.all(device => device.news.table == round.overview.table)
 
   var seen = List<Card>()
   for person, name in names {
@@ -77,7 +77,7 @@ test "after any trouble, the round is played out and no card is dealt twice" (se
     seen.extend(dealt)
 
     // A newcomer who is seated just before the end may not have been dealt in.
-    turns = round.table.turns_taken(person)
+    turns = round.overview.table.turns_taken(person)
     if turns > 0 { expect dealt.size == 4 + turns } else { expect dealt.size is 0 | 4 }
   }
 

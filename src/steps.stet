@@ -25,6 +25,18 @@ pub spec fn knows_newcomer(device: Device, newcomer: DeviceId) -> Bool {
   device.role is :player(player) and player.newcomers.has(newcomer)
 }
 
+// How a device begins a round.
+pub spec fn is_fresh(device: Device, news: News) -> Bool {
+  device.news == news
+    and if device.id == news.term.dealer {
+      device.role is :dealing(stock) and stock.holders.size == 0
+    } else if news.table.seats.has(device.id) {
+      device.role is :player(player) and player.received.size == 0 and player.newcomers.size == 0
+    } else {
+      device.role is :idle
+    }
+}
+
 // What a device knows once it has read the news in a message.
 pub spec fn learned(own: News, heard: Message?) -> News {
   message = heard else return own
@@ -143,6 +155,7 @@ pub spec fn collects(
 // A successor begins to deal only with a record from every seat that it knows of.
 pub spec fn resumes(before: Device, heard: Message?, after: Device, holders: Holders) -> Bool {
   before.role is :collecting(_)
+    and learned(before.news, heard).term == before.news.term
     and after.news.term == before.news.term
     and after.news.table == learned(before.news, heard).table
     and (every seat in after.news.table.seats { has_heard(before, heard, seat) })

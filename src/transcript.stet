@@ -100,8 +100,8 @@ pub fn Transcript.add_summary(edit self, tick: Int, round: Round, away: Set<Devi
     presence = if away.has(device.id) { " (away)" } else { "" }
     @add("  {@names[device.id]}{presence} {@private_view(device)}")
     @add("    {@public_view(device.news)}")
-    if @viewer is none and round.term.is_after(device.news.term) {
-      @add("    (Out of date: {@names[round.term.dealer]} has taken over since.)")
+    if @viewer is none and round.overview.term.is_after(device.news.term) {
+      @add("    (Out of date: {@names[round.overview.term.dealer]} has taken over since.)")
     }
   }
 }

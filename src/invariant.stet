@@ -1,0 +1,151 @@
+// What's true of a round after every step, whatever the network does.
+//
+// The argument, in short: call the latest term in which play began the ruling term. Every seated
+// player had answered its dealer before that, so none takes cards from an earlier one. A player who
+// has heard of a later term is paused, so their hand record stays exact until that term rules.
+import ./cards { Card }
+import ./device { Device, Records }
+import ./game { DeviceId, Table }
+import ./messages { Message, News, Term }
+import ./round { Overview }
+import ./steps { has_received, is_host, is_later, is_player, knows_newcomer }
+
+pub spec fn is_sound(devices: [Device], overview: Overview) -> Bool {
+  is_sound_overview(devices, overview) and every id, device in devices {
+    device.id == id and is_sound_device(devices, overview, device)
+  }
+}
+
+pub spec fn is_sound_overview(devices: [Device], overview: Overview) -> Bool {
+  plays = overview.table.plays
+  is_begun(devices, overview.term)
+    and (every seat in overview.table.seats { is_player_at(devices, seat) })
+    and (every card: Card {
+      if overview.stock.holders.get(card) is some(holder) { is_player_at(devices, holder) }
+    })
+    and (every at, play in plays {
+      play.player < devices.size
+        and at < devices[play.player].news.table.plays.size
+        and has_received(devices[play.player], play.card)
+    })
+    and every at in 0..plays.size {
+      every earlier in 0..at { plays[earlier].card != plays[at].card }
+    }
+}
+
+pub spec fn is_player_at(devices: [Device], id: DeviceId) -> Bool {
+  id < devices.size and is_player(devices[id])
+}
+
+// Whether this device has heard of the term, or of a later one.
+pub spec fn has_reached(devices: [Device], id: DeviceId, term: Term) -> Bool {
+  id < devices.size and not is_later(term, devices[id].news.term)
+}
+
+// Only a term's dealer can begin it.
+pub spec fn is_begun(devices: [Device], term: Term) -> Bool {
+  has_reached(devices, term.dealer, term) and is_host(devices[term.dealer])
+}
+
+// Whether a table is the same as a later one, or is how that one once stood.
+pub spec fn leads_to(table: Table, later: Table) -> Bool {
+  table.plays.size <= later.plays.size
+    and (every at, play in table.plays { later.plays[at] == play })
+    and (every seat in table.seats { later.seats.has(seat) })
+    and if table.plays.size == later.plays.size {
+      table == later
+    } else {
+      later.plays[table.plays.size].player == table.turn
+    }
+}
+
+pub spec fn is_sound_news(devices: [Device], overview: Overview, news: News) -> Bool {
+  is_begun(devices, news.term)
+    and (news.is_paused or not is_later(news.term, overview.term))
+    and leads_to(news.table, overview.table)
+    // News from before the ruling term seats only players who have since heard of that term.
+    and if is_later(overview.term, news.term) {
+      every seat in news.table.seats { has_reached(devices, seat, overview.term) }
+    }
+}
+
+pub spec fn is_sound_device(devices: [Device], overview: Overview, device: Device) -> Bool {
+  term = device.news.term
+  is_sound_news(devices, overview, device.news) and match device.role {
+    :idle | :retired => true
+    :player(_) => is_sound_player(devices, overview, device)
+    :collecting(records) => term.dealer == device.id
+      and term != overview.term
+      and is_sound_records(devices, overview, device.news, records)
+    :dealing(stock) => term.dealer == device.id
+      and not is_later(term, overview.term)
+      and if term == overview.term {
+        every card: Card { stock.holders.get(card) == overview.stock.holders.get(card) }
+      }
+  }
+}
+
+pub spec fn is_sound_player(devices: [Device], overview: Overview, device: Device) -> Bool {
+  (every card: Card {
+    if has_received(device, card) {
+      overview.stock.holders.get(card) == device.id and overview.table.seats.has(device.id)
+    }
+  })
+    and every newcomer: DeviceId {
+      if knows_newcomer(device, newcomer) { is_player_at(devices, newcomer) }
+    }
+}
+
+// The player has answered this term's call. Until the term rules, they make no play beyond the
+// news.
+pub spec fn has_answered(
+  devices: [Device],
+  overview: Overview,
+  news: News,
+  player: DeviceId,
+) -> Bool {
+  has_reached(devices, player, news.term)
+    and if is_later(news.term, overview.term) {
+      every at, play in overview.table.plays { at < news.table.plays.size or play.player != player }
+    }
+}
+
+pub spec fn is_sound_records(
+  devices: [Device],
+  overview: Overview,
+  news: News,
+  records: Records,
+) -> Bool {
+  (every player in records.heard { has_answered(devices, overview, news, player) })
+    and (every card: Card {
+      if records.holders.get(card) is some(holder) {
+        holder < devices.size and has_received(devices[holder], card)
+      }
+    })
+    and if is_later(news.term, overview.term) {
+      every player in records.heard {
+        every card: Card {
+          if has_received(devices[player], card) { records.holders.has(card) }
+        }
+      }
+    }
+}
+
+pub spec fn is_sound_message(devices: [Device], overview: Overview, message: Message) -> Bool {
+  term = message.news.term
+  is_sound_news(devices, overview, message.news) and match message.body {
+    :beat | :play | :alarm | :call => true
+    :draw(_) | :join => is_player_at(devices, message.from)
+    :hand(cards, _) => has_answered(devices, overview, message.news, message.from)
+      and (every card in cards { has_received(devices[message.from], card) })
+      and if is_later(term, overview.term) {
+        every card: Card {
+          if has_received(devices[message.from], card) { cards.has(card) }
+        }
+      }
+    :cards(to, cards) => not is_later(term, overview.term)
+      and if term == overview.term {
+        every card in cards { overview.stock.holders.get(card) == to }
+      }
+  }
+}
