@@ -7,7 +7,7 @@ import ./game { DeviceId, Table }
 import ./invariant { is_sound, is_sound_message }
 import ./messages { Message, News, Term }
 import ./notices { Screen }
-import ./preservation { State, message_stays_sound, move_is_sound, observes, sent_is_sound }
+import ./preservation { State, grows, message_stays_sound, move_is_sound, observes, sent_is_sound }
 import ./steps { is_fresh }
 import ./stock { Stock }
 
@@ -66,6 +66,11 @@ pub fn Round.new(
 
 // Has one device take one step, and returns the message that it sent.
 pub fn Round.act(edit self, id: DeviceId, action: Action, edit screen: Screen) -> MessageId? {
+  // A player never becomes a host, nor a host a player, and no card or play is taken back.
+  claim @devices.size == (old @devices).size
+  claim every at, device in old @devices { grows(device, @devices[at]) }
+  claim (old @overview.table.plays).is_prefix_of(@overview.table.plays)
+
   spec now = State { devices: @devices, overview: @overview }
   spec heard: Message? = if action is :receive(message) { @mail.get(message) } else { none }
 
@@ -98,22 +103,57 @@ pub fn Round.forget(edit self, message: MessageId) { @mail.swap_remove(message) 
 
 // Looks for the card in the dealer's pile, on each player's device and among the discards.
 pub fn Round.places(self, card: Card) -> List<Place> {
-  var places = List<Place>()
-  for each_card in @overview.stock.pile {
-    if each_card == card { places.push(:pile) }
-  }
+  // Every card is in exactly one place.
+  claim result.size == 1
 
-  for play in @overview.table.plays {
-    if play.card == card { places.push(:discards) }
-  }
+  proof has_one_place(self, card)
+  stock = @overview.stock
+  in_pile = stock.pile.filter(other => other == card).map(_ => Place.pile)
+  discarded = @overview.table.plays.filter(play => play.card == card).map(_ => Place.discards)
+  held = @devices.filter(device => holds(device, card)).map(device => Place.hand(device.id))
+  owed = @devices
+    .filter(device => is_owed(device, card, stock))
+    .map(device => Place.unsettled(device.id))
+  in_pile + discarded + held + owed
+}
 
-  for device in @devices {
-    :player(player) = device.role else continue
-    if player.hand(device.news.table).has(card) { places.push(:hand(device.id)) }
-    if @overview.stock.holders.get(card) == device.id and not player.received.has(card) {
-      places.push(:unsettled(device.id))
+fn holds(device: Device, card: Card) -> Bool {
+  device.role is :player(player)
+    and player.received.has(card)
+    and not device.news.table.is_discarded(card)
+}
+
+// The dealer has dealt the card to this player, and it hasn't arrived.
+fn is_owed(device: Device, card: Card, stock: Stock) -> Bool {
+  device.role is :player(player)
+    and stock.holders.get(card) == device.id
+    and not player.received.has(card)
+}
+
+proof fn has_one_place(round: Round, card: Card) {
+  claim round.overview.stock.pile.count(other => other == card)
+      + round.overview.table.plays.count(play => play.card == card)
+      + round.devices.count(device => holds(device, card))
+      + round.devices.count(device => is_owed(device, card, round.overview.stock))
+    == 1
+
+  stock = round.overview.stock
+  plays = round.overview.table.plays
+  prove stock.pile.count(other => other == card) == stock.pile.count_of(card)
+  if stock.holders.get(card) is some(holder) {
+    counts_only(round.devices, holder, device => holds(device, card))
+    counts_only(round.devices, holder, device => is_owed(device, card, stock))
+    if plays.find_where(play => play.card == card) is some(at) {
+      counts_only(plays, at, play => play.card == card)
+      prove plays[at].player == holder
+      prove round.devices[holder].news.table.plays[at] == plays[at]
     }
   }
+}
 
-  places
+proof fn counts_only<T: Exact>(items: [T], at: Int, passes: fn(T) -> Bool) {
+  require 0 <= at < items.size, every other, item in items { other == at or not passes(item) }
+  claim items.count(passes) == Int(passes(items[at]))
+
+  count_differs_at(items, at, passes, _ => false)
 }

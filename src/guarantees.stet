@@ -1,0 +1,34 @@
+// What the people at the table can count on at any moment of any round. These follow from the
+// invariant, and are stated apart from it so that a change to the protocol can't weaken them.
+import ./cards { Card }
+import ./round { Round }
+import ./steps { has_received, is_host }
+
+// A device keeps a record of every card that it has ever shown its player as theirs.
+pub proof fn a_seen_card_is_never_dealt_again(round: Round, card: Card, first: Int, second: Int) {
+  require 0 <= first < round.devices.size, has_received(round.devices[first], card)
+  require 0 <= second < round.devices.size, second != first
+
+  claim not has_received(round.devices[second], card)
+  claim round.overview.stock.pile.count_of(card) == 0
+}
+
+pub proof fn hands_are_sent_only_to_dealers(round: Round) {
+  claim every _, message in round.mail {
+    every device in round.devices {
+      if message.is_for(device.id) and message.body is :hand(_, _) { is_host(device) }
+    }
+  }
+}
+
+pub proof fn everyone_sees_the_same_plays(round: Round) {
+  claim every device in round.devices {
+    device.news.table.plays.is_prefix_of(round.overview.table.plays)
+  }
+}
+
+pub proof fn players_discard_only_their_own_cards(round: Round) {
+  claim every play in round.overview.table.plays {
+    has_received(round.devices[play.player], play.card)
+  }
+}
