@@ -8,7 +8,7 @@ import ./invariant { is_sound, is_sound_message }
 import ./messages { Message, News, Term }
 import ./notices { Screen }
 import ./preservation { State, grows, message_stays_sound, move_is_sound, observes, sent_is_sound }
-import ./steps { is_fresh }
+import ./steps { is_discreet, is_fresh }
 import ./stock { Stock }
 
 pub type MessageId = Size
@@ -70,6 +70,9 @@ pub fn Round.act(edit self, id: DeviceId, action: Action, edit screen: Screen) -
   claim @devices.size == (old @devices).size
   claim every at, device in old @devices { grows(device, @devices[at]) }
   claim (old @overview.table.plays).is_prefix_of(@overview.table.plays)
+
+  // A player is shown no card of anyone else's hand.
+  claim if id < @devices.size { is_discreet(@devices[id], old screen, screen) }
 
   spec now = State { devices: @devices, overview: @overview }
   spec heard: Message? = if action is :receive(message) { @mail.get(message) } else { none }
