@@ -12,11 +12,7 @@ pub fn full_deck() -> List<Card> {
   claim every card: Card { result.count_of(card) == 1 }
 
   var deck = List<Card>()
-  for card in 0..deck_size {
-    invariant every other: Card { deck.count_of(other) == Int(other < card) }
-
-    deck.push(card)
-  }
+  for card in 0..deck_size { deck.push(card) }
 
   deck
 }

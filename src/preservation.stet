@@ -88,17 +88,9 @@ proof fn news_stays_sound(now: State, next: State, news: News) {
   claim is_sound_news(next.devices, next.overview, news)
 }
 
-proof fn answer_stands(now: State, next: State, news: News, player: DeviceId) {
-  require advances(now, next), has_answered(now.devices, now.overview, news, player)
-  claim has_answered(next.devices, next.overview, news, player)
-}
-
 pub proof fn message_stays_sound(now: State, next: State, message: Message) {
   require advances(now, next), is_sound_message(now.devices, now.overview, message)
   claim is_sound_message(next.devices, next.overview, message)
-
-  news_stays_sound(now, next, message.news)
-  if message.body is :hand(_, _) { answer_stands(now, next, message.news, message.from) }
 }
 
 pub proof fn sent_is_sound(state: State, id: DeviceId, message: Message) {
@@ -159,12 +151,10 @@ proof fn move_advances(now: State, id: DeviceId, heard: Message?, next: State) {
   claim advances(now, next)
 
   before = now.devices[id]
-  after = next.devices[id]
   learned_is_sound(now, id, heard, next)
   prove is_sound_device(now.devices, now.overview, before)
   if before.news.table.turn == id { turn_is_current(now, id) }
   if next.overview.term != now.overview.term { records_are_complete(now, id, heard, next) }
-  prove grows(before, after)
 }
 
 proof fn overview_stays_sound(now: State, id: DeviceId, heard: Message?, next: State) {
@@ -190,8 +180,6 @@ proof fn bystander_stays_sound(
   claim is_sound_device(next.devices, next.overview, now.devices[other])
 
   device = now.devices[other]
-  prove is_sound_device(now.devices, now.overview, device)
-  prove is_sound_device(now.devices, now.overview, now.devices[id])
   news_stays_sound(now, next, device.news)
   if next.overview.term != now.overview.term { records_are_complete(now, id, heard, next) }
   if device.role is :collecting(records) { records_stay_sound(now, next, device.news, records) }
@@ -200,22 +188,6 @@ proof fn bystander_stays_sound(
 proof fn actors_news_is_sound(now: State, id: DeviceId, heard: Message?, next: State) {
   require is_move(now, id, heard, next), advances(now, next)
   claim is_sound_news(next.devices, next.overview, next.devices[id].news)
-
-  before = now.devices[id]
-  after = next.devices[id]
-  learned_is_sound(now, id, heard, next)
-  news_stays_sound(now, next, learned(before.news, heard))
-  prove is_sound_device(now.devices, now.overview, before)
-  if discards(before, after) {
-    turn_is_current(now, id)
-    prove has_reached(now.devices, id, now.overview.term)
-    prove next.overview.table == after.news.table
-    prove is_sound_news(next.devices, next.overview, after.news)
-  } else {
-    prove after.news.table == learned(before.news, heard).table
-    prove not is_later(learned(before.news, heard).term, after.news.term)
-    prove is_sound_news(next.devices, next.overview, after.news)
-  }
 }
 
 // The records stay true as a successor adds one, or learns of more plays.
@@ -236,12 +208,6 @@ proof fn collecting_is_sound(
 proof fn records_stay_sound(now: State, next: State, news: News, records: Records) {
   require advances(now, next), is_sound_records(now.devices, now.overview, news, records)
   claim is_sound_records(next.devices, next.overview, news, records)
-
-  prove every player in records.heard {
-    has_answered(next.devices, next.overview, news, player)
-  } by {
-    answer_stands(now, next, news, player)
-  }
 }
 
 proof fn actor_stays_sound(now: State, id: DeviceId, heard: Message?, next: State) {
