@@ -4,31 +4,37 @@ import ./messages { Kind }
 import ./network { Effect, Fault, Percent }
 import ./script { Step }
 
-const names: List<Text> = ["Ann", "Bo", "Cy", "Dee", "Eve", "Flo"]
+const everyone: List<Text> = [
+  "Ann", "Bo", "Cy", "Dee", "Eve", "Flo", "Gus", "Hal", "Ida", "Jo", "Kit", "Lou", "Max", "Ned",
+]
+
+// Everyone after Flo begins as a player. With all fourteen, the pile usually runs out, and there
+// may be no room for a newcomer.
+type People = Int where 6 <= it <= 14
 
 // Cy and Flo may join. Dee and Eve never do, so some device can always deal.
 const joiners: List<DeviceId> = [2, 5]
 
 fn Simulation.take_step(edit self, take step: Step) { @follow(Line { text: "", step }) }
 
-fn random_fault(edit rng: random.Rng) -> Fault {
+fn random_fault(people: Int, edit rng: random.Rng) -> Fault {
   ticks = Ticks(rng.below(60))
   Fault {
     effect: rng.choice([Effect.lose, :hold, :delay(ticks), :repeat(ticks)]) else :lose,
     kind: if rng.chance(0.6) { rng.choice(Kind.all) } else { none },
-    from: if rng.chance(0.5) { rng.below(names.size) } else { none },
-    to: if rng.chance(0.5) { rng.below(names.size) } else { none },
+    from: if rng.chance(0.5) { rng.below(people) } else { none },
+    to: if rng.chance(0.5) { rng.below(people) } else { none },
   }
 }
 
 fn Simulation.random_trouble(self, edit rng: random.Rng) -> Step {
-  person = rng.below(names.size)
+  person = rng.below(@people)
   joiner = joiners[rng.below(joiners.size)]
   match rng.below(10) {
     0 | 1 => :leave(@current_round().overview.term.dealer)
     2 => :leave(person)
     3 | 4 | 5 => :come_back(rng.choice(@away.keys()) else person)
-    6 => :fault(random_fault(edit rng))
+    6 => :fault(random_fault(@people, edit rng))
     7 => :noise(Percent(rng.below(70)))
     8 if not @away.has(joiner) => :move(joiner, :join)
     else => :mend
@@ -36,9 +42,12 @@ fn Simulation.random_trouble(self, edit rng: random.Rng) -> Step {
 }
 
 // Plays a round through every kind of trouble, and then lets it finish in peace.
-fn stormy_night(seed: u64, viewer: DeviceId?) -> Simulation {
+fn stormy_night(seed: u64, people: People, viewer: DeviceId?) -> Simulation {
+  names = copy everyone[..people]
   var simulation = Simulation(Script { names, seed }, viewer), rng = random.new(seed)
-  simulation.take_step(:deal(3, [0, 1]))
+  var players: List<DeviceId> = [0, 1]
+  for person in 6..people { players.push(person) }
+  simulation.take_step(:deal(3, players))
   for _ in 0..40 {
     simulation.take_step(simulation.random_trouble(edit rng))
     simulation.take_step(:autoplay(Ticks(rng.below(15))))
@@ -64,15 +73,18 @@ fn cards_dealt(text: Str, name: Str) -> List<Card> {
     .flat_map(line => cards_in(line.cut_text("and hold").0))
 }
 
-test "after any trouble, the round is played out and no card is dealt twice" (seed: u64) {
+test "after any trouble, the round is played out and no card is dealt twice" (
+  seed: u64,
+  people: People,
+) {
   set_time_limit(120s)
-  simulation = stormy_night(seed, viewer: none)
+  simulation = stormy_night(seed, people, viewer: none)
   round = simulation.current_round()
   expect round.overview.table.is_over()
   expect round.devices.all(device => device.news.table == round.overview.table)
 
   var seen = List<Card>()
-  for person, name in names {
+  for person, name in everyone[..people] {
     dealt = cards_dealt(simulation.transcript.text, name)
     seen.extend(dealt)
 
@@ -84,10 +96,10 @@ test "after any trouble, the round is played out and no card is dealt twice" (se
   expect Set.of(seen).size == seen.size
 }
 
-test "a player sees only their own cards and the discards" (seed: u64) {
+test "a player sees only their own cards and the discards" (seed: u64, people: People) {
   set_time_limit(120s)
   viewer: DeviceId = each(0, 2)
-  simulation = stormy_night(seed, viewer)
+  simulation = stormy_night(seed, people, viewer)
   round = simulation.current_round()
   if round.devices[viewer].role is :player(_) | :idle {
     for card in cards_in(simulation.transcript.text) {
@@ -97,11 +109,30 @@ test "a player sees only their own cards and the discards" (seed: u64) {
 }
 
 test "messages are freed once they've been delivered" {
-  var simulation = Simulation(Script { names }, viewer: none)
+  var simulation = Simulation(Script { names: everyone }, viewer: none)
   simulation.take_step(:noise(50))
   simulation.take_step(:deal(3, [0, 1]))
   simulation.take_step(:wait(1000))
   simulation.take_step(:mend)
   simulation.take_step(:wait(100))
   expect simulation.current_round().mail.size <= 1
+}
+
+test "a successor deals the last card, and the round ends with no winner" {
+  text = """
+    people A B C D E F G H I J K L Dee Eve Flo
+    seed 2
+    Dee deals to A B C D E F G H I J K L
+    Flo joins
+    B draws
+    autoplay 9
+    Dee leaves
+    autoplay 100
+    """
+  seen = run(script.parse(text), viewer: none)
+  expect seen.contains("[Flo] Can't join: there aren't enough cards left for another hand.")
+  expect seen.contains("[B] Can't draw: it's someone else's turn.")
+  expect seen.contains("[Eve] Every hand is in. You shuffle the 1 card that nobody has had.")
+  expect seen.contains("The pile has run out, and nobody wins.")
+  expect seen.contains("52 cards: 0 undealt, 48 in hands, 4 discarded, 0 unsettled")
 }

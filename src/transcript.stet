@@ -83,7 +83,9 @@ fn Transcript.wording(self, notice: Notice) -> Text {
       "{@names[player]} holds {card_names(hand)}, and is owed {owed} that never arrived."
     }
     :waiting_for(players) => "You're waiting for {@list(players)}."
-    :reshuffled(undealt) => "Every hand is in. You shuffle the {undealt} cards that nobody has had."
+    :reshuffled(undealt) => {
+      "Every hand is in. You shuffle the {undealt.with_noun("card", "cards")} that nobody has had."
+    }
     :resumed(dealer) => "{@names[dealer]} is the dealer now. Play resumes."
     :retired => "You're no longer the dealer."
     :dropped_cards(from) => "Late cards from {@names[from]} are dropped unseen."

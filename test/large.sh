@@ -1,0 +1,20 @@
+#!/bin/sh
+# Runs a long winter through the built program: 60 people, and 200 rounds at a full table on a bad
+# network, in each of which the dealer walks away.
+set -eu
+
+players=$(seq -s ' ' -f 'P%g' 1 12)
+{
+  echo "people $(seq -s ' ' -f 'P%g' 1 60)"
+  echo 'noise 40'
+  for _ in $(seq 200); do
+    printf 'P13 deals to %s\nP13 leaves\nautoplay 5000\nP13 returns\n' "$players"
+  done
+  echo 'wait 100000'
+} > winter
+
+"$PROGRAM" winter > out
+test "$(grep -c '^Round ' out)" = 200
+
+# P1's view in each round's summary shows that the round was finished.
+test "$(grep -A1 '^  P1 plays' out | grep -c 'wins')" = 200
