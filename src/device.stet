@@ -228,7 +228,9 @@ fn show_changes(before: News, after: News, edit screen: Screen) {
     screen.push(if after.is_paused { :paused(dealer) } else { :resumed(dealer) })
   }
 
-  if (is_handover or plays.size > 0) and not after.is_paused { screen.push(standing(after.table)) }
+  if (is_handover or plays.size > 0) and not after.is_held_up() {
+    screen.push(standing(after.table))
+  }
 }
 
 // A player repeats whatever seems to have been lost. This is also how the first hand is asked for.

@@ -211,3 +211,16 @@ test "a record from a successor's earlier takeover isn't trusted in its next" {
   _ = successor.hear(stale)
   expect successor.role is :collecting(records) and records.heard.is_empty()
 }
+
+test "a successor who learns from a record that the round is over shows the winner" {
+  var dealer = new_device(dee), successor = new_device(eve), screen = Screen()
+  var first = new_device(ann), second = new_device(bo)
+  _ = first.hear(dealer.hear(first.draw(edit screen)))
+  _ = first.discard(none, edit screen)
+  expect first.news.table.winner == ann
+
+  record = first.hear(raise_alarm(edit second, edit successor)) else panic("a player answers")
+  screen.clear()
+  _ = successor.receive(record, edit screen)
+  expect successor.news.is_paused and screen.has(:won(ann))
+}

@@ -22,6 +22,9 @@ pub fn News.opening(dealer: DeviceId, players: [DeviceId]) -> News {
   News { term: Term { number: 1, dealer }, is_paused: false, table: Table.new(players) }
 }
 
+// A takeover may still be under way when the round turns out to be over.
+pub fn News.is_held_up(self) -> Bool { @is_paused and not @table.is_over() }
+
 // Keeps whichever is newer of each part.
 pub fn News.merged(self, other: News) -> News {
   is_later = other.term.is_after(@term) or (other.term == @term and not other.is_paused)

@@ -142,6 +142,6 @@ fn Transcript.private_view(self, device: Device) -> Text {
 fn Transcript.public_view(self, news: News) -> Text {
   discards = news.table.plays.map(play => card_name(play.card))
   pile = if discards.is_empty() { "No discards." } else { "Discards: {discards.join(" ")}." }
-  state: Notice = if news.is_paused { :paused(news.term.dealer) } else { standing(news.table) }
+  state: Notice = if news.is_held_up() { :paused(news.term.dealer) } else { standing(news.table) }
   "{pile} {@wording(state)}"
 }
