@@ -20,3 +20,21 @@
 5. Everyone sees the same plays in the same order, and no play is ever undone.
 6. Play resumes once the players and an idle device are present and can hear each other, and nobody
    gains or loses a draw by the takeover.
+
+## Other rules
+- A device counts as having dealt from the moment that it calls for the hands, even if it never gets
+  to deal. It may take over again in the same round, and may play in the next.
+- A newcomer is seated at the end of the table by the next discard of a player who heard them ask,
+  if a card would be left to draw after their hand. From asking, their device won't take over.
+- A player can't leave the game, only the room. Their turn waits for them.
+- A discard needs no dealer, so a player who has drawn can finish the turn while the dealer is gone.
+  Nobody can draw or discard between hearing of a takeover and its end.
+- Idle devices step in by their order in `people`, six ticks apart. With none present, or once the
+  round is over, nobody takes over.
+- A dealer whom the idle devices can still hear isn't replaced, even if a player can't reach it.
+- A dealer who has been replaced may go on dealing until it hears so. No player takes those cards.
+- A move that the rules refuse is shown on that person's screen, and the script goes on. Having
+  someone act while they're away is a mistake in the script.
+- A new round is agreed in person, so every device knows of it, even one that's away. The old
+  round's messages are dropped. Faults and absences carry over.
+- If several faults match a message, the latest applies. A fault affects only later messages.
