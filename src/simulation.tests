@@ -1,5 +1,5 @@
 // These tests run generated nights, and judge them by what people see.
-import ./cards { Card, full_deck, parse_card }
+import ./cards { Card, card_name, deck_size, full_deck, parse_card }
 import ./messages { Kind }
 import ./network { Effect, Fault, Percent }
 import ./script { Step }
@@ -41,25 +41,67 @@ fn Simulation.random_trouble(self, edit rng: random.Rng) -> Step {
   }
 }
 
-// Plays a round through every kind of trouble, and then lets it finish in peace.
-fn stormy_night(seed: u64, people: People, viewer: DeviceId?) -> Simulation {
-  names = copy everyone[..people]
-  var simulation = Simulation(Script { names, seed }, viewer), rng = random.new(seed)
+// Someone tries a move, often out of turn, and may name a card in their own or another's hand.
+fn Simulation.random_attempt(self, edit rng: random.Rng) -> Line {
+  person = rng.below(@people)
+  if @away.has(person) { return Line { text: "look", step: :look } }
+  if rng.chance(0.2) {
+    return Line { text: "{everyone[person]} draws", step: :move(person, :draw) }
+  }
+
+  device = @current_round().devices[person]
+  hand: List<Card> = if device.role is :player(player) {
+    player.hand(device.news.table)
+  } else {
+    []
+  }
+
+  card: Card = (if rng.chance(0.7) { rng.choice(hand) } else { none }) else rng.below(deck_size)
+  Line {
+    text: "{everyone[person]} discards {card_name(card)}",
+    step: :move(person, :discard(card)),
+  }
+}
+
+// A script that's run as it's written, so that each line can suit what has happened.
+type Night { script: Script, simulation: Simulation, rng: random.Rng }
+
+fn Night.new(seed: u64, people: People) -> Night {
+  script = Script { names: copy everyone[..people], seed }
+  var night = Night { script, simulation: Simulation(script, viewer: none), rng: random.new(seed) }
   var players: List<DeviceId> = [0, 1]
   for person in 6..people { players.push(person) }
-  simulation.take_step(:deal(3, players))
+  night.take_step(:deal(3, players))
+  night
+}
+
+fn Night.follow(edit self, take line: Line) {
+  @simulation.follow(line)
+  @script.lines.push(line)
+}
+
+fn Night.take_step(edit self, take step: Step) { @follow(Line { text: "", step }) }
+
+fn Night.make_trouble(edit self) {
+  @take_step(@simulation.random_trouble(edit @rng))
+  if @rng.chance(0.25) { @follow(@simulation.random_attempt(edit @rng)) }
+  @take_step(:autoplay(Ticks(@rng.below(15))))
+}
+
+// Plays a round through every kind of trouble, and then lets it finish in peace.
+fn stormy_night(seed: u64, people: People) -> Night {
+  var night = Night(seed, people)
   for _ in 0..40 {
-    simulation.take_step(simulation.random_trouble(edit rng))
-    simulation.take_step(:autoplay(Ticks(rng.below(15))))
-    round = simulation.current_round()
+    night.make_trouble()
+    round = night.simulation.current_round()
     expect full_deck().all(card => round.places(card).size == 1)
   }
 
-  simulation.take_step(:mend)
-  for person in 0..names.size { simulation.take_step(:come_back(person)) }
-  simulation.take_step(:autoplay(500))
-  simulation.summarize()
-  simulation
+  night.take_step(:mend)
+  for person in 0..people { night.take_step(:come_back(person)) }
+  night.take_step(:autoplay(500))
+  night.take_step(:look)
+  night
 }
 
 fn cards_in(text: Str) -> List<Card> {
@@ -78,7 +120,7 @@ test "after any trouble, the round is played out and no card is dealt twice" (
   people: People,
 ) {
   set_time_limit(120s)
-  simulation = stormy_night(seed, people, viewer: none)
+  simulation = stormy_night(seed, people).simulation
   round = simulation.current_round()
   expect round.overview.table.is_over()
   expect round.devices.all(device => device.news.table == round.overview.table)
@@ -96,16 +138,38 @@ test "after any trouble, the round is played out and no card is dealt twice" (
   expect Set.of(seen).size == seen.size
 }
 
-test "a player sees only their own cards and the discards" (seed: u64, people: People) {
-  set_time_limit(120s)
-  viewer: DeviceId = each(0, 2)
-  simulation = stormy_night(seed, people, viewer)
-  round = simulation.current_round()
+// Follows a line, and judges each card that it shows by where the card lies just then. The line
+// mustn't let time pass before a discard.
+fn Simulation.follow_discreetly(edit self, line: Line, viewer: DeviceId) {
+  start = @transcript.text.size
+  @follow(line)
+  round = @current_round()
   if round.devices[viewer].role is :player(_) | :idle {
-    for card in cards_in(simulation.transcript.text) {
+    for card in cards_in(@transcript.text[start..]) {
       expect round.places(card) == [:discards] or round.places(card) == [:hand(viewer)]
     }
   }
+}
+
+test "a player sees a card only once it's theirs or has been discarded" (
+  seed: u64,
+  people: People,
+) {
+  set_time_limit(120s)
+  viewer: DeviceId = each(0, 2)
+  night = stormy_night(seed, people)
+  var simulation = Simulation(night.script, viewer)
+  for line in night.script.lines {
+    if line.step is :autoplay(ticks) {
+      for _ in 0..ticks {
+        simulation.follow_discreetly(Line { ..line, step: :autoplay(1) }, viewer)
+      }
+    } else {
+      simulation.follow_discreetly(line, viewer)
+    }
+  }
+
+  expect simulation.current_round().overview.table.is_over()
 }
 
 test "messages are freed once they've been delivered" {
