@@ -43,3 +43,28 @@ test "a draw in flight is settled when the dealer walks away" with scenarios {
     expect seen.contains("You draw QD")
   })
 }
+
+test "a refused discard shows on its player's screen alone, and names no card" with scenarios {
+  with_tool(() => {
+    night = "people Ann Bo Dee\nDee deals to Ann Bo\nAnn discards 7D\n"
+    expect run_command("--as Ann", input: night).stdout == """
+      Round 1: Dee deals to Ann, Bo
+          3  [Ann] You're dealt 4D 7D 3H 10H.
+          3  [Ann] Can't discard: a turn begins with a draw.
+
+      At tick 6
+        Ann plays, and holds 4D 7D 3H 10H.
+          No discards. It's Ann's turn.
+
+      """
+    expect run_command("--as Bo", input: night).stdout == """
+      Round 1: Dee deals to Ann, Bo
+          3  [Bo] You're dealt 4C 7H 3S 8S.
+
+      At tick 6
+        Bo plays, and holds 4C 7H 3S 8S.
+          No discards. It's Ann's turn.
+
+      """
+  })
+}

@@ -172,6 +172,41 @@ test "a player sees a card only once it's theirs or has been discarded" (
   expect simulation.current_round().overview.table.is_over()
 }
 
+// Picks one person's lines out of the whole transcript: the headings, the lines with their name in
+// brackets, and their own part of each summary.
+fn lines_seen_by(whole: Str, name: Str) -> List<Text> {
+  var seen = List<Text>()
+  lines = whole.lines()
+  for index, line in lines {
+    if line.starts_with("Round ") or line.starts_with("At tick ") {
+      seen.push(line)
+    } else if line.starts_with("  {name} ") {
+      seen.push(line)
+      seen.push(lines[index + 1])
+    } else if line.cut('[') is (tick, some(rest)) and rest.cut(']') is (audience, some(words)) {
+      if audience.split_text(", ").has(name) { seen.push("{tick}[{name}]{words}") }
+    }
+  }
+
+  seen
+}
+
+test "a viewer gets all of their own lines, and no others" (seed: u64, people: People) {
+  set_time_limit(120s)
+  var night = stormy_night(seed, people)
+
+  // The roles change hands, and a round's summary is printed without a `look`.
+  night.take_step(:deal(0, [3, 4, 2]))
+  for _ in 0..5 { night.make_trouble() }
+
+  whole = run(night.script, viewer: none)
+  for viewer, name in everyone[..6] {
+    seen = run(night.script, viewer)
+    expect seen.lines().filter(line => line != "").join("\n")
+      == lines_seen_by(whole, name).join("\n")
+  }
+}
+
 test "messages are freed once they've been delivered" {
   var simulation = Simulation(Script { names: everyone }, viewer: none)
   simulation.take_step(:noise(50))
