@@ -1,5 +1,6 @@
 // These tests run generated nights, and judge them by what people see.
 import ./cards { Card, card_name, deck_size, full_deck, parse_card }
+import ./device { Role }
 import ./messages { Kind }
 import ./network { Effect, Fault, Percent }
 import ./script { Step }
@@ -115,19 +116,17 @@ fn cards_dealt(text: Str, name: Str) -> List<Card> {
     .flat_map(line => cards_in(line.cut_text("and hold").0))
 }
 
-test "after any trouble, the round is played out and no card is dealt twice" (
-  seed: u64,
-  people: People,
-) {
-  set_time_limit(120s)
-  simulation = stormy_night(seed, people).simulation
-  round = simulation.current_round()
+// Everyone but those who are gone knows how the round ended, and each turn had one new card.
+fn Simulation.expect_played_out(self, gone: [DeviceId]) {
+  round = @current_round()
   expect round.overview.table.is_over()
-  expect round.devices.all(device => device.news.table == round.overview.table)
+  expect round.devices.all(
+    device => gone.has(device.id) or device.news.table == round.overview.table
+  )
 
   var seen = List<Card>()
-  for person, name in everyone[..people] {
-    dealt = cards_dealt(simulation.transcript.text, name)
+  for person, name in everyone[..@people] {
+    dealt = cards_dealt(@transcript.text, name)
     seen.extend(dealt)
 
     // A newcomer who is seated just before the end may not have been dealt in.
@@ -136,6 +135,105 @@ test "after any trouble, the round is played out and no card is dealt twice" (
   }
 
   expect Set.of(seen).size == seen.size
+}
+
+test "after any trouble, the round is played out and no card is dealt twice" (
+  seed: u64,
+  people: People,
+) {
+  set_time_limit(120s)
+  stormy_night(seed, people).simulation.expect_played_out(gone: [])
+}
+
+fn Night.role(self, person: DeviceId) -> Role { @simulation.current_round().devices[person].role }
+
+// The person leaves the room, or else stays with a device that can neither send nor receive.
+fn Night.vanish(edit self, person: DeviceId) {
+  if @rng.chance(0.7) {
+    @take_step(:leave(person))
+  } else {
+    @take_step(:fault(Fault { effect: :lose, from: person }))
+    @take_step(:fault(Fault { effect: :lose, to: person }))
+  }
+}
+
+// Short enough that the round usually isn't over.
+type StormLength = Int where 0 <= it <= 15
+
+test "the round is played out though all but one of its dealers vanish for good" (
+  seed: u64,
+  people: People,
+  storm: StormLength,
+) {
+  set_time_limit(120s)
+  var night = Night(seed, people)
+  for _ in 0..storm { night.make_trouble() }
+
+  // Only the players, and one device that isn't playing, are sure to be there from now on.
+  ids = List.filled_by(people, id => DeviceId(id))
+  var others = ids.filter(id => night.role(id) is not :player(_))
+  others.swap_remove(night.rng.below(others.size))
+  night.take_step(:mend)
+  for id in ids {
+    if not others.has(id) { night.take_step(:come_back(id)) }
+  }
+
+  // Any of the others who deals or takes over soon vanishes, most often while collecting.
+  var gone = night.simulation.away.keys()
+  for _ in 0..200 {
+    for id in others {
+      is_in_charge = night.role(id) is :collecting(_) | :dealing(_)
+      if is_in_charge and not gone.has(id) and night.rng.chance(0.5) {
+        night.vanish(id)
+        gone.push(id)
+      }
+    }
+
+    night.take_step(:autoplay(1))
+  }
+
+  night.take_step(:autoplay(500))
+  night.simulation.expect_played_out(gone)
+}
+
+// Lets time pass until the device is collecting hands, and returns how long that took.
+fn Night.wait_for_takeover(edit self, person: DeviceId) -> Int {
+  for ticks in 0..100 {
+    if @role(person) is :collecting(_) { return ticks }
+    @take_step(:autoplay(1))
+  }
+
+  panic("{everyone[person]} never took over")
+}
+
+test "a successor who leaves for good while collecting is replaced in turn" {
+  (bo, cy, dee, eve) = (1, 2, 3, 4)
+  var night = Night(seed: 1, people: 6)
+
+  // Dee leaves at each moment of the first turns. Cy leaves with no hand record, or with just
+  // Ann's.
+  night.take_step(:autoplay(Ticks(each(0..8))))
+  night.take_step(:leave(dee))
+  night.take_step(
+    :fault(
+      each(
+        Fault { effect: :lose, kind: :call, to: bo },
+        Fault { effect: :hold, kind: :hand, from: bo },
+      )
+    )
+  )
+  expect night.wait_for_takeover(cy) <= 12 + 4
+  night.take_step(:autoplay(Ticks(each(0..4))))
+  expect night.role(cy) is :collecting(_)
+  night.take_step(:leave(cy))
+  night.take_step(:mend)
+
+  // Dee's place in line is kept, so Eve waits six ticks more than Cy did.
+  expect night.wait_for_takeover(eve) <= 12 + 6 + 4
+  night.take_step(:autoplay(2))
+  expect night.role(eve) is :dealing(_)
+  night.take_step(:autoplay(500))
+  night.simulation.expect_played_out(gone: [cy, dee])
 }
 
 // Follows a line, and judges each card that it shows by where the card lies just then. The line
