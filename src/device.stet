@@ -6,7 +6,7 @@ import ./game { DeviceId, Table, is_winning, weakest_card }
 import ./messages { Body, Message, News, Term }
 import ./notices { Refusal, Screen, standing }
 import ./player { Player }
-import ./steps { adds_record, is_discreet, is_fresh, is_step, is_truthful }
+import ./steps { adds_record, is_discreet, is_fresh, is_step, is_truthful, keeps_count }
 import ./stock { Holders, Stock }
 
 // A device repeats itself once in this many ticks. That's longer than a request and its reply take.
@@ -65,6 +65,7 @@ fn Device.is_seated(self) -> Bool { @news.table.seats.has(@id) }
 // Lets one tick pass.
 pub fn Device.tick(edit self, edit screen: Screen) -> Message? {
   claim is_step(old self, none, self) and is_truthful(self, result)
+  claim keeps_count(old self, none, self)
   claim is_discreet(self, old screen, screen)
 
   is_due = @age % beat_ticks == 0
@@ -89,6 +90,7 @@ pub fn Device.tick(edit self, edit screen: Screen) -> Message? {
 pub fn Device.join(edit self, edit screen: Screen) -> Message {
   claim if succeeds { is_step(old self, none, self) and is_truthful(self, result) }
   claim if fails { identical(self, old self) }
+  claim keeps_count(old self, none, self)
   claim is_discreet(self, old screen, screen)
 
   match @role {
@@ -109,6 +111,7 @@ pub fn Device.join(edit self, edit screen: Screen) -> Message {
 pub fn Device.draw(edit self, edit screen: Screen) -> Message {
   claim if succeeds { is_step(old self, none, self) and is_truthful(self, result) }
   claim if fails { identical(self, old self) }
+  claim keeps_count(old self, none, self)
   claim is_discreet(self, old screen, screen)
 
   if @draw_refusal() is some(refusal) { fail refusal }
@@ -124,6 +127,7 @@ pub fn Device.draw(edit self, edit screen: Screen) -> Message {
 pub fn Device.discard(edit self, choice: Card?, edit screen: Screen) -> Message {
   claim if succeeds { is_step(old self, none, self) and is_truthful(self, result) }
   claim if fails { identical(self, old self) }
+  claim keeps_count(old self, none, self)
   claim is_discreet(self, old screen, screen)
 
   if @discard_refusal() is some(refusal) { fail refusal }
@@ -166,6 +170,7 @@ fn Device.turn_refusal(self) -> Refusal? {
 pub fn Device.receive(edit self, message: Message, edit screen: Screen) -> Message? {
   require message.is_for(@id)
   claim is_step(old self, message, self) and is_truthful(self, result)
+  claim keeps_count(old self, message, self)
   claim is_discreet(self, old screen, screen)
 
   @learn(message.news, edit screen)

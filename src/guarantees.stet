@@ -1,6 +1,10 @@
 // What the people at the table can count on at any moment of any round. These follow from the
 // invariant, and are stated apart from it so that a change to the protocol can't weaken them.
 import ./cards { Card }
+import ./draws { hand_is_what_was_kept, takes_only_what_was_dealt }
+import ./game { DeviceId }
+import ./invariant { is_sound_device }
+import ./player { Player }
 import ./round { Round }
 import ./steps { has_received, is_host }
 
@@ -31,4 +35,20 @@ pub proof fn players_discard_only_their_own_cards(round: Round) {
   claim every play in round.overview.table.plays {
     has_received(round.devices[play.player], play.card)
   }
+}
+
+// Nobody gains a card, and nobody ends a turn without having drawn one.
+pub proof fn a_player_gets_one_card_a_turn(round: Round, id: DeviceId, player: Player) {
+  require id < round.devices.size, identical(round.devices[id].role, :player(player))
+
+  spec table = round.overview.table
+  spec turns = table.plays.count(play => play.player == id)
+  spec held = player.hand(round.devices[id].news.table).size
+  claim player.received.size == held + turns
+  claim held <= if table.turn == id { 5 } else { 4 }
+  claim turns == 0 or held >= 4
+
+  prove is_sound_device(round.devices, round.overview, round.devices[id])
+  takes_only_what_was_dealt(player.received, round.overview.stock.holders, id)
+  hand_is_what_was_kept(player, id, round.devices[id].news.table, table)
 }

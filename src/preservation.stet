@@ -105,7 +105,7 @@ proof fn learned_is_sound(now: State, id: DeviceId, heard: Message?, next: State
 }
 
 // A player whose turn it is has every play, since nobody else could have made the next one.
-proof fn turn_is_current(now: State, id: DeviceId) {
+pub proof fn turn_is_current(now: State, id: DeviceId) {
   require is_sound(now.devices, now.overview)
   require id < now.devices.size, now.devices[id].news.table.turn == id
   claim now.devices[id].news.table == now.overview.table

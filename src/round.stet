@@ -3,6 +3,7 @@
 import random
 import ./cards { Card }
 import ./device { Device }
+import ./draws { is_fair, is_fair_message, message_stays_fair, move_is_fair, sent_is_fair }
 import ./game { DeviceId, Table }
 import ./invariant { is_sound, is_sound_message }
 import ./messages { Message, News, Term }
@@ -42,6 +43,8 @@ pub type Round {
 }
   claim is_sound(@devices, @overview)
   claim every _, message in @mail { is_sound_message(@devices, @overview, message) }
+  claim is_fair(@devices, @overview)
+  claim every _, message in @mail { is_fair_message(@devices, @overview, message) }
 
 pub fn Round.new(
   people: Size,
@@ -94,8 +97,14 @@ pub fn Round.act(edit self, id: DeviceId, action: Action, edit screen: Screen) -
     message_stays_sound(now, next, message)
   }
 
+  proof move_is_fair(now, id, heard, next)
+  prove every _, message in @mail { is_fair_message(@devices, @overview, message) } by {
+    message_stays_fair(now, next, message)
+  }
+
   message = try sent
   proof sent_is_sound(next, id, message)
+  proof sent_is_fair(next, id, message)
   @mail[@next_message] = message
   @next_message += 1
   @next_message - 1

@@ -1,11 +1,11 @@
 // What one step of a device may do, leaving out timers and screens. Each of Device's methods is
 // proved to keep to this, and it's all that the proof about a whole round knows of them.
-import ./cards { Card }
+import ./cards { Card, deck_size }
 import ./device { Device, Records }
-import ./game { DeviceId }
+import ./game { DeviceId, Table, hand_size }
 import ./messages { Message, News, Term }
 import ./notices { Notice }
-import ./stock { Holders }
+import ./stock { Holders, share }
 
 pub spec fn is_later(a: Term, b: Term) -> Bool {
   a.number > b.number or (a.number == b.number and a.dealer > b.dealer)
@@ -32,7 +32,10 @@ pub spec fn is_fresh(device: Device, news: News) -> Bool {
     and if device.id == news.term.dealer {
       device.role is :dealing(stock) and stock.holders.size == 0
     } else if news.table.seats.has(device.id) {
-      device.role is :player(player) and player.received.size == 0 and player.newcomers.size == 0
+      device.role is :player(player)
+        and player.received.size == 0
+        and player.newcomers.size == 0
+        and player.wanted == hand_size
     } else {
       device.role is :idle
     }
@@ -177,12 +180,63 @@ pub spec fn deals_on(before: Device, heard: Message?, after: Device, holders: Ho
     }
 }
 
+pub spec fn turns_of(table: Table, player: Int) -> Int {
+  table.plays.count(play => play.player == player)
+}
+
+// Whether it's the player's turn, in a round that isn't over.
+pub spec fn is_to_play(table: Table, player: Int) -> Bool {
+  table.turn == player
+    and table.winner is none
+    and table.seats.size * hand_size + table.plays.size != deck_size
+}
+
+// How many cards the device has asked for, or would begin by asking for.
+pub spec fn wanted_by(device: Device) -> Int {
+  if device.role is :player(player) { player.wanted } else { hand_size }
+}
+
+pub spec fn received_by(device: Device) -> Int {
+  if device.role is :player(player) { player.received.size } else { 0 }
+}
+
+// A player asks for one more card in each turn, and ends the turn only once it has arrived. A
+// dealer deals no more than it's asked for.
+pub spec fn keeps_count(before: Device, heard: Message?, after: Device) -> Bool {
+  table = before.news.table
+  has_drawn = wanted_by(before) > hand_size + turns_of(table, before.id)
+  received_by(after) >= received_by(before)
+    and (wanted_by(after) == wanted_by(before)
+      or (wanted_by(after) == wanted_by(before) + 1
+        and is_to_play(table, before.id)
+        and not has_drawn))
+    and (if heard is none and after.news.table.plays.size > table.plays.size {
+      is_to_play(table, before.id) and has_drawn and received_by(before) >= wanted_by(before)
+    })
+    and if before.role is :dealing(earlier) and after.role is :dealing(stock) {
+      every player: DeviceId {
+        share(stock.holders, player) <= max(share(earlier.holders, player), asked_in(heard, player))
+      }
+    }
+}
+
+pub spec fn asked_in(heard: Message?, player: DeviceId) -> Int {
+  if heard is some(message) and message.from == player and message.body is :draw(total) {
+    total
+  } else {
+    0
+  }
+}
+
 // A message tells the truth about its sender, as it is after the step.
 pub spec fn is_truthful(sender: Device, sent: Message?) -> Bool {
   message = sent else return true
   message.from == sender.id and message.news == sender.news and match message.body {
     :beat | :play | :alarm | :call => true
-    :draw(_) | :join => is_player(sender)
+    :join => is_player(sender)
+    :draw(total) => sender.role is :player(player)
+      and total == player.wanted
+      and sender.news.table.seats.has(sender.id)
     :hand(cards, _) => is_player(sender)
       and every card: Card { cards.has(card) == has_received(sender, card) }
     :cards(to, cards) => sender.role is :dealing(stock)

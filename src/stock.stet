@@ -10,6 +10,11 @@ pub type Stock { pub readonly pile: List<Card>, pub readonly holders: Holders }
   // Every card has been dealt, or else is in the pile once.
   claim every card: Card { @pile.count_of(card) == Int(not @holders.has(card)) }
 
+// How many cards the player has been dealt.
+pub spec fn share(holders: Holders, player: Int) -> Int {
+  holders.values().count(holder => holder == player)
+}
+
 // Makes a pile of all the cards that nobody has been dealt.
 pub fn Stock.shuffled(take holders: Holders, edit rng: random.Rng) -> Stock {
   claim identical(result.holders, old holders)
@@ -21,6 +26,7 @@ pub fn Stock.shuffled(take holders: Holders, edit rng: random.Rng) -> Stock {
 
 pub fn Stock.dealt_to(self, player: DeviceId) -> List<Card> {
   claim every card: Card { result.has(card) == (@holders.get(card) == player) }
+  claim result.size == share(@holders, player)
 
   @holders.keys().filter(card => @holders.get(card) == player)
 }
@@ -32,6 +38,12 @@ pub fn Stock.deal_up_to(edit self, player: DeviceId, total: Int) -> List<Card> {
   claim every card: Card {
     @holders.get(card) == (old @holders).get(card)
       or (not (old @holders).has(card) and @holders.get(card) == player)
+  }
+
+  // The player gets just what they lack, and nobody else gets anything.
+  claim share(@holders, player) == max(share(old @holders, player), total)
+  claim every other: DeviceId {
+    other == player or share(@holders, other) == share(old @holders, other)
   }
 
   var dealt = List<Card>()
