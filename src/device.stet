@@ -6,7 +6,7 @@ import ./game { DeviceId, Table, is_winning, weakest_card }
 import ./messages { Body, Message, News, Term }
 import ./notices { Refusal, Screen, standing }
 import ./player { Player }
-import ./steps { adds_record, is_discreet, is_fresh, is_step, is_truthful, keeps_count }
+import ./steps { adds_record, can_serve, is_discreet, is_fresh, is_step, is_truthful, keeps_count }
 import ./stock { Holders, Stock }
 
 // A device repeats itself once in this many ticks. That's longer than a request and its reply take.
@@ -169,6 +169,7 @@ fn Device.turn_refusal(self) -> Refusal? {
 // Handles a message, and returns the reply.
 pub fn Device.receive(edit self, message: Message, edit screen: Screen) -> Message? {
   require message.is_for(@id)
+  proved require can_serve(self, message)
   claim is_step(old self, message, self) and is_truthful(self, result)
   claim keeps_count(old self, message, self)
   claim is_discreet(self, old screen, screen)
@@ -247,6 +248,8 @@ fn Device.remind(self, theirs: News) -> Message? {
 }
 
 fn Device.deal(edit self, to: DeviceId, total: Int, edit screen: Screen) -> Message? {
+  proved require if @role is :dealing(stock) { stock.can_supply(to, total) }
+
   :dealing(stock) = edit @role else return none
   dealt = stock.deal_up_to(to, total)
   if not dealt.is_empty() { screen.push(:dealt(to, dealt)) }

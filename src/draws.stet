@@ -30,11 +30,11 @@ pub spec fn has_one_draw_a_turn(overview: Overview, device: Device) -> Bool {
 }
 
 // How many cards have been asked for from this seat.
-pub spec fn requested(devices: [Device], overview: Overview, id: DeviceId) -> Int {
-  if id < devices.size and overview.table.seats.has(id) { wanted_by(devices[id]) } else { 0 }
+pub spec fn requested(devices: [Device], overview: Overview, id: Int) -> Int {
+  if 0 <= id < devices.size and overview.table.seats.has(id) { wanted_by(devices[id]) } else { 0 }
 }
 
-spec fn is_within_requests(devices: [Device], overview: Overview, holders: Holders) -> Bool {
+pub spec fn is_within_requests(devices: [Device], overview: Overview, holders: Holders) -> Bool {
   every id: DeviceId { share(holders, id) <= requested(devices, overview, id) }
 }
 

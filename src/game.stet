@@ -20,6 +20,8 @@ pub type Table {
   pub readonly winner: DeviceId? = none,
 }
   claim @seats.has(@turn)
+  // One deck is enough for every hand and every finished turn.
+  claim @seats.size * hand_size + @plays.size <= deck_size
 
 pub fn Table.new(players: [DeviceId]) -> Table {
   require 1 <= players.size <= max_players
@@ -46,6 +48,7 @@ pub fn Table.turns_taken(self, player: DeviceId) -> Int {
 // Newcomers are seated as part of a play. A successor hears from whoever made the last play, so it
 // learns of everyone who may hold cards, even if the old dealer told nobody.
 pub fn Table.play(edit self, card: Card, has_won: Bool, newcomers: [DeviceId] = []) {
+  proved require not @is_over()
   claim @plays == old @plays + [Play { player: old @turn, card }]
   claim every seat in old @seats { @seats.has(seat) }
   claim every seat in @seats { (old @seats).has(seat) or newcomers.has(seat) }

@@ -9,6 +9,7 @@ import ./invariant { is_sound, is_sound_message }
 import ./messages { Message, News, Term }
 import ./notices { Screen }
 import ./preservation { State, grows, message_stays_sound, move_is_sound, observes, sent_is_sound }
+import ./supply { pile_is_enough }
 import ./steps { is_discreet, is_fresh }
 import ./stock { Stock }
 
@@ -79,6 +80,8 @@ pub fn Round.act(edit self, id: DeviceId, action: Action, edit screen: Screen) -
 
   spec now = State { devices: @devices, overview: @overview }
   spec heard: Message? = if action is :receive(message) { @mail.get(message) } else { none }
+
+  proof pile_is_enough(now, id, heard)
 
   edit device = @devices[id]
   sent: Message? = match action {

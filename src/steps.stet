@@ -228,6 +228,13 @@ pub spec fn asked_in(heard: Message?, player: DeviceId) -> Int {
   }
 }
 
+// A dealer's pile has the cards that this message asks for.
+pub spec fn can_serve(device: Device, message: Message) -> Bool {
+  if device.role is :dealing(stock) and message.body is :draw(total) {
+    stock.can_supply(message.from, total)
+  }
+}
+
 // A message tells the truth about its sender, as it is after the step.
 pub spec fn is_truthful(sender: Device, sent: Message?) -> Bool {
   message = sent else return true

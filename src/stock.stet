@@ -31,9 +31,16 @@ pub fn Stock.dealt_to(self, player: DeviceId) -> List<Card> {
   @holders.keys().filter(card => @holders.get(card) == player)
 }
 
+pub spec fn Stock.can_supply(self, player: DeviceId, total: Int) -> Bool {
+  total - share(@holders, player) <= @pile.size
+}
+
 // Deals until the player has had `total` cards this round, and returns the new ones. Asking for a
 // total, and not for one more, makes a repeated request harmless.
 pub fn Stock.deal_up_to(edit self, player: DeviceId, total: Int) -> List<Card> {
+  proved require @can_supply(player, total)
+  claim never panics
+
   // A card is never taken back, or dealt to a second player.
   claim every card: Card {
     @holders.get(card) == (old @holders).get(card)
@@ -47,7 +54,9 @@ pub fn Stock.deal_up_to(edit self, player: DeviceId, total: Int) -> List<Card> {
   }
 
   var dealt = List<Card>()
-  for _ in @dealt_to(player).size..total {
+  for had in @dealt_to(player).size..total {
+    invariant total - had <= @pile.size
+
     card = @pile.pop() else panic("a round ends before its pile runs out")
     @holders[card] = player
     dealt.push(card)
