@@ -8,13 +8,15 @@ import ./round { Round }
 import ./script { Move }
 
 // With a viewer, it has only what that person's device showed. Without one, it has everything.
-pub type Transcript { names: List<Text>, viewer: DeviceId?, pub readonly text: Text = "" }
+pub type Transcript {
+  names: List<Text>,
+  pub readonly viewer: DeviceId?,
+  pub readonly text: Text = "",
+}
 
 pub fn Transcript.new(names: [Text], viewer: DeviceId?) -> Transcript {
   Transcript { names: copy names, viewer }
 }
-
-fn Transcript.is_shown(self, person: DeviceId) -> Bool { @viewer is none or @viewer == person }
 
 fn Transcript.add(edit self, line: Str) { @text.add("{line}\n") }
 
@@ -37,7 +39,7 @@ pub fn Transcript.add_script_line(edit self, tick: Int, line: Str) {
 }
 
 pub fn Transcript.add_refusal(edit self, tick: Int, person: DeviceId, move: Move, why: Refusal) {
-  if not @is_shown(person) { return }
+  if @viewer is not none and @viewer != person { return }
   verb = match move {
     :draw => "draw"
     :discard(_) => "discard"
@@ -49,17 +51,27 @@ pub fn Transcript.add_refusal(edit self, tick: Int, person: DeviceId, move: Move
 
 // Takes each person's screen. People who saw the same things share their lines.
 pub fn Transcript.add_screens(edit self, tick: Int, screens: [Screen]) {
-  var audiences = Map<List<Text>, List<DeviceId>>()
-  for person, screen in screens {
-    if screen.is_empty() or not @is_shown(person) { continue }
-    var lines = screen.map(notice => @wording(notice))
-    lines.dedup()
-    audiences.get_or_insert(lines, []).push(person)
+  if @viewer is some(viewer) {
+    @add_seen(tick, [viewer], @lines(screens[viewer]))
+    return
   }
 
-  for lines, people in audiences {
-    for line in lines { @add_at(tick, "[{@list(people)}] {line}") }
+  var audiences = Map<List<Text>, List<DeviceId>>()
+  for person, screen in screens {
+    if not screen.is_empty() { audiences.get_or_insert(@lines(screen), []).push(person) }
   }
+
+  for lines, people in audiences { @add_seen(tick, people, lines) }
+}
+
+fn Transcript.add_seen(edit self, tick: Int, people: [DeviceId], lines: [Text]) {
+  for line in lines { @add_at(tick, "[{@list(people)}] {line}") }
+}
+
+fn Transcript.lines(self, screen: Screen) -> List<Text> {
+  var lines = screen.map(notice => @wording(notice))
+  lines.dedup()
+  lines
 }
 
 fn Transcript.wording(self, notice: Notice) -> Text {
@@ -96,16 +108,24 @@ fn Transcript.wording(self, notice: Notice) -> Text {
 pub fn Transcript.add_summary(edit self, tick: Int, round: Round, away: Set<DeviceId>) {
   @add_gap()
   @add("At tick {tick}")
-  if @viewer is none { @add("  {census(round)}") }
+  if @viewer is some(viewer) {
+    @add_view(round.devices[viewer], away.has(viewer))
+    return
+  }
+
+  @add("  {census(round)}")
   for device in round.devices {
-    if not @is_shown(device.id) { continue }
-    presence = if away.has(device.id) { " (away)" } else { "" }
-    @add("  {@names[device.id]}{presence} {@private_view(device)}")
-    @add("    {@public_view(device.news)}")
-    if @viewer is none and round.overview.term.is_after(device.news.term) {
+    @add_view(device, away.has(device.id))
+    if round.overview.term.is_after(device.news.term) {
       @add("    (Out of date: {@names[round.overview.term.dealer]} has taken over since.)")
     }
   }
+}
+
+fn Transcript.add_view(edit self, device: Device, is_away: Bool) {
+  presence = if is_away { " (away)" } else { "" }
+  @add("  {@names[device.id]}{presence} {@private_view(device)}")
+  @add("    {@public_view(device.news)}")
 }
 
 fn census(round: Round) -> Text {
