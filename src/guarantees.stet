@@ -4,9 +4,10 @@ import ./cards { Card }
 import ./draws { hand_is_what_was_kept, takes_only_what_was_dealt }
 import ./game { DeviceId }
 import ./invariant { is_sound_device }
+import ./notices { Notice }
 import ./player { Player }
 import ./round { Round }
-import ./steps { has_received, is_host }
+import ./steps { has_received, is_host, may_show }
 
 // A device keeps a record of every card that it has ever shown its player as theirs.
 pub proof fn a_seen_card_is_never_dealt_again(round: Round, card: Card, first: Int, second: Int) {
@@ -15,6 +16,27 @@ pub proof fn a_seen_card_is_never_dealt_again(round: Round, card: Card, first: I
 
   claim not has_received(round.devices[second], card)
   claim round.overview.stock.pile.count_of(card) == 0
+}
+
+// Of the cards that a notice could name, none is in the pile, or hidden in someone else's hand.
+pub proof fn a_screen_gives_no_card_away(round: Round, id: DeviceId, notice: Notice, card: Card) {
+  require id < round.devices.size, not is_host(round.devices[id])
+  require may_show(round.devices[id], notice), names_card(notice, card)
+
+  claim round.overview.stock.pile.count_of(card) == 0
+  claim round.overview.table.is_discarded(card)
+    or every other, device in round.devices { has_received(device, card) == (other == id) }
+}
+
+spec fn names_card(notice: Notice, card: Card) -> Bool {
+  match notice {
+    :dealt(_, cards) | :record(_, cards, _) => cards.has(card)
+    :received(cards, hand) => cards.has(card) or hand.has(card)
+    :played(play) => play.card == card
+    :asked_to_draw | :asked_to_join | :seated(_) | :turn(_) | :won(_) | :pile_ran_out => false
+    :silent(_) | :took_over(_) | :paused(_) | :waiting_for(_) | :reshuffled(_) => false
+    :resumed(_) | :retired | :dropped_cards(_) => false
+  }
 }
 
 pub proof fn hands_are_sent_only_to_dealers(round: Round) {

@@ -7,10 +7,10 @@ import ./draws { is_fair, is_fair_message, message_stays_fair, move_is_fair, sen
 import ./game { DeviceId, Table }
 import ./invariant { is_sound, is_sound_message }
 import ./messages { Message, News, Term }
-import ./notices { Screen }
+import ./notices { Notice, Screen }
 import ./preservation { State, grows, message_stays_sound, move_is_sound, observes, sent_is_sound }
 import ./supply { pile_is_enough }
-import ./steps { is_discreet, is_fresh }
+import ./steps { is_discreet, is_fresh, may_show }
 import ./stock { Stock }
 
 pub type MessageId = Size
@@ -77,6 +77,11 @@ pub fn Round.act(edit self, id: DeviceId, action: Action, edit screen: Screen) -
 
   // A player is shown no card of anyone else's hand.
   claim if id < @devices.size { is_discreet(@devices[id], old screen, screen) }
+  claim every at, device in old @devices {
+    every notice: Notice {
+      if may_show(device, notice) { may_show(@devices[at], notice) }
+    }
+  }
 
   spec now = State { devices: @devices, overview: @overview }
   spec heard: Message? = if action is :receive(message) { @mail.get(message) } else { none }

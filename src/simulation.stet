@@ -5,6 +5,7 @@ import ./network { Delivery, Network, Ticks }
 import ./notices { Screen }
 import ./round { Action, Round }
 import ./script { Line, Move, Script }
+import ./steps { may_show }
 import ./transcript { Transcript }
 
 // The time that passes after a deal or a move. On a sound network, that's enough to complete it.
@@ -19,6 +20,7 @@ type Simulation {
   rounds_dealt: Size = 0,
   away: Set<DeviceId> = Set(),  // Their devices sleep, and keep what they know.
 }
+  claim every method except [current_round] { @transcript.viewer == old @transcript.viewer }
 
 // Returns what the viewer saw, or what everyone did.
 pub fn run(script: Script, viewer: DeviceId?) -> Text {
@@ -29,6 +31,8 @@ pub fn run(script: Script, viewer: DeviceId?) -> Text {
 }
 
 fn Simulation.new(script: Script, viewer: DeviceId?) -> Simulation {
+  claim result.transcript.viewer == viewer
+
   var rng = random.new(script.seed)
   network = Network(rng.next())
   Simulation {
@@ -96,7 +100,7 @@ fn Simulation.move(edit self, person: DeviceId, move: Move) {
     @transcript.add_refusal(@network.now, person, move, refusal)
   }
 
-  @transcript.add_screens(@network.now, screens)
+  @show(screens)
 }
 
 fn Simulation.wait(edit self, ticks: Ticks) {
@@ -127,13 +131,40 @@ fn Simulation.has_ended_for_all(self) -> Bool {
 fn Simulation.tick(edit self) {
   var screens = List.filled(@people, Screen())
   arrivals = @network.advance()
-  for Delivery { message, to } in arrivals { @step(to, :receive(message), edit screens[to]) }
+  for Delivery { message, to } in arrivals {
+    invariant are_discreet(@round, screens)
+
+    @step(to, :receive(message), edit screens[to])
+  }
+
   for Delivery { message, .. } in arrivals {
+    invariant are_discreet(@round, screens)
+
     if not @network.is_carrying(message) { @current_round().forget(message) }
   }
 
-  for person in 0..@people { @step(person, :tick, edit screens[person]) }
+  for person in 0..@people {
+    invariant are_discreet(@round, screens)
+
+    @step(person, :tick, edit screens[person])
+  }
+
+  @show(screens)
+}
+
+fn Simulation.show(edit self, screens: [Screen]) {
+  proved require are_discreet(@round, screens)
+
   @transcript.add_screens(@network.now, screens)
+}
+
+// Each person's screen has only what their own device may show.
+spec fn are_discreet(round: Round?, screens: [Screen]) -> Bool {
+  every id, screen in screens {
+    every notice in screen {
+      round is some(current) and id < current.devices.size and may_show(current.devices[id], notice)
+    }
+  }
 }
 
 fn Simulation.step(edit self, device: DeviceId, action: Action, edit screen: Screen) {
