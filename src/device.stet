@@ -2,11 +2,14 @@
 // it. Each step changes that state, adds to the screen, and sends at most one message.
 import random
 import ./cards { Card }
+import ./duties { answers, may_discard, may_draw }
 import ./game { DeviceId, Table, is_winning, weakest_card }
 import ./messages { Body, Message, News, Term }
 import ./notices { Refusal, Screen, standing }
 import ./player { Player }
-import ./steps { adds_record, can_serve, is_discreet, is_fresh, is_step, is_truthful, keeps_count }
+import ./steps {
+  adds_record, can_serve, is_discreet, is_fresh, is_step, is_truthful, keeps_count, wanted_by,
+}
 import ./stock { Holders, Stock }
 
 // A device repeats itself once in this many ticks. That's longer than a request and its reply take.
@@ -109,6 +112,11 @@ pub fn Device.join(edit self, edit screen: Screen) -> Message {
 
 // Asks the dealer for this turn's card.
 pub fn Device.draw(edit self, edit screen: Screen) -> Message {
+  claim succeeds == may_draw(old self)
+  claim if succeeds {
+    result.body is :draw(total) and total == wanted_by(old self) + 1
+  }
+
   claim if succeeds { is_step(old self, none, self) and is_truthful(self, result) }
   claim if fails { identical(self, old self) }
   claim keeps_count(old self, none, self)
@@ -125,6 +133,8 @@ pub fn Device.draw(edit self, edit screen: Screen) -> Message {
 
 // Ends the turn with the chosen card, or else the suggested one. This doesn't need the dealer.
 pub fn Device.discard(edit self, choice: Card?, edit screen: Screen) -> Message {
+  claim succeeds == may_discard(old self, choice)
+  claim if succeeds and choice is some(card) { @news.table.plays.last()?.card == card }
   claim if succeeds { is_step(old self, none, self) and is_truthful(self, result) }
   claim if fails { identical(self, old self) }
   claim keeps_count(old self, none, self)
@@ -172,6 +182,7 @@ pub fn Device.receive(edit self, message: Message, edit screen: Screen) -> Messa
   proved require can_serve(self, message)
   claim is_step(old self, message, self) and is_truthful(self, result)
   claim keeps_count(old self, message, self)
+  claim answers(old self, message, self, result)
   claim is_discreet(self, old screen, screen)
 
   @learn(message.news, edit screen)

@@ -26,7 +26,7 @@ pub fn Stock.shuffled(take holders: Holders, edit rng: random.Rng) -> Stock {
 
 pub fn Stock.dealt_to(self, player: DeviceId) -> List<Card> {
   claim every card: Card { result.has(card) == (@holders.get(card) == player) }
-  claim result.size == share(@holders, player)
+  claim result.size == share(@holders, player) and result.all_distinct(card => card)
 
   @holders.keys().filter(card => @holders.get(card) == player)
 }
