@@ -224,3 +224,45 @@ test "a successor who learns from a record that the round is over shows the winn
   _ = successor.receive(record, edit screen)
   expect successor.news.is_paused and screen.has(:won(ann))
 }
+
+test "once the round is over, nobody misses the dealer, takes over or joins" {
+  var dealer = new_device(dee), idle = new_device(eve), player = new_device(ann), screen = Screen()
+  _ = player.hear(dealer.hear(player.draw(edit screen)))
+  _ = idle.hear(player.discard(none, edit screen))
+  expect idle.news.table.winner == ann
+
+  screen.clear()
+  for _ in 0..patience_ticks { _ = player.tick(edit screen) }
+  expect screen.is_empty()
+  expect raise_alarm(edit player, edit idle) is none and idle.role is :idle
+  expect idle.join(edit screen) fails :round_over
+}
+
+test "an idle device that hears of a successor at second hand gives it time" {
+  var player = new_device(ann), successor = new_device(eve), idle = new_device(flo)
+  _ = player.hear(raise_alarm(edit player, edit successor))
+  expect raise_alarm(edit player, edit idle) is none
+  expect idle.news.term.dealer == eve
+  expect raise_alarm(edit player, edit idle)?.body == :call
+}
+
+test "a successor who can't hear a later one learns of it from a player, and stops" {
+  var player = new_device(ann), first = new_device(eve), second = new_device(flo)
+  first_call = raise_alarm(edit player, edit first)
+  _ = player.hear(raise_alarm(edit player, edit second))
+  _ = first.hear(player.hear(first_call))
+  expect first.role is :retired
+}
+
+test "a late message from an earlier term doesn't show that its sender is still there" {
+  var player = new_device(ann), successor = new_device(eve), rival = new_device(flo)
+  late = raise_alarm(edit player, edit successor)
+  _ = rival.hear(late)
+  _ = successor.hear(raise_alarm(edit player, edit rival))
+  _ = player.hear(raise_alarm(edit player, edit successor))
+  expect player.news.term == Term { number: 4, dealer: eve }
+
+  player.wait(patience_ticks)
+  _ = player.hear(late)
+  expect player.next_message()?.body == :alarm
+}

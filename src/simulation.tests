@@ -333,3 +333,28 @@ test "a successor deals the last card, and the round ends with no winner" {
   expect seen.contains("The pile has run out, and nobody wins.")
   expect seen.contains("52 cards: 0 undealt, 48 in hands, 4 discarded, 0 unsettled")
 }
+
+fn run_night(lines: Str) -> Text {
+  run(script.parse("people Ann Bo Dee Eve\nDee deals to Ann Bo\n{lines}"), viewer: none)
+}
+
+test "a card that's held up in one round doesn't arrive in the next" {
+  seen = run_night("hold cards\nAnn draws\nDee deals to Bo\nmend\nwait 9")
+  (first, some(second)) = seen.cut_text("Round 2") else panic("a second round was dealt")
+  expect first.contains("43 undealt, 8 in hands, 0 discarded, 1 unsettled")
+  expect second.contains("48 undealt, 4 in hands, 0 discarded, 0 unsettled")
+  expect cards_dealt(second, "Ann").is_empty() and cards_dealt(second, "Bo").size == 4
+}
+
+test "absences and faults carry over to the next round" {
+  seen = run_night("Eve leaves\nlose cards to Bo\nDee deals to Ann Bo")
+  (_, some(second)) = seen.cut_text("Round 2") else panic("a second round was dealt")
+  expect second.contains("Eve (away) sits out")
+  expect second.contains("Bo plays, and holds nothing, with a draw unsettled.")
+}
+
+test "a player who is away makes no move, and the turn waits" {
+  seen = run_night("Ann leaves\nautoplay 50")
+  expect not seen.contains("You ask for a card")
+  expect seen.ends_with("No discards. It's Ann's turn.\n")
+}
