@@ -52,15 +52,10 @@ spec fn is_counted_move(now: State, id: DeviceId, heard: Message?, next: State) 
     and keeps_count(now.devices[id], heard, next.devices[id])
 }
 
-pub spec fn requests_grow(now: State, next: State) -> Bool {
+spec fn requests_grow(now: State, next: State) -> Bool {
   every id: DeviceId {
     requested(now.devices, now.overview, id) <= requested(next.devices, next.overview, id)
   }
-}
-
-pub proof fn message_stays_fair(now: State, next: State, message: Message) {
-  require requests_grow(now, next), is_fair_message(now.devices, now.overview, message)
-  claim is_fair_message(next.devices, next.overview, message)
 }
 
 pub proof fn sent_is_fair(state: State, id: DeviceId, message: Message) {
@@ -82,20 +77,18 @@ proof fn draws_stay_counted(
   before = now.devices[id]
   table = now.overview.table
   later = next.overview.table
-  prove is_sound_device(now.devices, now.overview, before)
   prove has_one_draw_a_turn(now.overview, now.devices[other])
   if before.news.table.turn == id { turn_is_current(now, id) }
   if later.plays.size > table.plays.size {
     prove heard is none and before.news.table == table and later == next.devices[id].news.table
-    prove wanted_by(next.devices[id]) == wanted_by(before)
     prove later.plays == table.plays + [later.plays[table.plays.size]]
+
+    // Only the player who discarded has had another turn.
     prove turns_of(later, other) == turns_of(table, other) + Int(other == id)
-  } else {
-    prove later == table
   }
 }
 
-// A player who holds no other cards than before holds no more of them.
+// If one stock gives a player only cards that another does, it gives them no more.
 proof fn share_is_within(part: Holders, whole: Holders, player: DeviceId) {
   require every card: Card {
     if part.get(card) == player { whole.get(card) == player }

@@ -135,8 +135,6 @@ proof fn records_are_complete(now: State, id: DeviceId, heard: Message?, next: S
 
   before = now.devices[id]
   after = next.devices[id]
-  learned_is_sound(now, id, heard, next)
-  prove is_sound_device(now.devices, now.overview, before)
   prove resumes(before, heard, after, next.overview.stock.holders)
   prove every seat in after.news.table.seats {
     has_answered(now.devices, now.overview, after.news, seat)
@@ -182,7 +180,6 @@ proof fn bystander_stays_sound(
   device = now.devices[other]
   news_stays_sound(now, next, device.news)
   if next.overview.term != now.overview.term { records_are_complete(now, id, heard, next) }
-  if device.role is :collecting(records) { records_stay_sound(now, next, device.news, records) }
 }
 
 proof fn actors_news_is_sound(now: State, id: DeviceId, heard: Message?, next: State) {

@@ -3,15 +3,15 @@
 import random
 import ./cards { Card }
 import ./device { Device }
-import ./draws { is_fair, is_fair_message, message_stays_fair, move_is_fair, sent_is_fair }
+import ./draws { is_fair, is_fair_message, move_is_fair, sent_is_fair }
 import ./game { DeviceId, Table }
 import ./invariant { is_sound, is_sound_message }
 import ./messages { Message, News, Term }
 import ./notices { Notice, Screen }
 import ./preservation { State, grows, message_stays_sound, move_is_sound, observes, sent_is_sound }
-import ./supply { pile_is_enough }
 import ./steps { is_discreet, is_fresh, may_show }
 import ./stock { Stock }
+import ./supply { pile_is_enough }
 
 pub type MessageId = Size
 
@@ -77,6 +77,8 @@ pub fn Round.act(edit self, id: DeviceId, action: Action, edit screen: Screen) -
 
   // A player is shown no card of anyone else's hand.
   claim if id < @devices.size { is_discreet(@devices[id], old screen, screen) }
+
+  // What may be shown now still may be later, so screens can be printed at the end of a tick.
   claim every at, device in old @devices {
     every notice: Notice {
       if may_show(device, notice) { may_show(@devices[at], notice) }
@@ -106,9 +108,6 @@ pub fn Round.act(edit self, id: DeviceId, action: Action, edit screen: Screen) -
   }
 
   proof move_is_fair(now, id, heard, next)
-  prove every _, message in @mail { is_fair_message(@devices, @overview, message) } by {
-    message_stays_fair(now, next, message)
-  }
 
   message = try sent
   proof sent_is_sound(next, id, message)

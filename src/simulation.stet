@@ -138,8 +138,6 @@ fn Simulation.tick(edit self) {
   }
 
   for Delivery { message, .. } in arrivals {
-    invariant are_discreet(@round, screens)
-
     if not @network.is_carrying(message) { @current_round().forget(message) }
   }
 

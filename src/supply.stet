@@ -27,7 +27,6 @@ proof fn one_gap_is_within_all(people: Int, low: fn(Int) -> Int, high: fn(Int) -
   decreases people
   claim high(one) - low(one) <= range_list(0, people).sum(high) - range_list(0, people).sum(low)
 
-  sum_le(range_list(0, people - 1), low, high)
   if one < people - 1 { one_gap_is_within_all(people - 1, low, high, one) }
 }
 
