@@ -214,14 +214,9 @@ test "a successor who leaves for good while collecting is replaced in turn" {
   // Ann's.
   night.take_step(:autoplay(Ticks(each(0..8))))
   night.take_step(:leave(dee))
-  night.take_step(
-    :fault(
-      each(
-        Fault { effect: :lose, kind: :call, to: bo },
-        Fault { effect: :hold, kind: :hand, from: bo },
-      )
-    )
-  )
+  lost_call = Fault { effect: :lose, kind: :call, to: bo }
+  held_record = Fault { effect: :hold, kind: :hand, from: bo }
+  night.take_step(:fault(each(lost_call, held_record)))
   expect night.wait_for_takeover(cy) <= 12 + 4
   night.take_step(:autoplay(Ticks(each(0..4))))
   expect night.role(cy) is :collecting(_)
