@@ -1,6 +1,10 @@
 # Notes
 
 ## Open questions
+- **Should a dealer who can be heard, but can't hear, be replaced?** After `lose to Dee`, everyone
+  still gets Dee's beats, so nobody takes over, and play stalls until `mend`. So does `lose from Dee
+  to Ann`. That follows the rule below about a dealer whom the idle devices can hear, but falls
+  short of rule 6 as it's worded. Replacing that dealer would let one bad link unseat anyone.
 - **Which game is it?** The spec only says draw-and-discard. Here each player holds four cards, and
   a turn is one draw from the pile and one discard. Discards are never picked up or reshuffled,
   since that would deal a card that has been seen.

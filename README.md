@@ -76,15 +76,41 @@ however messages are lost, delayed or repeated. The devices are trusted to follo
 - A card that has reached one player never reaches another, and is never in that pile again.
 - Hand records are sent only to devices that have dealt or taken over. Such a device never becomes a
   player in that round, and a player's device never deals.
-- Any other device puts no cards on its screen but its player's own and the discards. Turning
-  screens into text, and picking one person's for `--as`, are only tested.
+- Any other device puts no cards on its screen but its player's own and the discards.
 - Everyone sees the same discards in the same order, no discard is undone, and each was of the
   player's own card.
+- Nobody gains a card or skips a draw. A player holds at most four cards, or five in their own turn,
+  and never fewer than four once they've had a turn.
+- No dealer, even one who has been replaced, is asked for more cards than its pile has.
+
+A device also does its part at each step. That the steps add up to a finished round is only tested.
+- It accepts a draw or a discard just when the rules allow it, as far as it knows the table.
+- A seated player answers the latest successor's call. A successor resumes play as soon as it has
+  every record.
+- Unless play is paused, a seated player who is owed cards asks again at each beat. A dealer meets
+  a request of its own term in full, and the player takes the cards unless they've heard of a later
+  term.
+
+With `--as`, the text that's printed is covered too:
+- The script's lines and other people's refusals add nothing to it, and a refusal names no card.
+- What a tick or a move adds depends on no screen but the viewer's, and that screen has only what
+  the viewer's own device may show.
+- What a summary adds depends on no device but the viewer's.
+
+Those three cover the ways that the transcript is written today, apart from a round's heading. A new
+way would need its own claim in src/privacy.stet.
 
 ## What's only tested
-- That play resumes and the round ends, once everyone is back and the network is mended, and that
-  each player gets exactly one card a turn. Generated rounds try this under departures, joins and
-  every kind of fault.
-- Turn order, winning, the timers, reading scripts, and that each fault does what it says.
+- That play resumes and the round ends, once the players and one other device are there and the
+  network is mended. Generated rounds try this after departures, joins and every kind of fault, with
+  everyone back, and with dealers and collecting successors gone or cut off for good.
+- That `--as` finds the right person and prints all of their lines, and how a screen or a summary is
+  worded. Generated rounds check each card that a player is shown against where it lies just then.
+- That one round's messages don't reach the next.
+- Turn order, winning, who takes over and when, reading scripts, and that each fault does what it
+  says.
 
-That a dealer is never asked for more cards than the pile has is checked at run time.
+## What's checked at run time
+The proofs are about steps that finish. Apart from dealing from the pile, they don't rule out a
+panic. That a message is delivered only to a device that it's for is checked at each delivery, and
+that a round has a dealer and 1 to 12 other players is checked as it begins.
