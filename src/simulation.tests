@@ -353,3 +353,8 @@ test "a player who is away makes no move, and the turn waits" {
   expect not seen.contains("You ask for a card")
   expect seen.ends_with("No discards. It's Ann's turn.\n")
 }
+
+test "play resumes though every beat is late" {
+  seen = run_night("delay beat by 20\nwait 20\nautoplay 1000")
+  expect seen.ends_with("wins with four of a suit.\n")
+}
