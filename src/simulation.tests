@@ -196,6 +196,34 @@ test "the round is played out though all but one of its dealers vanish for good"
   night.simulation.expect_played_out(gone)
 }
 
+test "the round is played out on a network that stays slow, but loses nothing" (
+  seed: u64,
+  people: People,
+  storm: StormLength,
+) {
+  set_time_limit(120s)
+  var night = Night(seed, people)
+  for _ in 0..storm { night.make_trouble() }
+  night.take_step(:mend)
+  for person in 0..people { night.take_step(:come_back(person)) }
+
+  // Some kinds of message, and some links, are slow from now on. Then the dealer goes.
+  for kind in Kind.all {
+    effect: Effect = :delay(Ticks(night.rng.below(60)))
+    if night.rng.chance(0.4) { night.take_step(:fault(Fault { effect, kind })) }
+  }
+
+  for _ in 0..4 {
+    fault = random_fault(people, edit night.rng)
+    if fault.effect is :delay(_) | :repeat(_) { night.take_step(:fault(fault)) }
+  }
+
+  dealer = night.simulation.current_round().overview.term.dealer
+  night.take_step(:leave(dealer))
+  night.take_step(:autoplay(20_000))
+  night.simulation.expect_played_out(gone: [dealer])
+}
+
 // Lets time pass until the device is collecting hands, and returns how long that took.
 fn Night.wait_for_takeover(edit self, person: DeviceId) -> Int {
   for ticks in 0..100 {
