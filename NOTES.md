@@ -35,6 +35,8 @@
   Nobody can draw or discard between hearing of a takeover and its end.
 - Idle devices step in by their order in `people`, six ticks apart. With none present, or once the
   round is over, nobody takes over.
+- After two takeovers with no play since, the next waits 12 ticks longer, the one after that 24, and
+  so on until someone plays. So a dealer who is only slow to be heard gets time enough in the end.
 - A dealer whom the idle devices can still hear isn't replaced, even if a player can't reach it.
 - A dealer who has been replaced may go on dealing until it hears so. No player takes those cards.
 - A move that the rules refuse is shown on that person's screen, and the script goes on. Having

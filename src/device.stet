@@ -41,8 +41,9 @@ pub type Device {
   pub readonly news: News,
   pub readonly role: Role,
   rng: random.Rng,
-  age: Size = 0,      // the ticks for which it has been awake
-  silence: Size = 0,  // those since it heard from the dealer
+  age: Size = 0,             // the ticks for which it has been awake
+  silence: Size = 0,         // those since it heard from the dealer
+  last_play_term: Size = 1,  // the term's number when it last heard of a play
 }
 
 // The people at the table agree in person on who deals and who plays, so all begin with that news.
@@ -221,6 +222,7 @@ pub fn Device.receive(edit self, message: Message, edit screen: Screen) -> Messa
 fn Device.learn(edit self, theirs: News, edit screen: Screen) {
   news = @news.merged(theirs)
   show_changes(@news, news, edit screen)
+  if news.table.plays.size > @news.table.plays.size { @last_play_term = news.term.number }
   if news.term != @news.term {
     @silence = 0
     if @role is :collecting(_) | :dealing(_) {
@@ -280,7 +282,7 @@ fn Device.take_cards(edit self, cards: [Card], edit screen: Screen) {
 // one bad link doesn't unseat a dealer whom the others can hear.
 fn Device.take_over(edit self, edit screen: Screen) -> Message? {
   if @role is not :idle | :retired or @news.table.is_over() { return none }
-  if @silence < patience_ticks + stagger_ticks * @place_in_line() { return none }
+  if @silence < patience_ticks + stagger_ticks * @place_in_line() + @backoff_ticks() { return none }
 
   screen.push(:took_over(@news.term.dealer))
   @news.term = Term { number: @news.term.number + 1, dealer: @id }
@@ -292,6 +294,13 @@ fn Device.take_over(edit self, edit screen: Screen) -> Message? {
 // Counts the devices before this one that are neither seated nor the dealer.
 fn Device.place_in_line(self) -> Int {
   @id - @news.table.seats.count(seat => seat < @id) - Int(@news.term.dealer < @id)
+}
+
+// If takeovers keep coming with no play between them, the dealers may only be slow to be heard. So
+// each is given longer than the last, until one has time enough.
+fn Device.backoff_ticks(self) -> Int {
+  takeovers = @news.term.number - @last_play_term
+  patience_ticks * max(takeovers - 1, 0)
 }
 
 fn Device.hand_record(self) -> Message? {

@@ -89,7 +89,7 @@ fn Device.wait(edit self, ticks: Int) {
 // Lets the dealer's silence run out, and returns the successor's call.
 fn raise_alarm(edit player: Device, edit successor: Device) -> Message? {
   player.wait(patience_ticks)
-  successor.wait(patience_ticks + stagger_ticks)
+  successor.wait(patience_ticks + stagger_ticks + successor.backoff_ticks())
   successor.hear(player.next_message())
 }
 

@@ -259,6 +259,31 @@ test "a successor who leaves for good while collecting is replaced in turn" {
   night.simulation.expect_played_out(gone: [cy, dee])
 }
 
+// The dealer leaves, and the other device is there in their place. Returns how much longer than a
+// first successor it waits, to the nearest 12 ticks.
+fn Night.swap_dealers(edit self, dealer: DeviceId, other: DeviceId) -> Int {
+  @take_step(:come_back(other))
+  @take_step(:wait(6))
+  @take_step(:leave(dealer))
+  (@wait_for_takeover(other) - 12 + 6) / 12 * 12
+}
+
+test "takeovers come more slowly until someone plays" {
+  (ann, cy, dee, eve, flo) = (0, 2, 3, 4, 5)
+  var night = Night(seed: 2, people: 6)
+
+  // It's Ann's turn, so nobody plays while she's away.
+  for person in [ann, eve, flo] { night.take_step(:leave(person)) }
+  expect night.swap_dealers(dee, cy) == 0
+  expect night.swap_dealers(cy, dee) == 0
+  expect night.swap_dealers(dee, cy) == 12
+  expect night.swap_dealers(cy, dee) == 24
+
+  night.take_step(:come_back(ann))
+  night.take_step(:autoplay(10))
+  expect night.swap_dealers(dee, cy) == 0
+}
+
 // Follows a line, and judges each card that it shows by where the card lies just then. The line
 // mustn't let time pass before a discard.
 fn Simulation.follow_discreetly(edit self, line: Line, viewer: DeviceId) {
