@@ -411,3 +411,19 @@ test "play resumes though every beat is late" {
   seen = run_night("delay beat by 20\nwait 20\nautoplay 1000")
   expect seen.ends_with("wins with four of a suit.\n")
 }
+
+test "only the first idle device takes over when the players come back to no dealer" {
+  text = """
+    people Ann Dee Eve Flo Gus
+    Dee deals to Ann
+    Ann leaves
+    Dee leaves
+    wait 40
+    Ann returns
+    wait 40
+    Flo joins
+    """
+  seen = run(script.parse(text), viewer: none)
+  expect seen.contains("[Eve] You take over from Dee") and seen.count("You take over") == 1
+  expect seen.contains("[Flo] You ask for a seat.")
+}
