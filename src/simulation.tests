@@ -259,6 +259,38 @@ test "a successor who leaves for good while collecting is replaced in turn" {
   night.simulation.expect_played_out(gone: [cy, dee])
 }
 
+test "only the first in line takes over, however the alarms come and go" (seed: u64) {
+  set_time_limit(120s)
+  players: List<DeviceId> = [0, 1]
+  dee = 3
+  var night = Night(seed, people: 8)
+  night.take_step(:deal(dee, players))
+
+  // Some of those at the head of the line are out of the room throughout.
+  var line: List<DeviceId> = [2, 4, 5, 6, 7]
+  for _ in 0..night.rng.below(4) { night.take_step(:leave(line.remove(0))) }
+  night.take_step(:leave(dee))
+
+  for _ in 0..20 {
+    player = players[night.rng.below(players.size)]
+    night.take_step(match night.rng.below(8) {
+      0 | 1 | 2 => :leave(player)
+      3 => :come_back(player)
+      4 => :fault(Fault { effect: :lose, kind: :alarm })
+      5 => :fault(Fault { effect: :hold, kind: :alarm })
+      else => :mend
+    })
+
+    night.take_step(:wait(Ticks(night.rng.below(12))))
+  }
+
+  night.take_step(:mend)
+  for player in players { night.take_step(:come_back(player)) }
+  night.take_step(:wait(60))
+  expect night.role(line[0]) is :dealing(_)
+  expect line[1..].all(id => night.role(id) is :idle)
+}
+
 // The dealer leaves, and the other device is there in their place. Returns how much longer than a
 // first successor it waits, to the nearest 12 ticks.
 fn Night.swap_dealers(edit self, dealer: DeviceId, other: DeviceId) -> Int {
