@@ -33,8 +33,8 @@
 - A player can't leave the game, only the room. Their turn waits for them.
 - A discard needs no dealer, so a player who has drawn can finish the turn while the dealer is gone.
   Nobody can draw or discard between hearing of a takeover and its end.
-- Idle devices step in by their order in `people`, six ticks apart. With none present, or once the
-  round is over, nobody takes over.
+- Idle devices step in by their order in `people`, six ticks apart, counting only the time in which
+  they hear alarms. With none present, or once the round is over, nobody takes over.
 - After two takeovers with no play since, the next waits 12 ticks longer, the one after that 24, and
   so on until someone plays. So a dealer who is only slow to be heard gets time enough in the end.
 - A dealer whom the idle devices can still hear isn't replaced, even if a player can't reach it.

@@ -153,27 +153,28 @@ Round 1: Dee deals to Ann, Bo
   103  [Ann] Eve has gone quiet.
   106  [Bo] Eve has gone quiet.
   108  [Cy] Eve has gone quiet.
-  127  [Flo] You take over from Eve, and call for the hands.
-  128  [Ann, Bo, Cy] Flo is taking over. Play is paused.
-  129  [Flo] Ann holds 3C 6C KC KS.
-  129  [Flo] You're waiting for Bo, Cy.
-  129  [Flo] Cy holds 3D 2H 7H QH, and is owed 1 card that never arrived.
-  129  [Flo] You're waiting for Bo.
-  133  [Flo] Bo holds 4H 5H JH 10S.
-  133  [Flo] Every hand is in. You shuffle the 26 cards that nobody has had.
-  133  [Flo] It's Cy's turn.
-  134  [Ann, Bo, Cy] Flo is the dealer now. Play resumes.
-  134  [Ann, Bo, Cy] It's Cy's turn.
+  128  [Flo] You take over from Eve, and call for the hands.
+  129  [Ann, Bo] Flo is taking over. Play is paused.
+  131  [Cy] Flo is taking over. Play is paused.
+  132  [Flo] Ann holds 3C 6C KC KS.
+  132  [Flo] You're waiting for Bo, Cy.
+  134  [Flo] Bo holds 4H 5H JH 10S.
+  134  [Flo] You're waiting for Cy.
+  135  [Flo] Cy holds 3D 2H 7H QH, and is owed 1 card that never arrived.
+  135  [Flo] Every hand is in. You shuffle the 26 cards that nobody has had.
+  135  [Flo] It's Cy's turn.
+  136  [Ann, Bo, Cy] Flo is the dealer now. Play resumes.
+  136  [Ann, Bo, Cy] It's Cy's turn.
   138  [Flo] You deal 3H to Cy.
   139  [Cy] You draw 3H, and hold 3D 2H 3H 7H QH.
   139  [Cy] Cy discards 3D.
   139  [Cy] Cy wins with four of a suit.
-  140  [Bo, Flo] Cy discards 3D.
-  140  [Bo, Flo] Cy wins with four of a suit.
-  141  [Ann] Cy discards 3D.
-  141  [Ann] Cy wins with four of a suit.
+  140  [Ann, Flo] Cy discards 3D.
+  140  [Ann, Flo] Cy wins with four of a suit.
+  142  [Bo] Cy discards 3D.
+  142  [Bo] Cy wins with four of a suit.
 
-At tick 141
+At tick 142
   52 cards: 25 undealt, 12 in hands, 15 discarded, 0 unsettled
   Ann plays, and holds 3C 6C KC KS.
     Discards: 8D 10C 7S JD 9D 2C 4S 2D 4C AS KD 7C 6D 9S 3D. Cy wins with four of a suit.

@@ -36,13 +36,25 @@ pub fn Records.missing(self, table: Table) -> List<DeviceId> {
   table.seats.filter(player => not @heard.has(player))
 }
 
+// The time since a device heard from the dealer.
+type Silence {
+  ticks: Size = 0,
+  alarm_ticks: Size = 0,  // those in which it was ready to take over, and an alarm was sounding
+  alarm_end: Size = 0,    // An alarm sounds until the player's next is due.
+}
+
+fn Silence.tick(edit self) {
+  if @ticks < @alarm_end { @alarm_ticks += 1 }
+  @ticks += 1
+}
+
 pub type Device {
   pub readonly id: DeviceId,
   pub readonly news: News,
   pub readonly role: Role,
   rng: random.Rng,
-  age: Size = 0,             // the ticks for which it has been awake
-  silence: Size = 0,         // those since it heard from the dealer
+  age: Size = 0,  // the ticks for which it has been awake
+  silence: Silence = Silence {},
   last_play_term: Size = 1,  // the term's number when it last heard of a play
 }
 
@@ -74,8 +86,8 @@ pub fn Device.tick(edit self, edit screen: Screen) -> Message? {
 
   is_due = @age % beat_ticks == 0
   @age += 1
-  @silence += 1
-  if @is_seated() and @silence == patience_ticks and not @news.table.is_over() {
+  @silence.tick()
+  if @is_seated() and @silence.ticks == patience_ticks and not @news.table.is_over() {
     screen.push(:silent(@news.term.dealer))
   }
 
@@ -84,7 +96,7 @@ pub fn Device.tick(edit self, edit screen: Screen) -> Message? {
     :dealing(_) => @message(:beat)
     :collecting(_) => @message(:call)
     :player(_) if not @is_seated() => if @news.table.has_room() { @message(:join) } else { none }
-    :player(_) => if @silence >= patience_ticks { @message(:alarm) } else { none }
+    :player(_) => if @silence.ticks >= patience_ticks { @message(:alarm) } else { none }
     :idle | :retired => none
   }
 }
@@ -188,7 +200,7 @@ pub fn Device.receive(edit self, message: Message, edit screen: Screen) -> Messa
 
   @learn(message.news, edit screen)
   is_current = message.news.term == @news.term
-  if is_current and message.from == @news.term.dealer { @silence = 0 }
+  if is_current and message.from == @news.term.dealer { @silence = Silence {} }
 
   // Only messages of the current term move cards. So once a player has answered a successor, no
   // earlier dealer can add to that hand.
@@ -224,7 +236,7 @@ fn Device.learn(edit self, theirs: News, edit screen: Screen) {
   show_changes(@news, news, edit screen)
   if news.table.plays.size > @news.table.plays.size { @last_play_term = news.term.number }
   if news.term != @news.term {
-    @silence = 0
+    @silence = Silence {}
     if @role is :collecting(_) | :dealing(_) {
       @role = :retired
       screen.push(:retired)
@@ -282,7 +294,11 @@ fn Device.take_cards(edit self, cards: [Card], edit screen: Screen) {
 // one bad link doesn't unseat a dealer whom the others can hear.
 fn Device.take_over(edit self, edit screen: Screen) -> Message? {
   if @role is not :idle | :retired or @news.table.is_over() { return none }
-  if @silence < patience_ticks + stagger_ticks * @place_in_line() + @backoff_ticks() { return none }
+  if @silence.ticks < patience_ticks + @backoff_ticks() { return none }
+
+  // Those ahead in line can step in only at an alarm, so time without one doesn't count.
+  @silence.alarm_end = @silence.ticks + beat_ticks
+  if @silence.alarm_ticks < stagger_ticks * @place_in_line() { return none }
 
   screen.push(:took_over(@news.term.dealer))
   @news.term = Term { number: @news.term.number + 1, dealer: @id }

@@ -86,11 +86,17 @@ fn Device.wait(edit self, ticks: Int) {
   for _ in 0..ticks { _ = @tick(edit screen) }
 }
 
-// Lets the dealer's silence run out, and returns the successor's call.
+// Lets the dealer's silence run out, and raises the alarm for as long as the second in line waits.
+// Returns the successor's call.
 fn raise_alarm(edit player: Device, edit successor: Device) -> Message? {
   player.wait(patience_ticks)
-  successor.wait(patience_ticks + stagger_ticks + successor.backoff_ticks())
-  successor.hear(player.next_message())
+  successor.wait(patience_ticks + successor.backoff_ticks())
+  for _ in 0..=stagger_ticks by beat_ticks {
+    if successor.hear(player.next_message()) is some(call) { return call }
+    successor.wait(beat_ticks)
+  }
+
+  none
 }
 
 test "a takeover needs both an alarm and a silence, and idle devices wait in line" {
@@ -104,7 +110,12 @@ test "a takeover needs both an alarm and a silence, and idle devices wait in lin
   expect first.role is :idle
   expect first.hear(alarm)?.body == :call and second.hear(alarm) is none
 
-  second.wait(stagger_ticks)
+  // It takes six ticks of alarms, and each lasts for three.
+  second.wait(100)
+  expect second.hear(alarm) is none
+  second.wait(beat_ticks - 1)
+  expect second.hear(alarm) is none
+  second.wait(1)
   expect second.hear(alarm)?.body == :call
 }
 
