@@ -459,3 +459,20 @@ test "only the first idle device takes over when the players come back to no dea
   expect seen.contains("[Eve] You take over from Dee") and seen.count("You take over") == 1
   expect seen.contains("[Flo] You ask for a seat.")
 }
+
+test "a takeover that outlasts the round doesn't pause or resume it" {
+  text = """
+    people Ann Bo Dee Eve
+    seed 30
+    Dee deals to Ann Bo
+    Ann draws
+    Dee leaves
+    lose from Ann
+    Ann discards
+    wait 20
+    mend
+    wait 10
+    """
+  seen = run(script.parse(text), viewer: 0)
+  expect seen.count("[Ann] Ann wins") == 1 and not seen.contains("Play ")
+}
