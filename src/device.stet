@@ -7,6 +7,7 @@ import ./game { DeviceId, Table, is_winning, weakest_card }
 import ./messages { Body, Message, News, Term }
 import ./notices { Refusal, Screen, standing }
 import ./player { Player }
+import ./reports { reports_truly }
 import ./steps {
   adds_record, can_serve, is_discreet, is_fresh, is_step, is_truthful, keeps_count, wanted_by,
 }
@@ -83,6 +84,7 @@ pub fn Device.tick(edit self, edit screen: Screen) -> Message? {
   claim is_step(old self, none, self) and is_truthful(self, result)
   claim keeps_count(old self, none, self)
   claim is_discreet(self, old screen, screen)
+  claim reports_truly(old self, self, old screen, screen)
 
   is_due = @age % beat_ticks == 0
   @age += 1
@@ -108,6 +110,7 @@ pub fn Device.join(edit self, edit screen: Screen) -> Message {
   claim if fails { identical(self, old self) }
   claim keeps_count(old self, none, self)
   claim is_discreet(self, old screen, screen)
+  claim reports_truly(old self, self, old screen, screen)
 
   match @role {
     :idle => {}
@@ -134,6 +137,7 @@ pub fn Device.draw(edit self, edit screen: Screen) -> Message {
   claim if fails { identical(self, old self) }
   claim keeps_count(old self, none, self)
   claim is_discreet(self, old screen, screen)
+  claim reports_truly(old self, self, old screen, screen)
 
   if @draw_refusal() is some(refusal) { fail refusal }
 
@@ -152,6 +156,7 @@ pub fn Device.discard(edit self, choice: Card?, edit screen: Screen) -> Message 
   claim if fails { identical(self, old self) }
   claim keeps_count(old self, none, self)
   claim is_discreet(self, old screen, screen)
+  claim reports_truly(old self, self, old screen, screen)
 
   if @discard_refusal() is some(refusal) { fail refusal }
 
@@ -197,6 +202,7 @@ pub fn Device.receive(edit self, message: Message, edit screen: Screen) -> Messa
   claim keeps_count(old self, message, self)
   claim answers(old self, message, self, result)
   claim is_discreet(self, old screen, screen)
+  claim reports_truly(old self, self, old screen, screen)
 
   @learn(message.news, edit screen)
   is_current = message.news.term == @news.term
@@ -337,6 +343,7 @@ fn Device.collect(
   claim @id == old @id and @news.term == old @news.term and @news.table == old @news.table
   claim is_truthful(self, result)
   claim is_discreet(self, old screen, screen)
+  claim reports_truly(old self, self, old screen, screen)
   claim if old @role is :collecting(before) and not before.heard.has(player) {
     match @role {
       :collecting(records) => @news == old @news
