@@ -259,14 +259,20 @@ fn show_changes(before: News, after: News, edit screen: Screen) {
     if not before.table.seats.has(player) { screen.push(:seated(player)) }
   }
 
+  // A takeover may outlast the round, but then it has no play to pause or resume.
+  if after.table.is_over() {
+    if not before.table.is_over() { screen.push(standing(after.table)) }
+    return
+  }
+
   is_handover = after.term != before.term or after.is_paused != before.is_paused
   dealer = after.term.dealer
   if is_handover {
     screen.push(if after.is_paused { :paused(dealer) } else { :resumed(dealer) })
   }
 
-  if (is_handover or plays.size > 0) and not after.is_held_up() {
-    screen.push(standing(after.table))
+  if (is_handover or plays.size > 0) and not after.is_paused {
+    screen.push(:turn(after.table.turn))
   }
 }
 
@@ -373,7 +379,7 @@ fn Device.collect(
 
   stock = Stock.shuffled(records.holders, edit @rng)
   screen.push(:reshuffled(stock.pile.size))
-  screen.push(standing(@news.table))
+  if not @news.table.is_over() { screen.push(:turn(@news.table.turn)) }
   @role = :dealing(stock)
   @news.is_paused = false
   @message(:beat)
