@@ -476,3 +476,9 @@ test "a takeover that outlasts the round doesn't pause or resume it" {
   seen = run(script.parse(text), viewer: 0)
   expect seen.count("[Ann] Ann wins") == 1 and not seen.contains("Play ")
 }
+
+test "a late copy of cards that had arrived isn't said to be dropped unseen" {
+  seen = run_night("repeat cards after 30\nAnn draws\nDee leaves\nwait 35")
+  expect seen.contains("[Ann] You draw 2C") and seen.contains("[Eve] Ann holds 2C")
+  expect not seen.contains("dropped unseen")
+}
