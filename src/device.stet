@@ -84,7 +84,7 @@ pub fn Device.tick(edit self, edit screen: Screen) -> Message? {
   claim is_step(old self, none, self) and is_truthful(self, result)
   claim keeps_count(old self, none, self)
   claim is_discreet(self, old screen, screen)
-  claim reports_truly(old self, self, old screen, screen)
+  claim reports_truly(old self, none, self, old screen, screen)
 
   is_due = @age % beat_ticks == 0
   @age += 1
@@ -110,7 +110,7 @@ pub fn Device.join(edit self, edit screen: Screen) -> Message {
   claim if fails { identical(self, old self) }
   claim keeps_count(old self, none, self)
   claim is_discreet(self, old screen, screen)
-  claim reports_truly(old self, self, old screen, screen)
+  claim reports_truly(old self, none, self, old screen, screen)
 
   match @role {
     :idle => {}
@@ -137,7 +137,7 @@ pub fn Device.draw(edit self, edit screen: Screen) -> Message {
   claim if fails { identical(self, old self) }
   claim keeps_count(old self, none, self)
   claim is_discreet(self, old screen, screen)
-  claim reports_truly(old self, self, old screen, screen)
+  claim reports_truly(old self, none, self, old screen, screen)
 
   if @draw_refusal() is some(refusal) { fail refusal }
 
@@ -156,7 +156,7 @@ pub fn Device.discard(edit self, choice: Card?, edit screen: Screen) -> Message 
   claim if fails { identical(self, old self) }
   claim keeps_count(old self, none, self)
   claim is_discreet(self, old screen, screen)
-  claim reports_truly(old self, self, old screen, screen)
+  claim reports_truly(old self, none, self, old screen, screen)
 
   if @discard_refusal() is some(refusal) { fail refusal }
 
@@ -202,7 +202,7 @@ pub fn Device.receive(edit self, message: Message, edit screen: Screen) -> Messa
   claim keeps_count(old self, message, self)
   claim answers(old self, message, self, result)
   claim is_discreet(self, old screen, screen)
-  claim reports_truly(old self, self, old screen, screen)
+  claim reports_truly(old self, message, self, old screen, screen)
 
   @learn(message.news, edit screen)
   is_current = message.news.term == @news.term
@@ -349,7 +349,7 @@ fn Device.collect(
   claim @id == old @id and @news.term == old @news.term and @news.table == old @news.table
   claim is_truthful(self, result)
   claim is_discreet(self, old screen, screen)
-  claim reports_truly(old self, self, old screen, screen)
+  claim reports_truly(old self, none, self, old screen, screen)
   claim if old @role is :collecting(before) and not before.heard.has(player) {
     match @role {
       :collecting(records) => @news == old @news

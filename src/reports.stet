@@ -1,21 +1,25 @@
 // When a screen may say what. Which cards it may name is in src/steps.stet.
 import ./device { Device }
+import ./messages { Message }
 import ./notices { Notice }
+import ./steps { has_received }
 
 // Whether each notice that a step added to the screen fits what happened in that step.
 pub spec fn reports_truly(
   before: Device,
+  heard: Message?,
   after: Device,
   shown: [Notice],
   screen: [Notice],
 ) -> Bool {
   every at, notice in screen {
-    (at < shown.size and notice == shown[at]) or fits(before, after, notice)
+    (at < shown.size and notice == shown[at]) or fits(before, heard, after, notice)
   }
 }
 
-// The end of a round is told when the device learns of it, and play never goes on after that.
-spec fn fits(before: Device, after: Device, notice: Notice) -> Bool {
+// The end of a round is told when the device learns of it, and play never goes on after that. Cards
+// are said to be dropped unseen only if one that was sent isn't among the player's.
+spec fn fits(before: Device, heard: Message?, after: Device, notice: Notice) -> Bool {
   table = after.news.table
   is_ending = table.is_over() and not before.news.table.is_over()
   match notice {
@@ -23,8 +27,11 @@ spec fn fits(before: Device, after: Device, notice: Notice) -> Bool {
     :pile_ran_out => is_ending and table.winner is none
     :turn(player) => not table.is_over() and table.turn == player
     :silent(_) | :took_over(_) | :paused(_) | :resumed(_) => not table.is_over()
+    :dropped_cards(from) => heard is some(message)
+      and message.from == from
+      and message.body is :cards(_, cards)
+      and cards.any(card => not has_received(after, card))
     :asked_to_draw | :asked_to_join | :dealt(_, _) | :received(_, _) | :played(_) => true
     :seated(_) | :record(_, _, _) | :waiting_for(_) | :reshuffled(_) | :retired => true
-    :dropped_cards(_) => true
   }
 }
