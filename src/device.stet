@@ -216,7 +216,7 @@ pub fn Device.receive(edit self, message: Message, edit screen: Screen) -> Messa
     :cards(_, cards) => {
       if is_current {
         @take_cards(cards, edit screen)
-      } else {
+      } else if @role is :player(player) and cards.any(card => not player.received.has(card)) {
         screen.push(:dropped_cards(message.from))
       }
 
