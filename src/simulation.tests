@@ -482,3 +482,8 @@ test "a late copy of cards that had arrived isn't said to be dropped unseen" {
   expect seen.contains("[Ann] You draw 2C") and seen.contains("[Eve] Ann holds 2C")
   expect not seen.contains("dropped unseen")
 }
+
+test "autoplay lets time pass in an empty room" {
+  seen = run_night("Ann leaves\nBo leaves\nDee leaves\nEve leaves\nautoplay 50")
+  expect seen.contains("At tick 53\n")
+}
