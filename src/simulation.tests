@@ -487,3 +487,17 @@ test "autoplay lets time pass in an empty room" {
   seen = run_night("Ann leaves\nBo leaves\nDee leaves\nEve leaves\nautoplay 50")
   expect seen.contains("At tick 53\n")
 }
+
+test "autoplay stops early only if the round is over, whoever is away" {
+  ticks: Ticks = each(0, 1, 10, 100)
+  var simulation = Simulation(Script { names: copy everyone[..4] }, viewer: none)
+  simulation.take_step(:deal(2, [0, 1]))
+  for person in 0..4 {
+    if each(false, true) { simulation.take_step(:leave(person)) }
+  }
+
+  start = simulation.network.now
+  simulation.take_step(:autoplay(ticks))
+  has_stopped_early = simulation.network.now < start + ticks
+  expect has_stopped_early == simulation.current_round().overview.table.is_over()
+}
