@@ -39,7 +39,7 @@ ends a turn with four cards of one suit wins. If the pile runs out first, nobody
 | `noise 30` | Loses, delays or repeats that percentage of the other messages, at random. |
 | `mend` | Ends every fault, and the noise. |
 | `wait 20` | Lets that many ticks pass. |
-| `autoplay 200` | The same, but players move when they can. It stops at the round's end. |
+| `autoplay 200` | The same, but players move when they can. It stops once the round is over and everyone present knows. |
 | `look` | Prints where the cards are, and what each person can see. So does a round's end. |
 
 A message takes one tick. Three pass after a deal, a draw, a discard or a join, and none after a

@@ -125,7 +125,9 @@ fn Simulation.autoplay(edit self, ticks: Ticks) {
 }
 
 fn Simulation.has_ended_for_all(self) -> Bool {
-  @current_round().devices.all(device => @away.has(device.id) or device.news.table.is_over())
+  round = @current_round()
+  round.overview.table.is_over()
+    and round.devices.all(device => @away.has(device.id) or device.news.table.is_over())
 }
 
 fn Simulation.tick(edit self) {
