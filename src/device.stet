@@ -216,8 +216,8 @@ pub fn Device.receive(edit self, message: Message, edit screen: Screen) -> Messa
     :cards(_, cards) => {
       if is_current {
         @take_cards(cards, edit screen)
-      } else if @role is :player(player) and cards.any(card => not player.received.has(card)) {
-        screen.push(:dropped_cards(message.from))
+      } else {
+        @drop_cards(message.from, cards, edit screen)
       }
 
       none
@@ -253,6 +253,10 @@ fn Device.learn(edit self, theirs: News, edit screen: Screen) {
 }
 
 fn show_changes(before: News, after: News, edit screen: Screen) {
+  claim every at, notice in screen {
+    (at < (old screen).size and notice == (old screen)[at]) or notice is not :dropped_cards(_)
+  }
+
   plays = after.table.plays[before.table.plays.size..]
   for play in plays { screen.push(:played(play)) }
   for player in after.table.seats {
@@ -300,6 +304,12 @@ fn Device.take_cards(edit self, cards: [Card], edit screen: Screen) {
   arrived = cards.filter(card => not player.received.has(card))
   player.received.extend(cards)
   if not arrived.is_empty() { screen.push(:received(arrived, player.hand(@news.table))) }
+}
+
+// A late message may only repeat cards that had arrived, and then nothing is lost.
+fn Device.drop_cards(self, from: DeviceId, cards: [Card], edit screen: Screen) {
+  :player(player) = @role else return
+  if cards.any(card => not player.received.has(card)) { screen.push(:dropped_cards(from)) }
 }
 
 // Called when a player can't hear the dealer. This device has to have lost the dealer too, so that
