@@ -385,6 +385,20 @@ test "a viewer gets all of their own lines, and no others" (seed: u64, people: P
   }
 }
 
+test "everyone is shown each discard once, in the order of play" (seed: u64, people: People) {
+  set_time_limit(120s)
+  simulation = stormy_night(seed, people).simulation
+  discards = simulation.current_round().overview.table.plays
+    .map(play => "{everyone[play.player]} discards {card_name(play.card)}.")
+
+  for name in everyone[..6] {
+    lines = lines_seen_by(simulation.transcript.text, name)
+    shown = lines.filter(line => line.contains(" discards "))
+    expect shown.size == discards.size
+    for at, line in shown { expect line.ends_with("] {discards[at]}") }
+  }
+}
+
 test "messages are freed once they've been delivered" {
   var simulation = Simulation(Script { names: everyone }, viewer: none)
   simulation.take_step(:noise(50))
