@@ -3,8 +3,13 @@
 ## Open questions
 - **Should a dealer who can be heard, but can't hear, be replaced?** After `lose to Dee`, everyone
   still gets Dee's beats, so nobody takes over, and play stalls until `mend`. So does `lose from Dee
-  to Ann`. That follows the rule below about a dealer whom the idle devices can hear, but falls
-  short of rule 6 as it's worded. Replacing that dealer would let one bad link unseat anyone.
+  to Ann`, and so does a successor who calls but can't hear (`lose hand to Eve`). That follows the
+  rule below about a dealer whom the idle devices can hear, but falls short of rule 6 as it's
+  worded. The alternative is to take over on a player's word alone. Then one deaf player would
+  unseat dealer after dealer, pausing everyone and barring each successor from joining.
+- **Should a newcomer with no seat be able to take over?** If the last idle person asks to join and
+  the dealer is gone, nobody can deal, and play stalls until a dealer returns. The alternative is to
+  let them withdraw, which is safe only once every player has agreed not to seat them.
 - **Which game is it?** The spec only says draw-and-discard. Here each player holds four cards, and
   a turn is one draw from the pile and one discard. Discards are never picked up or reshuffled,
   since that would deal a card that has been seen.

@@ -73,15 +73,20 @@ These hold after every step of a round, for any number of devices, in whatever o
 however messages are lost, delayed or repeated. The devices are trusted to follow the rules.
 - Every card is in exactly one place: a hand, an unsettled draw, the discards, or the pile of the
   latest dealer to begin play.
-- A card that has reached one player never reaches another, and is never in that pile again.
+- A card that one player has been shown as theirs never goes to another, and is never in that pile
+  again. A late card that was dropped unseen doesn't count, and may go to anyone.
 - Hand records are sent only to devices that have dealt or taken over. Such a device never becomes a
   player in that round, and a player's device never deals.
 - Any other device puts no cards on its screen but its player's own and the discards.
-- Everyone sees the same discards in the same order, no discard is undone, and each was of the
-  player's own card.
+- Every device keeps the same discards in the same order, though it may lack the latest. No discard
+  is undone, and each was of the player's own card.
 - Nobody gains a card or skips a draw. A player holds at most four cards, or five in their own turn,
   and never fewer than four once they've had a turn.
 - No dealer, even one who has been replaced, is asked for more cards than its pile has.
+- Once a device knows that the round is over, it announces no more turns, pauses or takeovers, and
+  doesn't announce the result again.
+- A screen says that late cards were dropped only if one of them is a card that its player hasn't
+  had.
 
 A device also does its part at each step. That the steps add up to a finished round is only tested.
 - It accepts a draw or a discard just when the rules allow it, as far as it knows the table.
@@ -103,9 +108,11 @@ way would need its own claim in src/privacy.stet.
 ## What's only tested
 - That play resumes and the round ends, once the players and one other device are there and the
   network is mended. Generated rounds try this after departures, joins and every kind of fault, with
-  everyone back, and with dealers and collecting successors gone or cut off for good.
+  everyone back, and with dealers and collecting successors gone or cut off for good. They also try
+  a network that stays slow. One that keeps losing messages can stall play, as NOTES.md says.
 - That `--as` finds the right person and prints all of their lines, and how a screen or a summary is
-  worded. Generated rounds check each card that a player is shown against where it lies just then.
+  worded. Generated rounds check each card that a player is shown against where it lies just then,
+  and that every screen shows each discard once, in order.
 - That one round's messages don't reach the next.
 - Turn order, winning, who takes over and when, reading scripts, and that each fault does what it
   says.
