@@ -174,5 +174,6 @@ proof fn counts_only<T: Exact>(items: [T], at: Int, passes: fn(T) -> Bool) {
   require 0 <= at < items.size, every other, item in items { other == at or not passes(item) }
   claim items.count(passes) == Int(passes(items[at]))
 
+  // Apart from that one item, this counts the same as a test that nothing passes.
   count_differs_at(items, at, passes, _ => false)
 }
