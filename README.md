@@ -68,6 +68,14 @@ MESSAGES is `[KIND] [from NAME] [to NAME]`, and a part that's left out matches a
 
 src/device.stet has the rules that each device follows, and src/invariant.stet says why they work.
 
+## What's settled
+- The game is the one above. Discards are never picked up or reshuffled.
+- A card that reaches a device too late is dropped unseen, and may be dealt afresh.
+- Someone who leaves without folding is waited for, by their turn and by any successor.
+- A newcomer who has asked for a seat never takes over, even if nobody else can deal.
+- A dealer or successor who's heard but can't hear isn't replaced. The remedy is to switch that
+  device off, with `leaves`.
+
 ## What's proved
 These hold after every step of a round, for any number of devices, in whatever order they act, and
 however messages are lost, delayed or repeated. The devices are trusted to follow the rules.
@@ -109,7 +117,7 @@ way would need its own claim in src/privacy.stet.
 - That play resumes and the round ends, once the players and one other device are there and the
   network is mended. Generated rounds try this after departures, joins and every kind of fault, with
   everyone back, and with dealers and collecting successors gone or cut off for good. They also try
-  a network that stays slow. One that keeps losing messages can stall play, as NOTES.md says.
+  a network that stays slow. One that keeps losing messages can stall play.
 - That `--as` finds the right person and prints all of their lines, and how a screen or a summary is
   worded. Generated rounds check each card that a player is shown against where it lies just then,
   and that every screen shows each discard once, in order.
