@@ -191,7 +191,7 @@ fn Device.turn_refusal(self) -> Refusal? {
 
   // A hand record that has been sent has to stay true until the pile is rebuilt.
   if @news.is_paused { return :paused }
-  if @news.table.turn != @id { :out_of_turn } else { none }
+  if @news.table.turn() != @id { :out_of_turn } else { none }
 }
 
 // Handles a message, and returns the reply.
@@ -275,9 +275,7 @@ fn show_changes(before: News, after: News, edit screen: Screen) {
     screen.push(if after.is_paused { :paused(dealer) } else { :resumed(dealer) })
   }
 
-  if (is_handover or plays.size > 0) and not after.is_paused {
-    screen.push(:turn(after.table.turn))
-  }
+  if (is_handover or plays.size > 0) and not after.is_paused { screen.push(standing(after.table)) }
 }
 
 // A player repeats whatever seems to have been lost. This is also how the first hand is asked for.
@@ -389,7 +387,7 @@ fn Device.collect(
 
   stock = Stock.shuffled(records.holders, edit @rng)
   screen.push(:reshuffled(stock.pile.size))
-  if not @news.table.is_over() { screen.push(:turn(@news.table.turn)) }
+  if not @news.table.is_over() { screen.push(standing(@news.table)) }
   @role = :dealing(stock)
   @news.is_paused = false
   @message(:beat)

@@ -50,7 +50,7 @@ test "a turn is one draw and then one discard from the hand" {
 
   _ = dealer.hear(player.discard(hand[2], edit screen))
   expect player.hand() == hand.filter(card => card != hand[2])
-  expect dealer.news.table.turn == bo
+  expect dealer.news.table.turn() == bo
   expect player.draw(edit screen) fails :out_of_turn
   expect dealer.draw(edit screen) fails :not_playing
 }

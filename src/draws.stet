@@ -78,7 +78,7 @@ proof fn draws_stay_counted(
   table = now.overview.table
   later = next.overview.table
   prove has_one_draw_a_turn(now.overview, now.devices[other])
-  if before.news.table.turn == id { turn_is_current(now, id) }
+  if before.news.table.turn() == id { turn_is_current(now, id) }
   if later.plays.size > table.plays.size {
     prove heard is none and before.news.table == table and later == next.devices[id].news.table
     prove later.plays == table.plays + [later.plays[table.plays.size]]

@@ -11,28 +11,44 @@ pub type DeviceId = Size
 
 pub data Play { player: DeviceId, card: Card }
 
-// Only the player whose turn it is adds a play. So copies of a table never disagree, and the one
-// with more plays is the newer.
+// Only the player whose turn it is adds a play. So copies of a table never disagree on the plays,
+// and the one with more has the newer seats too. But anyone may fold at any time, so each copy may
+// have folds that the other lacks.
 pub type Table {
   pub readonly seats: List<DeviceId>,  // in the order of play
-  pub readonly turn: DeviceId,
+  pub readonly next_seat: Size = 0,    // where the last play passed the turn, folded or not
   pub readonly plays: List<Play> = [],
   pub readonly winner: DeviceId? = none,
+  pub readonly folded: Set<DeviceId> = Set(),
+  pub readonly fifths: Set<DeviceId> = Set(),  // those who folded with a fifth card
 }
-  claim @seats.has(@turn)
+  claim @next_seat < @seats.size
   // One deck is enough for every hand and every finished turn.
   claim @seats.size * hand_size + @plays.size <= deck_size
 
 pub fn Table.new(players: [DeviceId]) -> Table {
   require 1 <= players.size <= max_players
 
-  Table { seats: copy players, turn: players[0] }
+  Table { seats: copy players }
 }
 
-// The cards that are neither owed to a hand nor used up by a finished turn.
-pub fn Table.cards_left(self) -> Int { deck_size - @seats.size * hand_size - @plays.size }
+// Turns skip folded players. It's nobody's once all have folded.
+pub fn Table.turn(self) -> DeviceId? {
+  @first_still_in(@seats[@next_seat..]) else @first_still_in(@seats[..@next_seat])
+}
 
-pub fn Table.is_over(self) -> Bool { @winner is not none or @cards_left() == 0 }
+fn Table.first_still_in(self, seats: [DeviceId]) -> DeviceId? {
+  seats.first_where(seat => not @folded.has(seat))
+}
+
+// The cards that are neither owed to a hand nor used up by a finished turn or a folded fifth.
+pub fn Table.cards_left(self) -> Int {
+  deck_size - @seats.size * hand_size - @plays.size - @fifths.size
+}
+
+pub fn Table.is_over(self) -> Bool {
+  @winner is not none or @cards_left() <= 0 or @seats.all(seat => @folded.has(seat))
+}
 
 // There has to be a card left to draw after a newcomer's hand is dealt.
 pub fn Table.has_room(self) -> Bool { not @is_over() and @cards_left() > hand_size }
@@ -49,18 +65,31 @@ pub fn Table.turns_taken(self, player: DeviceId) -> Int {
 // learns of everyone who may hold cards, even if the old dealer told nobody.
 pub fn Table.play(edit self, card: Card, has_won: Bool, newcomers: [DeviceId] = []) {
   proved require not @is_over()
-  claim @plays == old @plays + [Play { player: old @turn, card }]
+  claim (old self).turn() is some(player) and @plays == old @plays + [Play { player, card }]
   claim every seat in old @seats { @seats.has(seat) }
   claim every seat in @seats { (old @seats).has(seat) or newcomers.has(seat) }
 
-  @plays.push(Play { player: @turn, card })
-  if has_won { @winner = @turn }
+  player = @turn() else panic("it's someone's turn until the round is over")
+  @plays.push(Play { player, card })
+  if has_won { @winner = player }
   for newcomer in newcomers {
     if @has_room() { @seats.push_unique(newcomer) }
   }
 
-  seat = @seats.find(@turn) else panic("the turn belongs to a seated player")
-  @turn = @seats[(seat + 1) % @seats.size]
+  seat = @seats.find(player) else panic("the turn belongs to a seated player")
+  @next_seat = (seat + 1) % @seats.size
+}
+
+pub fn Table.fold(edit self, player: DeviceId, has_fifth: Bool) {
+  @folded.add(player)
+  if has_fifth { @fifths.add(player) }
+}
+
+// Keeps the newer plays, and the folds of both.
+pub fn Table.merge(edit self, other: Table) {
+  if other.plays.size > @plays.size { self = Table { ..other, folded: @folded, fifths: @fifths } }
+  @folded.add_all(other.folded)
+  @fifths.add_all(other.fifths)
 }
 
 // A player wins by ending a turn with cards of just one suit.

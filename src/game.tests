@@ -1,7 +1,7 @@
 test "the turn goes round the seats in order" {
-  var table = Table.new([5, 2, 7]), turns = List<DeviceId>()
+  var table = Table.new([5, 2, 7]), turns = List<DeviceId?>()
   for card in 0..4 {
-    turns.push(table.turn)
+    turns.push(table.turn())
     table.play(card, has_won: false)
   }
 
@@ -36,14 +36,50 @@ expect weakest_card([40, 1, 30, 2, 3]) == 30
 test "newcomers are seated once, at the end of the table, while there are cards for them" {
   var table = Table.new([0, 1])
   table.play(0, has_won: false, newcomers: [7, 1, 7])
-  expect table.seats == [0, 1, 7] and table.turn == 1
+  expect table.seats == [0, 1, 7] and table.turn() == 1
 
   table.play(1, has_won: false, newcomers: List.filled_by(20, index => DeviceId(10 + index)))
-  expect table.seats.size == 12 and table.cards_left() == 2 and table.turn == 7
+  expect table.seats.size == 12 and table.cards_left() == 2 and table.turn() == 7
 }
 
 test "nobody is seated by the play that ends a round" {
   var table = Table.new([0, 1])
   table.play(0, has_won: true, newcomers: [7])
   expect table.seats == [0, 1]
+}
+
+test "turns skip folded players, and the last one left plays on alone" {
+  var table = Table.new([5, 2, 7])
+  table.fold(2, has_fifth: false)
+  expect table.turn() == 5
+  table.play(0, has_won: false)
+  expect table.turn() == 7
+  table.fold(7, has_fifth: false)
+  expect table.turn() == 5
+  table.play(1, has_won: false)
+  expect table.turn() == 5 and not table.is_over()
+  table.fold(5, has_fifth: false)
+  expect table.turn() is none and table.is_over()
+}
+
+test "a folded fifth card uses up a card of the pile" {
+  var table = Table.new([0, 1, 2])
+  table.fold(0, has_fifth: false)
+  expect table.cards_left() == 40
+  for card in 0..39 { table.play(card, has_won: false) }
+  expect not table.is_over()
+  table.fold(2, has_fifth: true)
+  expect table.cards_left() == 0 and table.is_over()
+}
+
+test "a fold that crosses with a play gives the same table in either order" {
+  var played = Table.new([0, 1, 2]), folded = copy played
+  played.play(9, has_won: false, newcomers: [7])
+  folded.fold(1, has_fifth: false)
+
+  var one = copy played, other = copy folded
+  one.merge(folded)
+  other.merge(played)
+  expect one == other
+  expect one.seats == [0, 1, 2, 7] and one.is_discarded(9) and one.turn() == 2
 }

@@ -35,7 +35,7 @@ spec fn names_card(notice: Notice, card: Card) -> Bool {
     :played(play) => play.card == card
     :asked_to_draw | :asked_to_join | :seated(_) | :turn(_) | :won(_) | :pile_ran_out => false
     :silent(_) | :took_over(_) | :paused(_) | :waiting_for(_) | :reshuffled(_) => false
-    :resumed(_) | :retired | :dropped_cards(_) => false
+    :resumed(_) | :retired | :dropped_cards(_) | :all_folded => false
   }
 }
 
@@ -67,7 +67,7 @@ pub proof fn a_player_gets_one_card_a_turn(round: Round, id: DeviceId, player: P
   spec turns = table.plays.count(play => play.player == id)
   spec held = player.hand(round.devices[id].news.table).size
   claim player.received.size == held + turns
-  claim held <= if table.turn == id { 5 } else { 4 }
+  claim held <= if table.turn() == id { 5 } else { 4 }
   claim turns == 0 or held >= 4
 
   prove is_sound_device(round.devices, round.overview, round.devices[id])

@@ -55,7 +55,7 @@ pub spec fn leads_to(table: Table, later: Table) -> Bool {
     and if table.plays.size == later.plays.size {
       table == later
     } else {
-      later.plays[table.plays.size].player == table.turn
+      later.plays[table.plays.size].player == table.turn()
     }
 }
 

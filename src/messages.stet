@@ -28,10 +28,12 @@ pub fn News.is_held_up(self) -> Bool { @is_paused and not @table.is_over() }
 // Keeps whichever is newer of each part.
 pub fn News.merged(self, other: News) -> News {
   is_later = other.term.is_after(@term) or (other.term == @term and not other.is_paused)
+  var table = @table
+  table.merge(other.table)
   News {
     term: if is_later { other.term } else { @term },
     is_paused: if is_later { other.is_paused } else { @is_paused },
-    table: if other.table.plays.size > @table.plays.size { other.table } else { @table },
+    table,
   }
 }
 

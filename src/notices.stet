@@ -12,6 +12,7 @@ pub type Notice =
   | turn(DeviceId)
   | won(DeviceId)
   | pile_ran_out
+  | all_folded
   | silent(dealer: DeviceId)
   | took_over(from: DeviceId)
   | paused(dealer: DeviceId)
@@ -27,7 +28,8 @@ pub type Screen = List<Notice>
 // Says whose turn it is, or how the round ended.
 pub fn standing(table: Table) -> Notice {
   if table.winner is some(winner) { return :won(winner) }
-  if table.is_over() { :pile_ran_out } else { :turn(table.turn) }
+  if table.cards_left() <= 0 { return :pile_ran_out }
+  if table.turn() is some(player) { :turn(player) } else { :all_folded }
 }
 
 // Why a device won't do what its owner asks.

@@ -107,7 +107,7 @@ proof fn learned_is_sound(now: State, id: DeviceId, heard: Message?, next: State
 // A player whose turn it is has every play, since nobody else could have made the next one.
 pub proof fn turn_is_current(now: State, id: DeviceId) {
   require is_sound(now.devices, now.overview)
-  require id < now.devices.size, now.devices[id].news.table.turn == id
+  require id < now.devices.size, now.devices[id].news.table.turn() == id
   claim now.devices[id].news.table == now.overview.table
 }
 
@@ -140,7 +140,6 @@ proof fn records_are_complete(now: State, id: DeviceId, heard: Message?, next: S
     has_answered(now.devices, now.overview, after.news, seat)
   }
 
-  prove has_answered(now.devices, now.overview, after.news, after.news.table.turn)
   prove after.news.table == now.overview.table
 }
 
@@ -151,7 +150,7 @@ proof fn move_advances(now: State, id: DeviceId, heard: Message?, next: State) {
   before = now.devices[id]
   learned_is_sound(now, id, heard, next)
   prove is_sound_device(now.devices, now.overview, before)
-  if before.news.table.turn == id { turn_is_current(now, id) }
+  if before.news.table.turn() == id { turn_is_current(now, id) }
   if next.overview.term != now.overview.term { records_are_complete(now, id, heard, next) }
 }
 
@@ -162,7 +161,7 @@ proof fn overview_stays_sound(now: State, id: DeviceId, heard: Message?, next: S
   before = now.devices[id]
   learned_is_sound(now, id, heard, next)
   prove is_sound_device(now.devices, now.overview, before)
-  if before.news.table.turn == id { turn_is_current(now, id) }
+  if before.news.table.turn() == id { turn_is_current(now, id) }
   if next.overview.term != now.overview.term { records_are_complete(now, id, heard, next) }
 }
 

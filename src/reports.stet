@@ -24,8 +24,9 @@ spec fn fits(before: Device, heard: Message?, after: Device, notice: Notice) -> 
   is_ending = table.is_over() and not before.news.table.is_over()
   match notice {
     :won(player) => is_ending and table.winner == player
-    :pile_ran_out => is_ending and table.winner is none
-    :turn(player) => not table.is_over() and table.turn == player
+    :pile_ran_out => is_ending and table.winner is none and table.cards_left() <= 0
+    :all_folded => is_ending and table.winner is none and table.cards_left() > 0
+    :turn(player) => not table.is_over() and table.turn() == player
     :silent(_) | :took_over(_) | :paused(_) | :resumed(_) => not table.is_over()
     :dropped_cards(from) => heard is some(message)
       and message.from == from

@@ -21,7 +21,7 @@ pub type Place = pile | unsettled(DeviceId) | hand(DeviceId) | discards
 
 // What an observer of every device would know. No device reads it.
 pub data Overview {
-  table: Table,  // with every play so far
+  table: Table,  // with every play and fold so far
   term: Term,    // the latest in which play began
   stock: Stock,  // as that term's dealer last had it
 }
@@ -29,7 +29,7 @@ pub data Overview {
 fn Overview.observe(edit self, device: Device) {
   claim observes(old self, device, self)
 
-  if device.news.table.plays.size > @table.plays.size { @table = device.news.table }
+  @table.merge(device.news.table)
   if device.role is :dealing(stock) and not @term.is_after(device.news.term) {
     @term = device.news.term
     @stock = stock

@@ -97,7 +97,7 @@ pub spec fn discards(before: Device, after: Device) -> Bool {
     and after.news.term == before.news.term
     and not before.news.is_paused
     and not after.news.is_paused
-    and table.turn == before.id
+    and table.turn() == before.id
     and next.plays.size == table.plays.size + 1
     and (every at, play in table.plays { next.plays[at] == play })
     and next.plays[table.plays.size].player == before.id
@@ -186,7 +186,7 @@ pub spec fn turns_of(table: Table, player: Int) -> Int {
 
 // Whether it's the player's turn, in a round that isn't over.
 pub spec fn is_to_play(table: Table, player: Int) -> Bool {
-  table.turn == player
+  table.turn() == player
     and table.winner is none
     and table.seats.size * hand_size + table.plays.size != deck_size
 }
@@ -266,7 +266,7 @@ pub spec fn may_show(device: Device, notice: Notice) -> Bool {
     :played(play) => device.news.table.plays.has(play)
     :asked_to_draw | :asked_to_join | :seated(_) | :turn(_) | :won(_) | :pile_ran_out => true
     :silent(_) | :took_over(_) | :paused(_) | :waiting_for(_) | :reshuffled(_) => true
-    :resumed(_) | :retired | :dropped_cards(_) => true
+    :resumed(_) | :retired | :dropped_cards(_) | :all_folded => true
   }
 }
 

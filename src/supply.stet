@@ -38,7 +38,7 @@ proof fn requests_so_far(devices: [Device], overview: Overview, people: Int) {
   claim range_list(0, people).sum(id => requested(devices, overview, id))
     <= table.seats.count(seat => seat < people) * hand_size
       + table.plays.count(play => play.player < people)
-      + Int(table.turn < people and is_to_play(table, table.turn))
+      + Int(table.turn() is some(id) and id < people and is_to_play(table, id))
 
   if people > 0 {
     id = people - 1

@@ -86,6 +86,7 @@ fn Transcript.wording(self, notice: Notice) -> Text {
     :turn(player) => "It's {@names[player]}'s turn."
     :won(player) => "{@names[player]} wins with four of a suit."
     :pile_ran_out => "The pile has run out, and nobody wins."
+    :all_folded => "Everyone has folded, and nobody wins."
     :silent(dealer) => "{@names[dealer]} has gone quiet."
     :took_over(from) => "You take over from {@names[from]}, and call for the hands."
     :paused(dealer) => "{@names[dealer]} is taking over. Play is paused."
