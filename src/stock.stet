@@ -64,3 +64,17 @@ pub fn Stock.deal_up_to(edit self, player: DeviceId, total: Int) -> List<Card> {
 
   dealt
 }
+
+// Puts any card that never reached a folded player at the bottom of the pile. `sealed` has the
+// cards that did.
+pub fn Stock.take_back(edit self, folded: Set<DeviceId>, sealed: Holders) {
+  claim every card: Card {
+    holder = (old @holders).get(card)
+    is_late = holder is some(player) and folded.has(player) and sealed.get(card) != player
+    @holders.get(card) == if is_late { none } else { holder }
+  }
+
+  late = @holders.filter((card, holder) => folded.has(holder) and sealed.get(card) != holder)
+  @holders.retain((card, _) => not late.has(card))
+  @pile = late.keys() + @pile
+}

@@ -24,3 +24,18 @@ test "a rebuilt pile has just the cards that nobody was dealt" (dealt: List<Card
   stock = Stock.shuffled(Map.of(dealt, card => (card, 0)), edit rng)
   expect stock.pile.sorted() == full_deck().filter(card => not dealt.has(card))
 }
+
+test "a card that never reached a folded player goes to the bottom of the pile" {
+  var stock = fresh_stock(1)
+  hand = stock.deal_up_to(3, 4)
+  live = stock.deal_up_to(2, 5)
+  late = stock.deal_up_to(3, 5)
+  pile = stock.pile
+  for _ in 0..each(1, 2) {
+    stock.take_back(Set.of([3]), Map.of(hand, card => (card, 3)))
+  }
+
+  expect stock.dealt_to(3) == hand and stock.dealt_to(2) == live
+  expect stock.pile == late + pile
+  expect stock.deal_up_to(2, 5 + 43).last() == late[0]
+}
