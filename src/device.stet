@@ -3,7 +3,7 @@
 import random
 import ./cards { Card }
 import ./duties { answers, may_discard, may_draw }
-import ./game { DeviceId, Table, is_winning, weakest_card }
+import ./game { DeviceId, Table, hand_size, is_winning, weakest_card }
 import ./messages { Body, Message, News, Term }
 import ./notices { Refusal, Screen, standing }
 import ./player { Player }
@@ -79,6 +79,8 @@ fn Device.message(self, take body: Body) -> Message { Message { from: @id, news:
 
 fn Device.is_seated(self) -> Bool { @news.table.seats.has(@id) }
 
+fn Device.has_folded(self) -> Bool { @news.table.folded.has(@id) }
+
 // Lets one tick pass.
 pub fn Device.tick(edit self, edit screen: Screen) -> Message? {
   claim is_step(old self, none, self) and is_truthful(self, result)
@@ -114,6 +116,7 @@ pub fn Device.join(edit self, edit screen: Screen) -> Message {
 
   match @role {
     :idle => {}
+    :player(_) if @has_folded() => fail Refusal.has_folded
     :player(_) => fail Refusal.already_playing
     :collecting(_) | :dealing(_) | :retired => fail Refusal.has_dealt
   }
@@ -172,6 +175,30 @@ pub fn Device.discard(edit self, choice: Card?, edit screen: Screen) -> Message 
   @message(:play)
 }
 
+// Lays the hand face down for the rest of the round. This needs neither the turn nor a dealer, and
+// leaves a hand record true, so a pause doesn't stop it.
+pub fn Device.fold(edit self, edit screen: Screen) -> Message {
+  claim if succeeds { is_step(old self, none, self) and is_truthful(self, result) }
+  claim if fails { identical(self, old self) }
+  claim keeps_count(old self, none, self)
+  claim is_discreet(self, old screen, screen)
+  claim reports_truly(old self, none, self, old screen, screen)
+
+  :player(player) = edit @role else fail Refusal.not_playing
+  if move_refusal(@id, @news.table) is some(refusal) { fail refusal }
+  if player.received.size < hand_size { fail Refusal.not_dealt_in }
+
+  // A card that's still on its way is no longer wanted.
+  player.wanted = player.received.size
+
+  var news = @news
+  news.table.fold(@id, has_fifth: player.has_drawn(@id, @news.table))
+  for card in player.received { news.sealed[card] = @id }
+  show_changes(@news, news, edit screen)
+  @news = news
+  @message(:play)
+}
+
 pub fn Device.draw_refusal(self) -> Refusal? {
   :player(player) = @role else return :not_playing
   if @turn_refusal() is some(refusal) { return refusal }
@@ -185,9 +212,14 @@ pub fn Device.discard_refusal(self) -> Refusal? {
   if player.is_waiting() { :card_on_its_way } else { none }
 }
 
+fn move_refusal(id: DeviceId, table: Table) -> Refusal? {
+  if not table.seats.has(id) { return :not_playing }
+  if table.folded.has(id) { return :has_folded }
+  if table.is_over() { :round_over } else { none }
+}
+
 fn Device.turn_refusal(self) -> Refusal? {
-  if not @is_seated() { return :not_playing }
-  if @news.table.is_over() { return :round_over }
+  if move_refusal(@id, @news.table) is some(refusal) { return refusal }
 
   // A hand record that has been sent has to stay true until the pile is rebuilt.
   if @news.is_paused { return :paused }
@@ -209,12 +241,12 @@ pub fn Device.receive(edit self, message: Message, edit screen: Screen) -> Messa
   if is_current and message.from == @news.term.dealer { @silence = Silence {} }
 
   // Only messages of the current term move cards. So once a player has answered a successor, no
-  // earlier dealer can add to that hand.
+  // earlier dealer can add to that hand. No dealer can add to a folded one.
   match message.body {
     :beat => @remind(message.news)
     :draw(total) => if is_current { @deal(message.from, total, edit screen) } else { none }
     :cards(_, cards) => {
-      if is_current {
+      if is_current and not @has_folded() {
         @take_cards(cards, edit screen)
       } else {
         @drop_cards(message.from, cards, edit screen)
@@ -250,6 +282,7 @@ fn Device.learn(edit self, theirs: News, edit screen: Screen) {
   }
 
   @news = news
+  if edit @role is :dealing(stock) { stock.take_back(@news.table.folded, @news.sealed) }
 }
 
 fn show_changes(before: News, after: News, edit screen: Screen) {
@@ -261,6 +294,14 @@ fn show_changes(before: News, after: News, edit screen: Screen) {
   for play in plays { screen.push(:played(play)) }
   for player in after.table.seats {
     if not before.table.seats.has(player) { screen.push(:seated(player)) }
+  }
+
+  folds = after.table.seats.filter(player => {
+    after.table.folded.has(player) and not before.table.folded.has(player)
+  })
+
+  if not before.table.is_over() {
+    for player in folds { screen.push(:folded(player)) }
   }
 
   // A takeover may outlast the round, but then it has no play to pause or resume.
@@ -275,7 +316,8 @@ fn show_changes(before: News, after: News, edit screen: Screen) {
     screen.push(if after.is_paused { :paused(dealer) } else { :resumed(dealer) })
   }
 
-  if (is_handover or plays.size > 0) and not after.is_paused { screen.push(standing(after.table)) }
+  is_new_turn = plays.size > 0 or (folds.size > 0 and after.table.turn() != before.table.turn())
+  if (is_handover or is_new_turn) and not after.is_paused { screen.push(standing(after.table)) }
 }
 
 // A player repeats whatever seems to have been lost. This is also how the first hand is asked for.
@@ -287,9 +329,15 @@ fn Device.remind(self, theirs: News) -> Message? {
 }
 
 fn Device.deal(edit self, to: DeviceId, total: Int, edit screen: Screen) -> Message? {
-  proved require if @role is :dealing(stock) { stock.can_supply(to, total) }
+  proved require if @role is :dealing(stock) and not @news.table.folded.has(to) {
+    stock.can_supply(to, total)
+  }
 
   :dealing(stock) = edit @role else return none
+
+  // A request may be overtaken by its player's fold.
+  if @news.table.folded.has(to) { return none }
+
   dealt = stock.deal_up_to(to, total)
   if not dealt.is_empty() { screen.push(:dealt(to, dealt)) }
   cards = stock.dealt_to(to)

@@ -2,6 +2,7 @@
 // fact or a total, and never a change.
 import ./cards { Card }
 import ./game { DeviceId, Table }
+import ./stock { Holders }
 
 // One device's spell as dealer. Two that take over at once may pick the same number, so the dealer
 // breaks the tie.
@@ -11,11 +12,14 @@ pub fn Term.is_after(self, other: Term) -> Bool {
   @number > other.number or (@number == other.number and @dealer > other.dealer)
 }
 
-// All that the sender knows in public. Every message carries it.
+// All that the sender knows in public, and the folded hands. Every message carries it.
 pub data News {
   term: Term,       // the latest that it has heard of
   is_paused: Bool,  // whether that term's dealer is still collecting hands
   table: Table,
+  // Every card that had reached a player who has folded. It's here so that it outlasts both that
+  // player and the dealer. Only a dealer or a successor reads it.
+  sealed: Holders = Map(),
 }
 
 pub fn News.opening(dealer: DeviceId, players: [DeviceId]) -> News {
@@ -25,15 +29,17 @@ pub fn News.opening(dealer: DeviceId, players: [DeviceId]) -> News {
 // A takeover may still be under way when the round turns out to be over.
 pub fn News.is_held_up(self) -> Bool { @is_paused and not @table.is_over() }
 
-// Keeps whichever is newer of each part.
+// Keeps whichever is newer of each part, and the folds of both.
 pub fn News.merged(self, other: News) -> News {
   is_later = other.term.is_after(@term) or (other.term == @term and not other.is_paused)
-  var table = @table
+  var table = @table, sealed = @sealed
   table.merge(other.table)
+  for card, holder in other.sealed { sealed[card] = holder }
   News {
     term: if is_later { other.term } else { @term },
     is_paused: if is_later { other.is_paused } else { @is_paused },
     table,
+    sealed,
   }
 }
 

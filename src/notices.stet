@@ -9,6 +9,7 @@ pub type Notice =
   | received(cards: List<Card>, hand: List<Card>)
   | played(Play)
   | seated(DeviceId)
+  | folded(DeviceId)
   | turn(DeviceId)
   | won(DeviceId)
   | pile_ran_out
@@ -45,4 +46,6 @@ pub table Refusal | reason: Str {
   has_dealt       | "a device that has dealt can't play in the same round"
   already_playing | "this device is already in the game"
   no_room         | "there aren't enough cards left for another hand"
+  not_dealt_in    | "the first four cards haven't arrived"
+  has_folded      | "this hand has been folded"
 }

@@ -26,6 +26,9 @@ spec fn fits(before: Device, heard: Message?, after: Device, notice: Notice) -> 
     :won(player) => is_ending and table.winner == player
     :pile_ran_out => is_ending and table.winner is none and table.cards_left() <= 0
     :all_folded => is_ending and table.winner is none and table.cards_left() > 0
+    :folded(player) => table.folded.has(player)
+      and not before.news.table.folded.has(player)
+      and not before.news.table.is_over()
     :turn(player) => not table.is_over() and table.turn() == player
     :silent(_) | :took_over(_) | :paused(_) | :resumed(_) => not table.is_over()
     :dropped_cards(from) => heard is some(message)

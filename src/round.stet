@@ -15,9 +15,9 @@ import ./supply { pile_is_enough }
 
 pub type MessageId = Size
 
-pub type Action = tick | draw | discard(Card?) | join | receive(MessageId)
+pub type Action = tick | draw | discard(Card?) | join | fold | receive(MessageId)
 
-pub type Place = pile | unsettled(DeviceId) | hand(DeviceId) | discards
+pub type Place = pile | unsettled(DeviceId) | hand(DeviceId) | folded(DeviceId) | discards
 
 // What an observer of every device would know. No device reads it.
 pub data Overview {
@@ -96,6 +96,7 @@ pub fn Round.act(edit self, id: DeviceId, action: Action, edit screen: Screen) -
     :draw => device.draw(edit screen)
     :discard(choice) => device.discard(choice, edit screen)
     :join => device.join(edit screen)
+    :fold => device.fold(edit screen)
     :receive(message) => device.receive(@mail[message], edit screen)
   }
 
@@ -129,7 +130,7 @@ pub fn Round.places(self, card: Card) -> List<Place> {
   stock = @overview.stock
   in_pile = stock.pile.filter(other => other == card).map(_ => Place.pile)
   discarded = @overview.table.plays.filter(play => play.card == card).map(_ => Place.discards)
-  held = @devices.filter(device => holds(device, card)).map(device => Place.hand(device.id))
+  held = @devices.filter(device => holds(device, card)).map(place_of_hand)
   owed = @devices
     .filter(device => is_owed(device, card, stock))
     .map(device => Place.unsettled(device.id))
@@ -140,6 +141,10 @@ fn holds(device: Device, card: Card) -> Bool {
   device.role is :player(player)
     and player.received.has(card)
     and not device.news.table.is_discarded(card)
+}
+
+fn place_of_hand(device: Device) -> Place {
+  if device.news.table.folded.has(device.id) { :folded(device.id) } else { :hand(device.id) }
 }
 
 // The dealer has dealt the card to this player, and it hasn't arrived.

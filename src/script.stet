@@ -4,7 +4,7 @@ import ./game { DeviceId, max_players }
 import ./messages { Kind }
 import ./network { Effect, Fault, Percent, Ticks }
 
-pub type Move = draw | discard(Card?) | join
+pub type Move = draw | discard(Card?) | join | fold
 
 pub type Step =
   | deal(dealer: DeviceId, players: List<DeviceId>)
@@ -110,6 +110,7 @@ fn Parser.step(self, words: [Str]) -> Step {
     [name, "discards"] => :move(@present(name), :discard(none))
     [name, "discards", card] => :move(@present(name), :discard(named_card(card)))
     [name, "joins"] => :move(@present(name), :join)
+    [name, "folds"] => :move(@present(name), :fold)
     [name, "leaves"] => :leave(@present(name))
     [name, "returns"] => :come_back(@person(name))
     else => fail Problem { text: "can't make sense of '{words.join(" ")}'" }

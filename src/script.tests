@@ -21,6 +21,7 @@ test step_of {
   "Bo discards"         => :move(1, :discard(none))
   "Bo discards 10C"     => :move(1, :discard(9))
   "Dee joins"           => :move(2, :join)
+  "Bo folds"            => :move(1, :fold)
   "Dee leaves"          => :leave(2)
   "noise 100"           => :noise(100)
   "mend"                => :mend
@@ -49,6 +50,7 @@ test problem_after_opening {
   "seed 2"                          => "3: the seed has to come before the first round"
   "Bo returns"                      => "3: Bo isn't away"
   "Bo leaves\nBo draws"             => "4: Bo is away"
+  "Bo leaves\nBo folds"             => "4: Bo is away"
   "Bo leaves\nDee deals to Bo"      => "4: Bo is away"
   "Bo leaves\nBo returns\nBo draws" => "none"
   "people Cy"                       => "3: the people are already named"

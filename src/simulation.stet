@@ -93,6 +93,7 @@ fn Simulation.move(edit self, person: DeviceId, move: Move) {
     :draw => :draw
     :discard(choice) => :discard(choice)
     :join => :join
+    :fold => :fold
   }
 
   var screens = List.filled(@people, Screen())

@@ -44,6 +44,7 @@ pub fn Transcript.add_refusal(edit self, tick: Int, person: DeviceId, move: Move
     :draw => "draw"
     :discard(_) => "discard"
     :join => "join"
+    :fold => "fold"
   }
 
   @add_at(tick, "[{@names[person]}] Can't {verb}: {why.reason}.")
@@ -83,6 +84,7 @@ fn Transcript.wording(self, notice: Notice) -> Text {
     :received(cards, hand) => "You draw {card_names(cards)}, and hold {card_names(hand)}."
     :played(play) => "{@names[play.player]} discards {card_name(play.card)}."
     :seated(player) => "{@names[player]} takes a seat."
+    :folded(player) => "{@names[player]} folds."
     :turn(player) => "It's {@names[player]}'s turn."
     :won(player) => "{@names[player]} wins with four of a suit."
     :pile_ran_out => "The pile has run out, and nobody wins."
@@ -135,7 +137,10 @@ fn census(round: Round) -> Text {
   hands = places.count(place => place is :hand(_))
   discards = places.count(place => place is :discards)
   unsettled = places.count(place => place is :unsettled(_))
-  "{deck_size} cards: {pile} undealt, {hands} in hands, {discards} discarded, {unsettled} unsettled"
+  folded = places.count(place => place is :folded(_))
+  counts = "{pile} undealt, {hands} in hands, {discards} discarded, {unsettled} unsettled"
+  folds = if folded > 0 { ", {folded} folded" } else { "" }
+  "{deck_size} cards: {counts}{folds}"
 }
 
 fn Transcript.private_view(self, device: Device) -> Text {
@@ -143,6 +148,7 @@ fn Transcript.private_view(self, device: Device) -> Text {
   match device.role {
     :idle => "sits out, and has seen no hand."
     :player(_) if not table.seats.has(device.id) => "has asked for a seat, and has no cards."
+    :player(player) if table.folded.has(device.id) => "has folded {card_names(player.hand(table))}."
     :player(player) => {
       waiting = if player.is_waiting() { ", with a draw unsettled" } else { "" }
       "plays, and holds {card_names(player.hand(table))}{waiting}."
@@ -152,7 +158,8 @@ fn Transcript.private_view(self, device: Device) -> Text {
     :dealing(stock) => {
       hands = table.seats.map(id => {
         cards = stock.dealt_to(id).filter(card => not table.is_discarded(card))
-        "{@names[id]} has {card_names(cards)}"
+        verb = if table.folded.has(id) { "has folded" } else { "has" }
+        "{@names[id]} {verb} {card_names(cards)}"
       })
 
       "deals from a pile of {stock.pile.size}. {hands.join("; ")}."
@@ -164,5 +171,7 @@ fn Transcript.public_view(self, news: News) -> Text {
   discards = news.table.plays.map(play => card_name(play.card))
   pile = if discards.is_empty() { "No discards." } else { "Discards: {discards.join(" ")}." }
   state: Notice = if news.is_held_up() { :paused(news.term.dealer) } else { standing(news.table) }
-  "{pile} {@wording(state)}"
+  folded = news.table.seats.filter(seat => news.table.folded.has(seat))
+  folds = if folded.is_empty() { "" } else { " Folded: {@list(folded)}." }
+  "{pile}{folds} {@wording(state)}"
 }
