@@ -35,6 +35,7 @@ None. README.md has the owner's answers to the earlier ones, under "What's settl
   knew of the end says nothing, but lists the fold in its summary.
 - A card that was on its way to a folded player counts as unsettled until the dealer hears of the
   fold, or a successor reshuffles. A dealer who knows of the fold ignores that player's requests.
+- A summary marks a device that has missed a takeover as out of date, unless its player has folded.
 - A successor says whom it's waiting for after each record that it needed, and not after a fold.
 - A discard needs no dealer, so a player who has drawn can finish the turn while the dealer is gone.
   Nobody can draw or discard between hearing of a takeover and its end.

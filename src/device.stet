@@ -33,8 +33,13 @@ pub type Role =
 // The hand records that a successor has so far.
 pub data Records { heard: List<DeviceId> = [], holders: Holders = Map() }
 
+// A fold brings its hand with it, so that player's record isn't needed.
+fn Records.needs(self, player: DeviceId, table: Table) -> Bool {
+  not @heard.has(player) and not table.folded.has(player)
+}
+
 pub fn Records.missing(self, table: Table) -> List<DeviceId> {
-  table.seats.filter(player => not @heard.has(player))
+  table.seats.filter(player => @needs(player, table))
 }
 
 // The time since a device heard from the dealer.
@@ -242,7 +247,7 @@ pub fn Device.receive(edit self, message: Message, edit screen: Screen) -> Messa
 
   // Only messages of the current term move cards. So once a player has answered a successor, no
   // earlier dealer can add to that hand. No dealer can add to a folded one.
-  match message.body {
+  reply: Message? = match message.body {
     :beat => @remind(message.news)
     :draw(total) => if is_current { @deal(message.from, total, edit screen) } else { none }
     :cards(_, cards) => {
@@ -261,12 +266,14 @@ pub fn Device.receive(edit self, message: Message, edit screen: Screen) -> Messa
     }
     :alarm => @take_over(edit screen)
     :call => if is_current { @hand_record() } else { @remind(message.news) }
-    :hand(cards, wanted) => if is_current {
-      @collect(message.from, cards, wanted, edit screen)
-    } else {
+    :hand(cards, wanted) => {
+      if is_current { @collect(message.from, cards, wanted, edit screen) }
       none
     }
   }
+
+  // The last hand may be a folded one, which can come with any message.
+  reply else @resume(edit screen)
 }
 
 fn Device.learn(edit self, theirs: News, edit screen: Screen) {
@@ -393,34 +400,21 @@ fn Device.hand_record(self) -> Message? {
   @message(:hand(player.received.keys(), player.wanted))
 }
 
-// Adds a player's record, and resumes play if it was the last. A draw that never reached the player
-// is in no record, so its card goes back in the pile, and the player asks for another.
-fn Device.collect(
-  edit self,
-  player: DeviceId,
-  cards: [Card],
-  wanted: Int,
-  edit screen: Screen,
-) -> Message? {
-  claim @id == old @id and @news.term == old @news.term and @news.table == old @news.table
-  claim is_truthful(self, result)
+// Adds a player's record, if it's still needed.
+fn Device.collect(edit self, player: DeviceId, cards: [Card], wanted: Int, edit screen: Screen) {
+  claim @id == old @id and identical(@news, old @news)
   claim is_discreet(self, old screen, screen)
   claim reports_truly(old self, none, self, old screen, screen)
-  claim if old @role is :collecting(before) and not before.heard.has(player) {
-    match @role {
-      :collecting(records) => @news == old @news
-        and records.heard == before.heard + [player]
-        and adds_record(before.holders, player, cards, records.holders)
-      :dealing(stock) => adds_record(before.holders, player, cards, stock.holders)
-        and every seat in @news.table.seats { seat == player or before.heard.has(seat) }
-      else => false
-    }
+  claim if old @role is :collecting(before) and before.needs(player, @news.table) {
+    @role is :collecting(records)
+      and records.heard == before.heard + [player]
+      and adds_record(before.holders, player, cards, records.holders)
   } else {
     identical(self, old self)
   }
 
-  :collecting(records) = edit @role else return none
-  if records.heard.has(player) { return none }
+  :collecting(records) = edit @role else return
+  if not records.needs(player, @news.table) { return }
 
   records.heard.push(player)
   for card in cards { records.holders[card] = player }
@@ -428,12 +422,18 @@ fn Device.collect(
   screen.push(:record(player, hand, wanted - cards.size))
 
   missing = records.missing(@news.table)
-  if not missing.is_empty() {
-    screen.push(:waiting_for(missing))
-    return none
-  }
+  if not missing.is_empty() { screen.push(:waiting_for(missing)) }
+}
 
-  stock = Stock.shuffled(records.holders, edit @rng)
+// Resumes play if this device is collecting, and has every hand. A draw that never reached its
+// player is in no hand, so its card goes back in the pile, and a player who's still in asks again.
+fn Device.resume(edit self, edit screen: Screen) -> Message? {
+  :collecting(records) = @role else return none
+  if not records.missing(@news.table).is_empty() { return none }
+
+  var holders = records.holders
+  for card, holder in @news.sealed { holders[card] = holder }
+  stock = Stock.shuffled(holders, edit @rng)
   screen.push(:reshuffled(stock.pile.size))
   if not @news.table.is_over() { screen.push(standing(@news.table)) }
   @role = :dealing(stock)

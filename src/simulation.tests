@@ -515,3 +515,114 @@ test "autoplay stops early only if the round is over, whoever is away" {
   has_stopped_early = simulation.network.now < start + ticks
   expect has_stopped_early == simulation.current_round().overview.table.is_over()
 }
+
+// Ann is dealt KD 4H 5H JH, and her first draw is 7H.
+fn run_table_of_three(lines: Str) -> Text {
+  run(script.parse("people Ann Bo Cy Dee Eve Flo\nDee deals to Ann Bo Cy\n{lines}"), viewer: none)
+}
+
+test "a successor learns of a fold from a record that it already has" {
+  seen = run_table_of_three("""
+    lose from Ann to Eve
+    Dee leaves
+    wait 21
+    Ann folds
+    Ann leaves
+    wait 5
+    """)
+  expect seen.contains("[Eve] You're waiting for Ann.") and not seen.contains("Ann holds")
+  expect seen.count("[Eve] Bo holds") == 1
+  expect seen.contains("Eve deals from a pile of 40. Ann has folded KD 4H 5H JH;")
+}
+
+test "a folded player's own record tells a successor of the fold, and isn't shown" {
+  seen = run_table_of_three("""
+    lose from Ann
+    Ann folds
+    Dee leaves
+    wait 21
+    repeat hand from Ann after 1
+    wait 6
+    """)
+  expect seen.contains("[Eve] Ann folds.") and not seen.contains("Ann holds")
+  expect seen.count("Every hand is in. You shuffle the 40 cards") == 1
+}
+
+test "a folded hand stays out of the pile through one takeover after another" {
+  seen = run_table_of_three("""
+    Ann draws
+    lose from Ann
+    delay from Ann to Cy by 1
+    Ann folds
+    Ann leaves
+    Dee leaves
+    wait 30
+    Eve leaves
+    wait 40
+    """)
+  expect seen.contains("[Eve] Every hand is in. You shuffle the 39 cards")
+  expect seen.contains("[Flo] Every hand is in. You shuffle the 39 cards")
+  expect seen.contains("Flo deals from a pile of 39. Ann has folded KD 4H 5H 7H JH;")
+}
+
+test "the last fold ends a round that's paused, and play doesn't resume" {
+  seen = run_table_of_three("lose hand\nDee leaves\nwait 21\nCy folds\nAnn folds\nBo folds\nwait 3")
+  expect seen.contains("[Eve] Every hand is in. You shuffle the 40 cards")
+  expect not seen.contains("Play resumes") and not seen.contains("] It's")
+  expect seen.ends_with("Folded: Ann, Bo, Cy. Everyone has folded, and nobody wins.\n")
+}
+
+test "a request that's overtaken by its player's fold is ignored" {
+  seen = run_table_of_three("hold draw\nAnn draws\nAnn folds\nmend\nwait 6")
+  expect not seen.contains("You deal 7H") and not seen.contains("Late cards")
+  expect seen.contains("40 undealt, 8 in hands, 0 discarded, 0 unsettled, 4 folded")
+}
+
+test "a card on its way is unsettled until the dealer hears of the fold" {
+  seen = run_table_of_three("lose cards\nAnn draws\nlose to Dee\nAnn folds\nlook\nmend\nwait 6")
+  (before, some(after)) = seen.cut_text("> mend") else panic("the script mends the network")
+  expect before.contains("39 undealt, 8 in hands, 0 discarded, 1 unsettled, 4 folded")
+  expect before.contains("Ann has folded KD 4H 5H JH.\n")
+  expect after.contains("40 undealt, 8 in hands, 0 discarded, 0 unsettled, 4 folded")
+}
+
+test "a fold that crosses with a win stands, and those who knew of the win aren't told" {
+  text = """
+    people Ann Bo Dee
+    seed 30
+    Dee deals to Ann Bo
+    Ann draws
+    hold to Bo
+    Ann discards
+    Bo folds
+    mend
+    wait 6
+    Bo draws
+    Ann folds
+    """
+  seen = run(script.parse(text), viewer: none)
+  expect seen.contains("[Bo] Bo folds.") and seen.count("] Bo folds.") == 1
+  expect seen.count("Folded: Bo. Ann wins with four of a suit.") == 3
+  expect seen.contains("[Bo] Can't draw: this hand has been folded.")
+  expect seen.contains("[Ann] Can't fold: the round is over.")
+}
+
+test "if the last to fold takes the last card, it's the pile's end that's announced" {
+  var text = """
+    people A B C D E F G H I J K L Dee
+    seed 2
+    Dee deals to A B C D E F G H I J K L
+    autoplay 9
+
+    """
+  for name in "L K J I H G F E A B C".words() { text.add("{name} folds\n") }
+  seen = run(script.parse("{text}D draws\nD folds"), viewer: none)
+  expect seen.contains("0 undealt, 0 in hands, 3 discarded, 0 unsettled, 49 folded")
+  expect seen.ends_with("K, L. The pile has run out, and nobody wins.\n")
+  expect not seen.contains("Everyone has folded")
+}
+
+test "a newcomer can't fold before a seat" {
+  seen = run_table_of_three("Eve joins\nEve folds")
+  expect seen.contains("[Eve] Can't fold: only a seated player can.")
+}

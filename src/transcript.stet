@@ -119,7 +119,8 @@ pub fn Transcript.add_summary(edit self, tick: Int, round: Round, away: Set<Devi
   @add("  {census(round)}")
   for device in round.devices {
     @add_view(device, away.has(device.id))
-    if round.overview.term.is_after(device.news.term) {
+    has_folded = device.news.table.folded.has(device.id)
+    if round.overview.term.is_after(device.news.term) and not has_folded {
       @add("    (Out of date: {@names[round.overview.term.dealer]} has taken over since.)")
     }
   }

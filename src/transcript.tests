@@ -250,3 +250,130 @@ test "a folded fifth card may be the last of the pile" {
 
     """
 }
+
+test "a folded fifth card outlasts both the player and the dealer" {
+  night = """
+    people Ann Bo Cy Dee Eve
+    Dee deals to Ann Bo Cy
+    Ann draws
+    Ann folds
+    Ann leaves
+    Dee leaves
+    wait 21
+    Bo draws
+    """
+  expect seen(night) == """
+    Round 1: Dee deals to Ann, Bo, Cy
+        2  [Dee] You deal KD 4H 5H JH to Ann.
+        2  [Dee] You deal 6C KC 4S KS to Bo.
+        2  [Dee] You deal 2C 4C 8D 7S to Cy.
+        3  [Ann] You're dealt KD 4H 5H JH.
+        3  [Bo] You're dealt 6C KC 4S KS.
+        3  [Cy] You're dealt 2C 4C 8D 7S.
+        3  > Ann draws
+        3  [Ann] You ask for a card.
+        4  [Dee] You deal 7H to Ann.
+        5  [Ann] You draw 7H, and hold KD 4H 5H 7H JH.
+        6  > Ann folds
+        6  [Ann] Ann folds.
+        6  [Ann] It's Bo's turn.
+        7  [Bo, Cy, Dee, Eve] Ann folds.
+        7  [Bo, Cy, Dee, Eve] It's Bo's turn.
+        9  > Ann leaves
+        9  > Dee leaves
+        9  > wait 21
+       21  [Bo, Cy] Dee has gone quiet.
+       23  [Eve] You take over from Dee, and call for the hands.
+       24  [Bo, Cy] Eve is taking over. Play is paused.
+       25  [Eve] Bo holds 6C KC 4S KS.
+       25  [Eve] You're waiting for Cy.
+       25  [Eve] Cy holds 2C 4C 8D 7S.
+       25  [Eve] Every hand is in. You shuffle the 39 cards that nobody has had.
+       25  [Eve] It's Bo's turn.
+       26  [Bo, Cy] Eve is the dealer now. Play resumes.
+       26  [Bo, Cy] It's Bo's turn.
+       30  > Bo draws
+       30  [Bo] You ask for a card.
+       31  [Eve] You deal 9D to Bo.
+       32  [Bo] You draw 9D, and hold 6C KC 9D 4S KS.
+
+    At tick 33
+      52 cards: 38 undealt, 9 in hands, 0 discarded, 0 unsettled, 5 folded
+      Ann (away) has folded KD 4H 5H 7H JH.
+        No discards. Folded: Ann. It's Bo's turn.
+      Bo plays, and holds 6C KC 9D 4S KS.
+        No discards. Folded: Ann. It's Bo's turn.
+      Cy plays, and holds 2C 4C 8D 7S.
+        No discards. Folded: Ann. It's Bo's turn.
+      Dee (away) deals from a pile of 39. Ann has folded KD 4H 5H 7H JH; Bo has 6C KC 4S KS; Cy has 2C 4C 8D 7S.
+        No discards. Folded: Ann. It's Bo's turn.
+        (Out of date: Eve has taken over since.)
+      Eve deals from a pile of 38. Ann has folded KD 4H 5H 7H JH; Bo has 6C KC 9D 4S KS; Cy has 2C 4C 8D 7S.
+        No discards. Folded: Ann. It's Bo's turn.
+
+    """
+}
+
+test "a successor who is waiting for one player resumes on hearing of their fold" {
+  night = """
+    people Ann Bo Cy Dee Eve
+    Dee deals to Ann Bo Cy
+    lose cards to Ann
+    lose hand from Ann
+    Ann draws
+    Dee leaves
+    wait 21
+    Ann folds
+    Bo draws
+    """
+  expect seen(night) == """
+    Round 1: Dee deals to Ann, Bo, Cy
+        2  [Dee] You deal KD 4H 5H JH to Ann.
+        2  [Dee] You deal 6C KC 4S KS to Bo.
+        2  [Dee] You deal 2C 4C 8D 7S to Cy.
+        3  [Ann] You're dealt KD 4H 5H JH.
+        3  [Bo] You're dealt 6C KC 4S KS.
+        3  [Cy] You're dealt 2C 4C 8D 7S.
+        3  > lose cards to Ann
+        3  > lose hand from Ann
+        3  > Ann draws
+        3  [Ann] You ask for a card.
+        4  [Dee] You deal 7H to Ann.
+        6  > Dee leaves
+        6  > wait 21
+       18  [Ann, Bo, Cy] Dee has gone quiet.
+       20  [Eve] You take over from Dee, and call for the hands.
+       21  [Ann, Bo, Cy] Eve is taking over. Play is paused.
+       22  [Eve] Bo holds 6C KC 4S KS.
+       22  [Eve] You're waiting for Ann, Cy.
+       22  [Eve] Cy holds 2C 4C 8D 7S.
+       22  [Eve] You're waiting for Ann.
+       27  > Ann folds
+       27  [Ann] Ann folds.
+       28  [Bo, Cy] Ann folds.
+       28  [Eve] Ann folds.
+       28  [Eve] Every hand is in. You shuffle the 40 cards that nobody has had.
+       28  [Eve] It's Bo's turn.
+       29  [Ann, Bo, Cy] Eve is the dealer now. Play resumes.
+       29  [Ann, Bo, Cy] It's Bo's turn.
+       30  > Bo draws
+       30  [Bo] You ask for a card.
+       31  [Eve] You deal 10D to Bo.
+       32  [Bo] You draw 10D, and hold 6C KC 10D 4S KS.
+
+    At tick 33
+      52 cards: 39 undealt, 9 in hands, 0 discarded, 0 unsettled, 4 folded
+      Ann has folded KD 4H 5H JH.
+        No discards. Folded: Ann. It's Bo's turn.
+      Bo plays, and holds 6C KC 10D 4S KS.
+        No discards. Folded: Ann. It's Bo's turn.
+      Cy plays, and holds 2C 4C 8D 7S.
+        No discards. Folded: Ann. It's Bo's turn.
+      Dee (away) deals from a pile of 39. Ann has KD 4H 5H 7H JH; Bo has 6C KC 4S KS; Cy has 2C 4C 8D 7S.
+        No discards. It's Ann's turn.
+        (Out of date: Eve has taken over since.)
+      Eve deals from a pile of 39. Ann has folded KD 4H 5H JH; Bo has 6C KC 10D 4S KS; Cy has 2C 4C 8D 7S.
+        No discards. Folded: Ann. It's Bo's turn.
+
+    """
+}
