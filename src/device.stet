@@ -277,6 +277,9 @@ pub fn Device.receive(edit self, message: Message, edit screen: Screen) -> Messa
 }
 
 fn Device.learn(edit self, theirs: News, edit screen: Screen) {
+  // Most messages bring nothing new, and comparing is quicker than merging.
+  if theirs == @news { return }
+
   news = @news.merged(theirs)
   show_changes(@news, news, edit screen)
   if news.table.plays.size > @news.table.plays.size { @last_play_term = news.term.number }
