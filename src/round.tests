@@ -36,8 +36,9 @@ test "a card goes from the pile, through an unsettled draw and a hand, to the di
 
 // Has any device do anything. A message may arrive at any time after it's sent, and any number of
 // times, though recent ones are the likeliest.
-fn Round.random_step(edit self, edit rng: random.Rng) {
+fn Round.random_step(edit self, edit rng: random.Rng, fold_chance: F64) {
   id = rng.below(people)
+  if rng.chance(fold_chance) { _ = @step(id, :fold) }
   if rng.chance(0.4) or @mail.is_empty() {
     usual = [Action.tick, :tick, :draw, :discard(none)][rng.below(4)]
     _ = @step(id, if rng.chance(0.005) { :join } else { usual })
@@ -51,8 +52,9 @@ fn Round.random_step(edit self, edit rng: random.Rng) {
 
 test "the rules hold in any order of steps" (seed: Int) {
   var round = new_round(seed), rng = random.new(seed)
+  fold_chance = each(0.0, 0.005)
   for step in 0..1000 {
-    round.random_step(edit rng)
+    round.random_step(edit rng, fold_chance)
     if step % 50 == 0 { expect full_deck().all(card => round.places(card).size == 1) }
     for device in round.devices {
       plays = device.news.table.plays

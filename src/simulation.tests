@@ -3,6 +3,7 @@ import ./cards { Card, card_name, deck_size, full_deck, parse_card }
 import ./device { Role }
 import ./messages { Kind }
 import ./network { Effect, Fault, Percent }
+import ./round { Place }
 import ./script { Step }
 
 const everyone: List<Text> = [
@@ -65,7 +66,7 @@ fn Simulation.random_attempt(self, edit rng: random.Rng) -> Line {
 }
 
 // A script that's run as it's written, so that each line can suit what has happened.
-type Night { script: Script, simulation: Simulation, rng: random.Rng }
+type Night { script: Script, simulation: Simulation, rng: random.Rng, has_folds: Bool = false }
 
 fn Night.new(seed: u64, people: People) -> Night {
   script = Script { names: copy everyone[..people], seed }
@@ -83,15 +84,26 @@ fn Night.follow(edit self, take line: Line) {
 
 fn Night.take_step(edit self, take step: Step) { @follow(Line { text: "", step }) }
 
+// Someone tries to fold. It's often the player on turn, who may be in the middle of a draw.
+fn Night.try_folding(edit self) {
+  anyone = @rng.below(@simulation.people)
+  on_turn = @simulation.current_round().overview.table.turn()
+  person = (if @rng.chance(0.6) { on_turn } else { none }) else anyone
+  if @simulation.away.has(person) { return }
+  if @rng.chance(0.5) { @take_step(:move(person, :draw)) }
+  @take_step(:move(person, :fold))
+}
+
 fn Night.make_trouble(edit self) {
+  if @has_folds and @rng.chance(0.15) { @try_folding() }
   @take_step(@simulation.random_trouble(edit @rng))
   if @rng.chance(0.25) { @follow(@simulation.random_attempt(edit @rng)) }
   @take_step(:autoplay(Ticks(@rng.below(15))))
 }
 
 // Plays a round through every kind of trouble, and then lets it finish in peace.
-fn stormy_night(seed: u64, people: People) -> Night {
-  var night = Night(seed, people)
+fn stormy_night(seed: u64, people: People, has_folds: Bool = false) -> Night {
+  var night = Night { ..Night(seed, people), has_folds }
   for _ in 0..40 {
     night.make_trouble()
     round = night.simulation.current_round()
@@ -130,7 +142,7 @@ fn Simulation.expect_played_out(self, gone: [DeviceId]) {
     seen.extend(dealt)
 
     // A newcomer who is seated just before the end may not have been dealt in.
-    turns = round.overview.table.turns_taken(person)
+    turns = round.overview.table.turns_taken(person) + Int(round.overview.table.fifths.has(person))
     if turns > 0 { expect dealt.size == 4 + turns } else { expect dealt.size is 0 | 4 }
   }
 
@@ -324,7 +336,8 @@ fn Simulation.follow_discreetly(edit self, line: Line, viewer: DeviceId) {
   round = @current_round()
   if round.devices[viewer].role is :player(_) | :idle {
     for card in cards_in(@transcript.text[start..]) {
-      expect round.places(card) == [:discards] or round.places(card) == [:hand(viewer)]
+      own: List<Place> = [:discards, :hand(viewer), :folded(viewer)]
+      expect round.places(card) is [place] and own.has(place)
     }
   }
 }
@@ -335,7 +348,7 @@ test "a player sees a card only once it's theirs or has been discarded" (
 ) {
   set_time_limit(120s)
   viewer: DeviceId = each(0, 2)
-  night = stormy_night(seed, people)
+  night = stormy_night(seed, people, has_folds: each(false, true))
   var simulation = Simulation(night.script, viewer)
   for line in night.script.lines {
     if line.step is :autoplay(ticks) {
@@ -387,7 +400,7 @@ test "a viewer gets all of their own lines, and no others" (seed: u64, people: P
 
 test "everyone is shown each discard once, in the order of play" (seed: u64, people: People) {
   set_time_limit(120s)
-  simulation = stormy_night(seed, people).simulation
+  simulation = stormy_night(seed, people, has_folds: each(false, true)).simulation
   discards = simulation.current_round().overview.table.plays
     .map(play => "{everyone[play.player]} discards {card_name(play.card)}.")
 
@@ -397,6 +410,63 @@ test "everyone is shown each discard once, in the order of play" (seed: u64, peo
     expect shown.size == discards.size
     for at, line in shown { expect line.ends_with("] {discards[at]}") }
   }
+}
+
+test "everyone is told of a fold at most once, and last of all of the same result" (
+  seed: u64,
+  people: People,
+) {
+  set_time_limit(120s)
+  var night = stormy_night(seed, people, has_folds: true)
+
+  // A fold that crossed with the round's end may not have reached everyone yet.
+  night.take_step(:wait(10))
+  night.simulation.expect_played_out(gone: [])
+
+  var results = Set<Text>()
+  for name in everyone[..people] {
+    lines = lines_seen_by(night.simulation.transcript.text, name)
+      .filter_map(line => line.cut_text("] ").1.map(words => Text(words)))
+    folds = lines.filter(line => line.ends_with(" folds."))
+    expect Set.of(folds).size == folds.size
+
+    ends = lines.filter(line => line.contains(" wins"))
+    expect ends.size == 1
+    results.add(ends[0])
+    expect lines.last_where(line => folds.has(line) or line.starts_with("It's") or ends.has(line))
+      == ends[0]
+  }
+
+  expect results.size == 1
+}
+
+test "once one player has heard of a fold, the round is played out without its player or dealer" (
+  seed: u64,
+  people: People,
+  storm: StormLength,
+) {
+  set_time_limit(120s)
+  (ann, bo) = (0, 1)
+  var night = Night(seed, people)
+  for _ in 0..storm { night.make_trouble() }
+  for person in [ann, bo] { night.take_step(:come_back(person)) }
+
+  // Only Bo can hear Ann, and she may fold with a card on its way.
+  night.take_step(:fault(Fault { effect: :lose, from: ann }))
+  night.take_step(:fault(Fault { effect: :delay(0), from: ann, to: bo }))
+  night.take_step(:move(ann, :fold))
+  has_folded = night.simulation.current_round().devices[bo].news.table.folded.has(ann)
+  dealer = night.simulation.current_round().overview.term.dealer
+  gone: List<DeviceId> = if has_folded { [ann, dealer] } else { [dealer] }
+
+  night.take_step(:mend)
+  for person in 0..people {
+    night.take_step(if gone.has(person) { :leave(person) } else { :come_back(person) })
+  }
+
+  night.take_step(:autoplay(1000))
+  night.take_step(:wait(10))
+  night.simulation.expect_played_out(gone)
 }
 
 test "messages are freed once they've been delivered" {
