@@ -2,16 +2,17 @@
 // it. Each step changes that state, adds to the screen, and sends at most one message.
 import random
 import ./cards { Card }
-import ./duties { answers, may_discard, may_draw }
+import ./duties { answers, may_discard, may_draw, may_fold, resumes_at_once }
 import ./game { DeviceId, Table, hand_size, is_winning, weakest_card }
 import ./messages { Body, Message, News, Term }
 import ./notices { Refusal, Screen, standing }
 import ./player { Player }
-import ./reports { reports_truly }
+import ./reports { is_change, reports_truly }
 import ./steps {
-  adds_record, can_serve, is_discreet, is_fresh, is_step, is_truthful, keeps_count, wanted_by,
+  adds_record, can_serve, deals_no_more, is_late, learns, is_discreet, is_fresh, is_step,
+  is_truthful, keeps_count, wanted_by,
 }
-import ./stock { Holders, Stock }
+import ./stock { Holders, Stock, add_hand, add_holders }
 
 // A device repeats itself once in this many ticks. That's longer than a request and its reply take.
 const beat_ticks = 3
@@ -183,6 +184,8 @@ pub fn Device.discard(edit self, choice: Card?, edit screen: Screen) -> Message 
 // Lays the hand face down for the rest of the round. This needs neither the turn nor a dealer, and
 // leaves a hand record true, so a pause doesn't stop it.
 pub fn Device.fold(edit self, edit screen: Screen) -> Message {
+  claim succeeds == may_fold(old self)
+  claim if succeeds { @news.table.folded.has(@id) and result.body is :play }
   claim if succeeds { is_step(old self, none, self) and is_truthful(self, result) }
   claim if fails { identical(self, old self) }
   claim keeps_count(old self, none, self)
@@ -198,7 +201,7 @@ pub fn Device.fold(edit self, edit screen: Screen) -> Message {
 
   var news = @news
   news.table.fold(@id, has_fifth: player.has_drawn(@id, @news.table))
-  for card in player.received { news.sealed[card] = @id }
+  add_hand(edit news.sealed, @id, player.received.keys())
   show_changes(@news, news, edit screen)
   @news = news
   @message(:play)
@@ -238,10 +241,11 @@ pub fn Device.receive(edit self, message: Message, edit screen: Screen) -> Messa
   claim is_step(old self, message, self) and is_truthful(self, result)
   claim keeps_count(old self, message, self)
   claim answers(old self, message, self, result)
+  claim resumes_at_once(old self, message, self, result)
   claim is_discreet(self, old screen, screen)
   claim reports_truly(old self, message, self, old screen, screen)
 
-  @learn(message.news, edit screen)
+  @learn(message, edit screen)
   is_current = message.news.term == @news.term
   if is_current and message.from == @news.term.dealer { @silence = Silence {} }
 
@@ -276,11 +280,26 @@ pub fn Device.receive(edit self, message: Message, edit screen: Screen) -> Messa
   reply else @resume(edit screen)
 }
 
-fn Device.learn(edit self, theirs: News, edit screen: Screen) {
-  // Most messages bring nothing new, and comparing is quicker than merging.
-  if theirs == @news { return }
+fn Device.learn(edit self, message: Message, edit screen: Screen) {
+  claim @id == old @id and learns(old @news, message, @news)
+  claim is_discreet(self, old screen, screen)
+  claim reports_truly(old self, none, self, old screen, screen)
+  claim match old @role {
+    :idle | :player(_) | :retired => identical(@role, old @role)
+    :collecting(_) | :dealing(_) if @news.term != old @news.term => @role is :retired
+    :collecting(_) => identical(@role, old @role)
+    :dealing(earlier) => @role is :dealing(stock)
+      and deals_no_more(old self, none, @news, stock.holders)
+      and every card: Card {
+        stock.holders.get(card) == earlier.holders.get(card)
+          or (is_late(earlier.holders, @news, card) and not stock.holders.has(card))
+      }
+  }
 
-  news = @news.merged(theirs)
+  // Most messages bring nothing new, and comparing is quicker than merging.
+  if message.news == @news { return }
+
+  news = @news.merged(message.news)
   show_changes(@news, news, edit screen)
   if news.table.plays.size > @news.table.plays.size { @last_play_term = news.term.number }
   if news.term != @news.term {
@@ -297,7 +316,7 @@ fn Device.learn(edit self, theirs: News, edit screen: Screen) {
 
 fn show_changes(before: News, after: News, edit screen: Screen) {
   claim every at, notice in screen {
-    (at < (old screen).size and notice == (old screen)[at]) or notice is not :dropped_cards(_)
+    (at < (old screen).size and notice == (old screen)[at]) or is_change(before, after, notice)
   }
 
   plays = after.table.plays[before.table.plays.size..]
@@ -420,7 +439,7 @@ fn Device.collect(edit self, player: DeviceId, cards: [Card], wanted: Int, edit 
   if not records.needs(player, @news.table) { return }
 
   records.heard.push(player)
-  for card in cards { records.holders[card] = player }
+  add_hand(edit records.holders, player, cards)
   hand = cards.filter(card => not @news.table.is_discarded(card))
   screen.push(:record(player, hand, wanted - cards.size))
 
@@ -431,11 +450,26 @@ fn Device.collect(edit self, player: DeviceId, cards: [Card], wanted: Int, edit 
 // Resumes play if this device is collecting, and has every hand. A draw that never reached its
 // player is in no hand, so its card goes back in the pile, and a player who's still in asks again.
 fn Device.resume(edit self, edit screen: Screen) -> Message? {
+  claim @id == old @id and is_truthful(self, result)
+  claim is_discreet(self, old screen, screen)
+  claim reports_truly(old self, none, self, old screen, screen)
+  claim if old @role is :collecting(records)
+      and (every seat in (old @news).table.seats { not records.needs(seat, (old @news).table) }) {
+    identical(@news, News { ..old @news, is_paused: false })
+      and result?.body == :beat
+      and @role is :dealing(stock)
+      and every card: Card {
+        stock.holders.get(card) == (@news.sealed.get(card) else records.holders.get(card))
+      }
+  } else {
+    identical(self, old self) and result is none
+  }
+
   :collecting(records) = @role else return none
   if not records.missing(@news.table).is_empty() { return none }
 
   var holders = records.holders
-  for card, holder in @news.sealed { holders[card] = holder }
+  add_holders(edit holders, @news.sealed)
   stock = Stock.shuffled(holders, edit @rng)
   screen.push(:reshuffled(stock.pile.size))
   if not @news.table.is_over() { screen.push(standing(@news.table)) }

@@ -1,18 +1,24 @@
 // Why nobody gains or loses a draw, however often the dealer changes.
 //
 // A player asks for a total, which goes up by one in each of their turns. No dealer, past or
-// present, has dealt them more than that, and they can't end the turn with less.
+// present, has dealt them more than that, and they can't end the turn with less. A player who folds
+// stays at the total that had reached them.
 import ./cards { Card }
 import ./device { Device }
 import ./game { DeviceId, Table, hand_size }
-import ./invariant { is_sound, is_sound_device, is_sound_message, leads_to }
+import ./history {
+  extends, fits_history, table_still_fits, is_in_step, is_orderly_move, turn_lasts,
+}
+import ./invariant { is_sound, is_sound_device, is_sound_message }
 import ./messages { Message }
 import ./player { Player }
-import ./preservation { State, advances, is_move, turn_is_current }
+import ./preservation { State, is_move, turn_is_current }
 import ./round { Overview }
 import ./steps {
-  has_received, is_to_play, is_truthful, keeps_count, received_by, turns_of, wanted_by,
+  discards, resumes, learns_table, has_folded, received_by, has_received, is_truthful, keeps_count,
+  wanted_by,
 }
+import ./tables { has_plays_of, precedes, is_to_play, leads_to, turns_of }
 import ./stock { Holders, share }
 
 pub spec fn is_fair(devices: [Device], overview: Overview) -> Bool {
@@ -22,11 +28,21 @@ pub spec fn is_fair(devices: [Device], overview: Overview) -> Bool {
   }
 }
 
+// Whether the player may have one more card than a hand.
+pub spec fn may_hold_five(table: Table, id: DeviceId) -> Bool {
+  is_to_play(table, id) or table.fifths.has(id)
+}
+
 pub spec fn has_one_draw_a_turn(overview: Overview, device: Device) -> Bool {
   turns = turns_of(overview.table, device.id)
+  table = device.news.table
   hand_size + turns <= wanted_by(device)
-    and wanted_by(device) <= hand_size + turns + Int(is_to_play(overview.table, device.id))
+    and wanted_by(device) <= hand_size + turns + Int(may_hold_five(table, device.id))
     and (turns == 0 or received_by(device) >= hand_size + turns)
+    and if has_folded(device) {
+      received_by(device) == wanted_by(device)
+        and wanted_by(device) == hand_size + turns + Int(table.fifths.has(device.id))
+    }
 }
 
 // How many cards have been asked for from this seat.
@@ -35,18 +51,22 @@ pub spec fn requested(devices: [Device], overview: Overview, id: Int) -> Int {
 }
 
 pub spec fn is_within_requests(devices: [Device], overview: Overview, holders: Holders) -> Bool {
-  every id: DeviceId { share(holders, id) <= requested(devices, overview, id) }
+  every id: DeviceId {
+    overview.table.folded.has(id) or share(holders, id) <= requested(devices, overview, id)
+  }
 }
 
 pub spec fn is_fair_message(devices: [Device], overview: Overview, message: Message) -> Bool {
-  if message.body is :draw(total) { total <= requested(devices, overview, message.from) }
+  if message.body is :draw(total) {
+    overview.table.folded.has(message.from) or total <= requested(devices, overview, message.from)
+  }
 }
 
 // A move from a fair state, by a device that keeps count.
-spec fn is_counted_move(now: State, id: DeviceId, heard: Message?, next: State) -> Bool {
-  is_move(now, id, heard, next)
-    and advances(now, next)
-    and is_sound(next.devices, next.overview)
+pub spec fn is_counted_move(now: State, id: DeviceId, heard: Message?, next: State) -> Bool {
+  is_orderly_move(now, id, heard, next)
+    and is_in_step(next.devices, next.overview)
+    and extends(now.overview, next.overview)
     and is_fair(now.devices, now.overview)
     and (if heard is some(message) { is_fair_message(now.devices, now.overview, message) })
     and keeps_count(now.devices[id], heard, next.devices[id])
@@ -54,7 +74,8 @@ spec fn is_counted_move(now: State, id: DeviceId, heard: Message?, next: State) 
 
 spec fn requests_grow(now: State, next: State) -> Bool {
   every id: DeviceId {
-    requested(now.devices, now.overview, id) <= requested(next.devices, next.overview, id)
+    next.overview.table.folded.has(id)
+      or requested(now.devices, now.overview, id) <= requested(next.devices, next.overview, id)
   }
 }
 
@@ -64,32 +85,101 @@ pub proof fn sent_is_fair(state: State, id: DeviceId, message: Message) {
   claim is_fair_message(state.devices, state.overview, message)
 }
 
-proof fn draws_stay_counted(
+// A player who is still in has had no more cards than they asked for.
+pub proof fn has_no_more_than_asked(now: State, id: DeviceId) {
+  require is_sound(now.devices, now.overview), is_fair(now.devices, now.overview)
+  require id < now.devices.size, not has_folded(now.devices[id])
+  claim received_by(now.devices[id]) <= wanted_by(now.devices[id])
+
+  prove is_sound_device(now.devices, now.overview, now.devices[id])
+
+  if now.devices[id].role is :player(player) {
+    takes_only_what_was_dealt(player.received, now.overview.stock.holders, id)
+  }
+}
+
+pub proof fn counts_own_turns(table: Table, later: Table, id: DeviceId) {
+  require precedes(table, later), has_plays_of(table, later, id)
+  claim turns_of(table, id) == turns_of(later, id)
+
+  rest = later.plays[table.plays.size..]
+  prove later.plays == table.plays + rest
+  prove rest.count(play => play.player == id) == 0
+}
+
+pub proof fn knows_own_turns(now: State, id: DeviceId) {
+  require is_sound(now.devices, now.overview), id < now.devices.size
+  claim turns_of(now.devices[id].news.table, id) == turns_of(now.overview.table, id)
+
+  prove is_sound_device(now.devices, now.overview, now.devices[id])
+
+  counts_own_turns(now.devices[id].news.table, now.overview.table, id)
+}
+
+pub proof fn fifth_is_in_turn(now: State, id: DeviceId, heard: Message?, next: State) {
+  require is_move(now, id, heard, next), is_fair(now.devices, now.overview)
+
+  spec table = now.devices[id].news.table
+  claim if heard is none
+      and next.devices[id].news.table.fifths.has(id)
+      and not table.fifths.has(id) {
+    is_to_play(table, id)
+  }
+
+  knows_own_turns(now, id)
+  prove has_one_draw_a_turn(now.overview, now.devices[id])
+  if not has_folded(now.devices[id]) { has_no_more_than_asked(now, id) }
+}
+
+// Only a player who discards has had another turn.
+proof fn turns_stay_counted(
   now: State,
   id: DeviceId,
   heard: Message?,
   next: State,
   other: DeviceId,
 ) {
-  require is_counted_move(now, id, heard, next), other < now.devices.size
-  claim has_one_draw_a_turn(next.overview, next.devices[other])
+  require is_counted_move(now, id, heard, next)
 
-  before = now.devices[id]
+  spec has_played = heard is none and discards(now.devices[id], next.devices[id])
+  claim turns_of(next.overview.table, other)
+    == turns_of(now.overview.table, other) + Int(has_played and other == id)
+
   table = now.overview.table
   later = next.overview.table
-  prove has_one_draw_a_turn(now.overview, now.devices[other])
-  if before.news.table.turn() == id { turn_is_current(now, id) }
-  if later.plays.size > table.plays.size {
-    prove heard is none and before.news.table == table and later == next.devices[id].news.table
+  if has_played {
+    turn_is_current(now, id)
     prove later.plays == table.plays + [later.plays[table.plays.size]]
+  } else {
+    prove later.plays == table.plays
+  }
+}
 
-    // Only the player who discarded has had another turn.
-    prove turns_of(later, other) == turns_of(table, other) + Int(other == id)
+proof fn actor_stays_counted(now: State, id: DeviceId, heard: Message?, next: State) {
+  require is_counted_move(now, id, heard, next)
+  claim has_one_draw_a_turn(next.overview, next.devices[id])
+
+  before = now.devices[id]
+  after = next.devices[id]
+  table = before.news.table
+  prove has_one_draw_a_turn(now.overview, before)
+  prove fits_history(now.overview, table) and fits_history(next.overview, after.news.table)
+  turns_stay_counted(now, id, heard, next, id)
+  knows_own_turns(now, id)
+  if not has_folded(before) { has_no_more_than_asked(now, id) }
+  if learns_table(before.news, heard, after.news) {
+    prove has_folded(after) == has_folded(before)
+    prove after.news.table.fifths.has(id) == table.fifths.has(id)
+    if is_to_play(table, id) {
+      turn_is_current(now, id)
+      table_still_fits(now.overview, next.overview, table)
+      turn_lasts(next.overview, table, after.news.table, id)
+    }
   }
 }
 
 // If one stock gives a player only cards that another does, it gives them no more.
-proof fn share_is_within(part: Holders, whole: Holders, player: DeviceId) {
+pub proof fn share_is_within(part: Holders, whole: Holders, player: DeviceId) {
   require every card: Card {
     if part.get(card) == player { whole.get(card) == player }
   }
@@ -116,6 +206,7 @@ proof fn rebuilt_stock_is_fair(
   claim is_within_requests(now.devices, now.overview, holders)
 
   prove is_sound_device(now.devices, now.overview, now.devices[id])
+  prove resumes(now.devices[id], heard, next.devices[id], holders)
   prove every card: Card {
     if holders.get(card) is some(holder) {
       holder < now.devices.size and has_received(now.devices[holder], card)
@@ -137,7 +228,8 @@ pub proof fn move_is_fair(now: State, id: DeviceId, heard: Message?, next: State
   prove every other in 0..now.devices.size {
     has_one_draw_a_turn(next.overview, next.devices[other])
   } by {
-    draws_stay_counted(now, id, heard, next, other)
+    turns_stay_counted(now, id, heard, next, other)
+    actor_stays_counted(now, id, heard, next)
   }
 
   if next.devices[id].role is :dealing(stock) {

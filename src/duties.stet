@@ -1,13 +1,13 @@
 // What a device has to do, where src/steps.stet says what it may. A device that ignored every
 // message and refused every move would be safe, but its player would never get a card.
-import ./cards { Card }
+import ./cards { Card, deck_size }
 import ./device { Device }
-import ./game { hand_size }
+import ./game { DeviceId, hand_size }
 import ./messages { Message }
 import ./steps {
-  has_heard, has_received, is_new_record, is_player, is_to_play, learned, received_by, turns_of,
-  wanted_by,
+  has_every_hand, has_folded, has_received, is_player, newer, received_by, wanted_by,
 }
+import ./tables { cards_used, is_to_play, turns_of }
 
 spec fn is_on_turn(device: Device) -> Bool {
   is_player(device) and is_to_play(device.news.table, device.id) and not device.news.is_paused
@@ -28,33 +28,61 @@ pub spec fn may_discard(device: Device, choice: Card?) -> Bool {
     }
 }
 
+// A fold needs neither the turn, nor a dealer, nor the end of a pause.
+pub spec fn may_fold(device: Device) -> Bool {
+  table = device.news.table
+  is_player(device)
+    and table.seats.has(device.id)
+    and not has_folded(device)
+    and table.winner is none
+    and cards_used(table) < deck_size
+    and received_by(device) >= hand_size
+}
+
+// A successor resumes play, and says so, as soon as it has every hand, whichever message brings the
+// last record or fold.
+pub spec fn resumes_at_once(
+  before: Device,
+  message: Message,
+  after: Device,
+  reply: Message?,
+) -> Bool {
+  if before.role is :collecting(_)
+      and newer(before.news, message).term == before.news.term
+      and has_every_hand(before, message, after) {
+    after.role is :dealing(_)
+      and reply is some(sent)
+      and sent.body is :beat
+      and not sent.news.is_paused
+  }
+}
+
 // The replies that carry a takeover, and any draw that it interrupted, through to the end.
 pub spec fn answers(before: Device, message: Message, after: Device, reply: Message?) -> Bool {
-  news = learned(before.news, message)
-  is_seated = is_player(before) and news.table.seats.has(before.id)
+  news = newer(before.news, message)
+  table = after.news.table
+  is_seated = is_player(before) and table.seats.has(before.id)
   is_current = message.news.term == news.term
   is_in_charge = is_current and before.news.term == news.term
   match message.body {
     // A player sends their record whenever the latest successor calls.
     :call => if is_seated and is_current { reply is some(sent) and sent.body is :hand(_, _) }
 
-    // A successor resumes play, and says so, as soon as it has every record.
-    :hand(_, _) => if is_in_charge
-        and is_new_record(before, message)
-        and (every seat in news.table.seats { has_heard(before, message, seat) }) {
-      after.role is :dealing(_)
-        and reply is some(sent)
-        and sent.body is :beat
-        and not sent.news.is_paused
-    }
-
-    // A player who is owed cards asks again at each beat, whoever the dealer is by now.
+    // A player who is owed cards asks again at each beat, whoever the dealer is by now. One
+    // who knows of a fold that the dealer doesn't replies too, and any reply carries it.
     :beat => if is_seated and not news.is_paused and received_by(before) < wanted_by(before) {
       reply is some(sent) and sent.body is :draw(total) and total == wanted_by(before)
+    } else if is_seated
+        and (any player: DeviceId {
+          table.folded.has(player) and not message.news.table.folded.has(player)
+        }) {
+      reply is not none
     }
 
-    // A dealer meets a request in full.
-    :draw(total) => if is_in_charge and before.role is :dealing(_) {
+    // A dealer meets a request in full, unless its player has folded.
+    :draw(total) => if is_in_charge
+        and before.role is :dealing(_)
+        and not table.folded.has(message.from) {
       reply is some(sent)
         and sent.body is :cards(to, cards)
         and to == message.from
@@ -62,7 +90,8 @@ pub spec fn answers(before: Device, message: Message, after: Device, reply: Mess
         and cards.all_distinct(card => card)
     }
 
-    // `plays_on` already has a player take the cards of the current term.
-    :cards(_, _) | :play | :join | :alarm => true
+    // `plays_on` already has a player take the cards of the current term, and
+    // `resumes_at_once` covers a record.
+    :cards(_, _) | :hand(_, _) | :play | :join | :alarm => true
   }
 }

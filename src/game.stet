@@ -1,5 +1,6 @@
 // The rules of the game, and the part of a round that everyone may see.
 import ./cards { Card, deck_size, suit }
+import ./tables { cards_used, is_first_in, is_merge }
 
 pub const hand_size = 4
 
@@ -34,6 +35,12 @@ pub fn Table.new(players: [DeviceId]) -> Table {
 
 // Turns skip folded players. It's nobody's once all have folded.
 pub fn Table.turn(self) -> DeviceId? {
+  claim if result is some(player) {
+    is_first_in(self, player)
+  } else {
+    every seat in @seats { @folded.has(seat) }
+  }
+
   @first_still_in(@seats[@next_seat..]) else @first_still_in(@seats[..@next_seat])
 }
 
@@ -68,6 +75,8 @@ pub fn Table.play(edit self, card: Card, has_won: Bool, newcomers: [DeviceId] = 
   claim (old self).turn() is some(player) and @plays == old @plays + [Play { player, card }]
   claim every seat in old @seats { @seats.has(seat) }
   claim every seat in @seats { (old @seats).has(seat) or newcomers.has(seat) }
+  claim @seats.size >= (old @seats).size and cards_used(self) <= deck_size
+  claim identical(@folded, old @folded) and identical(@fifths, old @fifths)
 
   player = @turn() else panic("it's someone's turn until the round is over")
   @plays.push(Play { player, card })
@@ -87,6 +96,8 @@ pub fn Table.fold(edit self, player: DeviceId, has_fifth: Bool) {
 
 // Keeps the newer plays, and the folds of both.
 pub fn Table.merge(edit self, other: Table) {
+  claim is_merge(old self, other, self)
+
   if other.plays.size > @plays.size { self = Table { ..other, folded: @folded, fifths: @fifths } }
   @folded.add_all(other.folded)
   @fifths.add_all(other.fifths)

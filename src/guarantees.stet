@@ -6,8 +6,10 @@ import ./game { DeviceId }
 import ./invariant { is_sound_device }
 import ./notices { Notice }
 import ./player { Player }
+import ./preservation { State, turn_is_current }
 import ./round { Round }
 import ./steps { has_received, is_host, may_show }
+import ./tables { is_first_in, is_to_play }
 
 // A device keeps a record of every card that it has ever shown its player as theirs.
 pub proof fn a_seen_card_is_never_dealt_again(round: Round, card: Card, first: Int, second: Int) {
@@ -59,7 +61,8 @@ pub proof fn players_discard_only_their_own_cards(round: Round) {
   }
 }
 
-// Nobody gains a card, and nobody ends a turn without having drawn one.
+// Nobody gains a card, and nobody ends a turn without having drawn one. A fifth card is held only
+// in its player's turn, or in a hand that was folded then.
 pub proof fn a_player_gets_one_card_a_turn(round: Round, id: DeviceId, player: Player) {
   require id < round.devices.size, identical(round.devices[id].role, :player(player))
 
@@ -67,10 +70,16 @@ pub proof fn a_player_gets_one_card_a_turn(round: Round, id: DeviceId, player: P
   spec turns = table.plays.count(play => play.player == id)
   spec held = player.hand(round.devices[id].news.table).size
   claim player.received.size == held + turns
-  claim held <= if table.turn() == id { 5 } else { 4 }
+  claim held <= if table.turn() == id or table.fifths.has(id) { 5 } else { 4 }
   claim turns == 0 or held >= 4
 
   prove is_sound_device(round.devices, round.overview, round.devices[id])
+  own = round.devices[id].news.table
+  if is_to_play(own, id) {
+    turn_is_current(State { devices: round.devices, overview: round.overview }, id)
+    prove is_first_in(table, id)
+  }
+
   takes_only_what_was_dealt(player.received, round.overview.stock.holders, id)
-  hand_is_what_was_kept(player, id, round.devices[id].news.table, table)
+  hand_is_what_was_kept(player, id, own, table)
 }

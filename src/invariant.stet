@@ -1,14 +1,16 @@
 // What's true of a round after every step, whatever the network does.
 //
 // The argument, in short: call the latest term in which play began the ruling term. Every seated
-// player had answered its dealer before that, so none takes cards from an earlier one. A player who
-// has heard of a later term is paused, so their hand record stays exact until that term rules.
+// player had answered its dealer or folded before that, so none takes cards from an earlier one. A
+// player who has heard of a later term is paused, so their hand record stays exact until that term
+// rules. One who has folded takes no cards from anyone, so their sealed hand stays exact for good.
 import ./cards { Card }
 import ./device { Device, Records }
-import ./game { DeviceId, Table }
+import ./game { DeviceId }
 import ./messages { Message, News, Term }
 import ./round { Overview }
-import ./steps { has_received, is_host, is_later, is_player, knows_newcomer }
+import ./steps { has_folded, has_received, is_host, is_later, is_player, knows_newcomer }
+import ./tables { has_plays_of, leads_to }
 
 pub spec fn is_sound(devices: [Device], overview: Overview) -> Bool {
   is_sound_overview(devices, overview) and every id, device in devices {
@@ -20,6 +22,11 @@ pub spec fn is_sound_overview(devices: [Device], overview: Overview) -> Bool {
   plays = overview.table.plays
   is_begun(devices, overview.term)
     and (every seat in overview.table.seats { is_player_at(devices, seat) })
+    and (every id: DeviceId {
+      if overview.table.folded.has(id) {
+        overview.table.seats.has(id) and id < devices.size and has_folded(devices[id])
+      }
+    })
     and (every card: Card {
       if overview.stock.holders.get(card) is some(holder) { is_player_at(devices, holder) }
     })
@@ -47,15 +54,19 @@ pub spec fn is_begun(devices: [Device], term: Term) -> Bool {
   has_reached(devices, term.dealer, term) and is_host(devices[term.dealer])
 }
 
-// Whether a table is the same as a later one, or is how that one once stood.
-pub spec fn leads_to(table: Table, later: Table) -> Bool {
-  table.plays.size <= later.plays.size
-    and (every at, play in table.plays { later.plays[at] == play })
-    and (every seat in table.seats { later.seats.has(seat) })
-    and if table.plays.size == later.plays.size {
-      table == later
-    } else {
-      later.plays[table.plays.size].player == table.turn()
+// The news has just the cards that had reached each player whose fold it knows.
+pub spec fn is_sound_seal(devices: [Device], news: News) -> Bool {
+  (every card: Card {
+    if news.sealed.get(card) is some(holder) {
+      news.table.folded.has(holder)
+        and holder < devices.size
+        and has_received(devices[holder], card)
+    }
+  })
+    and every id, device in devices {
+      every card: Card {
+        if news.table.folded.has(id) and has_received(device, card) { news.sealed.get(card) == id }
+      }
     }
 }
 
@@ -63,9 +74,12 @@ pub spec fn is_sound_news(devices: [Device], overview: Overview, news: News) -> 
   is_begun(devices, news.term)
     and (news.is_paused or not is_later(news.term, overview.term))
     and leads_to(news.table, overview.table)
-    // News from before the ruling term seats only players who have since heard of that term.
+    and is_sound_seal(devices, news)
+    // News from before the ruling term seats only players who have since heard of it, or folded.
     and if is_later(overview.term, news.term) {
-      every seat in news.table.seats { has_reached(devices, seat, overview.term) }
+      every seat in news.table.seats {
+        has_reached(devices, seat, overview.term) or overview.table.folded.has(seat)
+      }
     }
 }
 
@@ -105,9 +119,7 @@ pub spec fn has_answered(
   player: DeviceId,
 ) -> Bool {
   has_reached(devices, player, news.term)
-    and if is_later(news.term, overview.term) {
-      every at, play in overview.table.plays { at < news.table.plays.size or play.player != player }
-    }
+    and if is_later(news.term, overview.term) { has_plays_of(news.table, overview.table, player) }
 }
 
 pub spec fn is_sound_records(
@@ -119,7 +131,7 @@ pub spec fn is_sound_records(
   (every player in records.heard { has_answered(devices, overview, news, player) })
     and (every card: Card {
       if records.holders.get(card) is some(holder) {
-        holder < devices.size and has_received(devices[holder], card)
+        records.heard.has(holder) and holder < devices.size and has_received(devices[holder], card)
       }
     })
     and if is_later(news.term, overview.term) {
@@ -144,7 +156,7 @@ pub spec fn is_sound_message(devices: [Device], overview: Overview, message: Mes
         }
       }
     :cards(to, cards) => not is_later(term, overview.term)
-      and if term == overview.term {
+      and if term == overview.term and not overview.table.folded.has(to) {
         every card in cards { overview.stock.holders.get(card) == to }
       }
   }

@@ -2,7 +2,7 @@
 // fact or a total, and never a change.
 import ./cards { Card }
 import ./game { DeviceId, Table }
-import ./stock { Holders }
+import ./stock { Holders, add_holders }
 
 // One device's spell as dealer. Two that take over at once may pick the same number, so the dealer
 // breaks the tie.
@@ -34,7 +34,7 @@ pub fn News.merged(self, other: News) -> News {
   is_later = other.term.is_after(@term) or (other.term == @term and not other.is_paused)
   var table = @table, sealed = @sealed
   table.merge(other.table)
-  for card, holder in other.sealed { sealed[card] = holder }
+  add_holders(edit sealed, other.sealed)
   News {
     term: if is_later { other.term } else { @term },
     is_paused: if is_later { other.is_paused } else { @is_paused },

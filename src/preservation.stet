@@ -4,14 +4,15 @@ import ./device { Device, Records }
 import ./game { DeviceId }
 import ./invariant {
   has_answered, has_reached, is_player_at, is_sound, is_sound_device, is_sound_message,
-  is_sound_news, is_sound_overview, is_sound_player, is_sound_records, leads_to,
+  is_sound_news, is_sound_overview, is_sound_player, is_sound_records, is_sound_seal,
 }
 import ./messages { Message, News }
 import ./round { Overview }
 import ./steps {
-  collects, deals_on, discards, has_heard, has_received, is_host, is_later, is_player, is_step,
-  is_truthful, learned, plays_on, recorded_holder, resumes, takes_over,
+  collects, deals_on, discards, folds, has_received, is_host, is_later, is_player, is_step,
+  is_truthful, learns, learns_table, resumes, takes_over,
 }
+import ./tables { has_same_plays, is_first_in, is_merge, leads_to }
 
 // The whole of a round at one moment, apart from its messages.
 pub spec data State { devices: List<Device>, overview: Overview }
@@ -31,8 +32,15 @@ pub spec fn is_move(now: State, id: DeviceId, heard: Message?, next: State) -> B
 
 pub spec fn observes(before: Overview, device: Device, after: Overview) -> Bool {
   news = device.news
-  (after.table
-      == if news.table.plays.size > before.table.plays.size { news.table } else { before.table })
+  is_merge(before.table, news.table, after.table)
+    and identical(
+      after.history,
+      if before.history.size == after.table.plays.size {
+        before.history + [after.table]
+      } else {
+        before.history
+      },
+    )
     and if device.role is :dealing(stock) and not is_later(before.term, news.term) {
       after.term == news.term and identical(after.stock, stock)
     } else {
@@ -45,18 +53,23 @@ pub spec fn advances(now: State, next: State) -> Bool {
   (next.devices.size == now.devices.size)
     and (every id, device in now.devices { grows(device, next.devices[id]) })
     and (every id, device in now.devices {
-      if is_later(device.news.term, now.overview.term) { stands_still(now, id, next) }
+      if is_later(device.news.term, now.overview.term) or now.overview.table.folded.has(id) {
+        stands_still(now, id, next)
+      }
     })
     and leads_to(now.overview.table, next.overview.table)
     and if next.overview.term == now.overview.term {
       every card: Card {
-        if now.overview.stock.holders.has(card) {
-          next.overview.stock.holders.get(card) == now.overview.stock.holders.get(card)
+        if now.overview.stock.holders.get(card) is some(holder) {
+          next.overview.stock.holders.get(card) == holder
+            or (now.overview.table.folded.has(holder)
+              and holder < now.devices.size
+              and not has_received(now.devices[holder], card))
         }
       }
     } else {
       is_later(next.overview.term, now.overview.term) and every seat in now.overview.table.seats {
-        has_reached(next.devices, seat, next.overview.term)
+        has_reached(next.devices, seat, next.overview.term) or now.overview.table.folded.has(seat)
       }
     }
 }
@@ -66,6 +79,9 @@ pub spec fn grows(before: Device, after: Device) -> Bool {
     and before.news.table.plays.size <= after.news.table.plays.size
     and (if is_player(before) { is_player(after) })
     and (if is_host(before) { is_host(after) })
+    and (every id: DeviceId {
+      if before.news.table.folded.has(id) { after.news.table.folded.has(id) }
+    })
     and every card: Card {
       if has_received(before, card) { has_received(after, card) }
     }
@@ -91,6 +107,8 @@ proof fn news_stays_sound(now: State, next: State, news: News) {
 pub proof fn message_stays_sound(now: State, next: State, message: Message) {
   require advances(now, next), is_sound_message(now.devices, now.overview, message)
   claim is_sound_message(next.devices, next.overview, message)
+
+  news_stays_sound(now, next, message.news)
 }
 
 pub proof fn sent_is_sound(state: State, id: DeviceId, message: Message) {
@@ -101,14 +119,16 @@ pub proof fn sent_is_sound(state: State, id: DeviceId, message: Message) {
 
 proof fn learned_is_sound(now: State, id: DeviceId, heard: Message?, next: State) {
   require is_move(now, id, heard, next)
-  claim is_sound_news(now.devices, now.overview, learned(now.devices[id].news, heard))
+  require learns_table(now.devices[id].news, heard, next.devices[id].news)
+  claim leads_to(next.devices[id].news.table, now.overview.table)
+  claim is_sound_seal(now.devices, next.devices[id].news)
 }
 
 // A player whose turn it is has every play, since nobody else could have made the next one.
 pub proof fn turn_is_current(now: State, id: DeviceId) {
   require is_sound(now.devices, now.overview)
-  require id < now.devices.size, now.devices[id].news.table.turn() == id
-  claim now.devices[id].news.table == now.overview.table
+  require id < now.devices.size, is_first_in(now.devices[id].news.table, id)
+  claim has_same_plays(now.devices[id].news.table, now.overview.table)
 }
 
 // A successor whose term is about to rule knows every play, and so every seat and every card.
@@ -116,9 +136,9 @@ proof fn records_are_complete(now: State, id: DeviceId, heard: Message?, next: S
   require is_move(now, id, heard, next)
   require next.overview.term != now.overview.term
   claim is_later(next.overview.term, now.overview.term)
-  claim next.overview.table == now.overview.table
+  claim has_same_plays(next.overview.table, now.overview.table)
   claim every seat in now.overview.table.seats {
-    has_reached(now.devices, seat, next.overview.term)
+    has_reached(now.devices, seat, next.overview.term) or now.overview.table.folded.has(seat)
   }
 
   claim every card: Card {
@@ -136,11 +156,12 @@ proof fn records_are_complete(now: State, id: DeviceId, heard: Message?, next: S
   before = now.devices[id]
   after = next.devices[id]
   prove resumes(before, heard, after, next.overview.stock.holders)
+  learned_is_sound(now, id, heard, next)
   prove every seat in after.news.table.seats {
-    has_answered(now.devices, now.overview, after.news, seat)
+    has_answered(now.devices, now.overview, after.news, seat) or after.news.table.folded.has(seat)
   }
 
-  prove after.news.table == now.overview.table
+  prove has_same_plays(after.news.table, now.overview.table)
 }
 
 proof fn move_advances(now: State, id: DeviceId, heard: Message?, next: State) {
@@ -148,9 +169,12 @@ proof fn move_advances(now: State, id: DeviceId, heard: Message?, next: State) {
   claim advances(now, next)
 
   before = now.devices[id]
-  learned_is_sound(now, id, heard, next)
+  if learns_table(before.news, heard, next.devices[id].news) {
+    learned_is_sound(now, id, heard, next)
+  }
+
   prove is_sound_device(now.devices, now.overview, before)
-  if before.news.table.turn() == id { turn_is_current(now, id) }
+  if is_first_in(before.news.table, id) { turn_is_current(now, id) }
   if next.overview.term != now.overview.term { records_are_complete(now, id, heard, next) }
 }
 
@@ -159,9 +183,12 @@ proof fn overview_stays_sound(now: State, id: DeviceId, heard: Message?, next: S
   claim is_sound_overview(next.devices, next.overview)
 
   before = now.devices[id]
-  learned_is_sound(now, id, heard, next)
+  if learns_table(before.news, heard, next.devices[id].news) {
+    learned_is_sound(now, id, heard, next)
+  }
+
   prove is_sound_device(now.devices, now.overview, before)
-  if before.news.table.turn() == id { turn_is_current(now, id) }
+  if is_first_in(before.news.table, id) { turn_is_current(now, id) }
   if next.overview.term != now.overview.term { records_are_complete(now, id, heard, next) }
 }
 
@@ -184,6 +211,24 @@ proof fn bystander_stays_sound(
 proof fn actors_news_is_sound(now: State, id: DeviceId, heard: Message?, next: State) {
   require is_move(now, id, heard, next), advances(now, next)
   claim is_sound_news(next.devices, next.overview, next.devices[id].news)
+
+  before = now.devices[id]
+  after = next.devices[id]
+  prove is_sound_news(now.devices, now.overview, before.news)
+  news_stays_sound(now, next, before.news)
+  if learns_table(before.news, heard, after.news) {
+    learned_is_sound(now, id, heard, next)
+    prove leads_to(after.news.table, next.overview.table)
+    prove is_sound_seal(next.devices, after.news)
+  } else if discards(before, after) {
+    turn_is_current(now, id)
+    prove leads_to(after.news.table, next.overview.table)
+    prove is_sound_seal(next.devices, after.news)
+  } else {
+    prove folds(before, after)
+    prove leads_to(after.news.table, next.overview.table)
+    prove is_sound_seal(next.devices, after.news)
+  }
 }
 
 // The records stay true as a successor adds one, or learns of more plays.
@@ -196,7 +241,8 @@ proof fn collecting_is_sound(
 ) {
   require is_move(now, id, heard, next), advances(now, next)
   require collects(now.devices[id], heard, records.holders, records.heard)
-  claim is_sound_records(now.devices, now.overview, learned(now.devices[id].news, heard), records)
+  require learns(now.devices[id].news, heard, next.devices[id].news)
+  claim is_sound_records(now.devices, now.overview, next.devices[id].news, records)
 
   prove is_sound_device(now.devices, now.overview, now.devices[id])
 }
@@ -212,7 +258,7 @@ proof fn actor_stays_sound(now: State, id: DeviceId, heard: Message?, next: Stat
 
   before = now.devices[id]
   after = next.devices[id]
-  learned_is_sound(now, id, heard, next)
+  if learns_table(before.news, heard, after.news) { learned_is_sound(now, id, heard, next) }
   actors_news_is_sound(now, id, heard, next)
   prove is_sound_device(now.devices, now.overview, before)
   match after.role {

@@ -1,7 +1,7 @@
 // When a screen may say what. Which cards it may name is in src/steps.stet.
 import ./device { Device }
-import ./messages { Message }
-import ./notices { Notice }
+import ./messages { Message, News }
+import ./notices { Notice, standing }
 import ./steps { has_received }
 
 // Whether each notice that a step added to the screen fits what happened in that step.
@@ -37,5 +37,22 @@ spec fn fits(before: Device, heard: Message?, after: Device, notice: Notice) -> 
       and cards.any(card => not has_received(after, card))
     :asked_to_draw | :asked_to_join | :dealt(_, _) | :received(_, _) | :played(_) => true
     :seated(_) | :record(_, _, _) | :waiting_for(_) | :reshuffled(_) | :retired => true
+  }
+}
+
+// Whether the notice tells of something that changed from one news to the next.
+pub spec fn is_change(before: News, after: News, notice: Notice) -> Bool {
+  table = after.table
+  is_ending = table.is_over() and not before.table.is_over()
+  match notice {
+    :played(play) => table.plays.has(play)
+    :seated(_) => true
+    :folded(player) => table.folded.has(player)
+      and not before.table.folded.has(player)
+      and not before.table.is_over()
+    :won(_) | :pile_ran_out | :all_folded => is_ending and notice == standing(table)
+    :turn(player) => not table.is_over() and table.turn() == player
+    :paused(_) | :resumed(_) => not table.is_over()
+    else => false
   }
 }

@@ -3,15 +3,16 @@
 import random
 import ./cards { Card }
 import ./device { Device }
-import ./draws { is_fair, is_fair_message, move_is_fair, sent_is_fair }
+import ./draws { is_fair, is_fair_message, move_is_fair, sent_is_fair, fifth_is_in_turn }
 import ./game { DeviceId, Table }
+import ./history { fits_history, is_in_step, move_is_in_step, table_still_fits }
 import ./invariant { is_sound, is_sound_message }
 import ./messages { Message, News, Term }
 import ./notices { Notice, Screen }
 import ./preservation { State, grows, message_stays_sound, move_is_sound, observes, sent_is_sound }
 import ./steps { is_discreet, is_fresh, may_show }
 import ./stock { Stock }
-import ./supply { pile_is_enough }
+import ./supply { is_allowed, is_supplied, move_is_supplied, pile_is_enough, sent_is_allowed }
 
 pub type MessageId = Size
 
@@ -21,15 +22,18 @@ pub type Place = pile | unsettled(DeviceId) | hand(DeviceId) | folded(DeviceId) 
 
 // What an observer of every device would know. No device reads it.
 pub data Overview {
-  table: Table,  // with every play and fold so far
-  term: Term,    // the latest in which play began
-  stock: Stock,  // as that term's dealer last had it
+  table: Table,                     // with every play and fold so far
+  term: Term,                       // the latest in which play began
+  stock: Stock,                     // as that term's dealer last had it
+  history: ProofOnly<List<Table>>,  // the table as it began, and just after each play
 }
 
 fn Overview.observe(edit self, device: Device) {
   claim observes(old self, device, self)
 
   @table.merge(device.news.table)
+  @history =
+    proof_only(if @history.size == @table.plays.size { @history + [@table] } else { @history })
   if device.role is :dealing(stock) and not @term.is_after(device.news.term) {
     @term = device.news.term
     @stock = stock
@@ -44,8 +48,12 @@ pub type Round {
 }
   claim is_sound(@devices, @overview)
   claim every _, message in @mail { is_sound_message(@devices, @overview, message) }
+  claim is_in_step(@devices, @overview)
+  claim every _, message in @mail { fits_history(@overview, message.news.table) }
   claim is_fair(@devices, @overview)
   claim every _, message in @mail { is_fair_message(@devices, @overview, message) }
+  claim is_supplied(@devices)
+  claim every _, message in @mail { is_allowed(message) }
 
 pub fn Round.new(
   people: Size,
@@ -65,7 +73,11 @@ pub fn Round.new(
   }
 
   :dealing(stock) = devices[dealer].role else panic("the first dealer begins with a pile")
-  Round { devices, overview: Overview { table: news.table, term: news.term, stock } }
+  table = news.table
+  Round {
+    devices,
+    overview: Overview { table, term: news.term, stock, history: proof_only([table]) },
+  }
 }
 
 // Has one device take one step, and returns the message that it sent.
@@ -108,11 +120,19 @@ pub fn Round.act(edit self, id: DeviceId, action: Action, edit screen: Screen) -
     message_stays_sound(now, next, message)
   }
 
+  proof fifth_is_in_turn(now, id, heard, next)
+  proof move_is_in_step(now, id, heard, next)
+  prove every _, message in @mail { fits_history(@overview, message.news.table) } by {
+    table_still_fits(now.overview, @overview, message.news.table)
+  }
+
   proof move_is_fair(now, id, heard, next)
+  proof move_is_supplied(now, id, heard, next)
 
   message = try sent
   proof sent_is_sound(next, id, message)
   proof sent_is_fair(next, id, message)
+  proof sent_is_allowed(next, id, message)
   @mail[@next_message] = message
   @next_message += 1
   @next_message - 1

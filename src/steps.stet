@@ -2,10 +2,11 @@
 // proved to keep to this, and it's all that the proof about a whole round knows of them.
 import ./cards { Card, deck_size }
 import ./device { Device, Records }
-import ./game { DeviceId, Table, hand_size }
+import ./game { DeviceId, hand_size }
 import ./messages { Message, News, Term }
 import ./notices { Notice }
-import ./stock { Holders, share }
+import ./stock { Holders, Stock, share }
+import ./tables { cards_used, has_same_plays, is_merge, is_to_play, turns_of }
 
 pub spec fn is_later(a: Term, b: Term) -> Bool {
   a.number > b.number or (a.number == b.number and a.dealer > b.dealer)
@@ -26,9 +27,11 @@ pub spec fn knows_newcomer(device: Device, newcomer: DeviceId) -> Bool {
   device.role is :player(player) and player.newcomers.has(newcomer)
 }
 
+pub spec fn has_folded(device: Device) -> Bool { device.news.table.folded.has(device.id) }
+
 // How a device begins a round.
 pub spec fn is_fresh(device: Device, news: News) -> Bool {
-  device.news == news
+  identical(device.news, news)
     and if device.id == news.term.dealer {
       device.role is :dealing(stock) and stock.holders.size == 0
     } else if news.table.seats.has(device.id) {
@@ -41,35 +44,51 @@ pub spec fn is_fresh(device: Device, news: News) -> Bool {
     }
 }
 
-// What a device knows once it has read the news in a message.
-pub spec fn learned(own: News, heard: Message?) -> News {
-  message = heard else return own
-  theirs = message.news
+// With no message, a device goes by its own news.
+pub spec fn news_in(heard: Message?, own: News) -> News {
+  if heard is some(message) { message.news } else { own }
+}
+
+// Whichever news has the newer word on who deals.
+pub spec fn newer(own: News, heard: Message?) -> News {
+  theirs = news_in(heard, own)
   is_newer = is_later(theirs.term, own.term) or (theirs.term == own.term and not theirs.is_paused)
-  News {
-    term: if is_newer { theirs.term } else { own.term },
-    is_paused: if is_newer { theirs.is_paused } else { own.is_paused },
-    table: if theirs.table.plays.size > own.table.plays.size { theirs.table } else { own.table },
+  if is_newer { theirs } else { own }
+}
+
+// What a device knows of the cards once it has read the news in a message.
+pub spec fn learns_table(own: News, heard: Message?, news: News) -> Bool {
+  theirs = news_in(heard, own)
+  is_merge(own.table, theirs.table, news.table) and every card: Card {
+    news.sealed.get(card) == (theirs.sealed.get(card) else own.sealed.get(card))
   }
+}
+
+pub spec fn learns(own: News, heard: Message?, news: News) -> Bool {
+  learns_table(own, heard, news)
+    and news.term == newer(own, heard).term
+    and news.is_paused == newer(own, heard).is_paused
 }
 
 pub spec fn is_step(before: Device, heard: Message?, after: Device) -> Bool {
   after.id == before.id and match after.role {
-    :idle => before.role is :idle and after.news == learned(before.news, heard)
-    :retired => is_host(before) and after.news == learned(before.news, heard)
-    :player(_) => plays_on(before, heard, after) or (heard is none and discards(before, after))
+    :idle => before.role is :idle and learns(before.news, heard, after.news)
+    :retired => is_host(before) and learns(before.news, heard, after.news)
+    :player(_) => plays_on(before, heard, after)
+      or (heard is none and (discards(before, after) or folds(before, after)))
     :collecting(records) => takes_over(before, heard, after, records)
       or (collects(before, heard, records.holders, records.heard)
-        and after.news == learned(before.news, heard))
+        and learns(before.news, heard, after.news))
     :dealing(stock) =>
       deals_on(before, heard, after, stock.holders) or resumes(before, heard, after, stock.holders)
   }
 }
 
-// A player may gain cards, but only from a message of the current term, and only once seated.
+// A player may gain cards, but only from a message of the current term, and only between
+// taking a seat and folding.
 pub spec fn plays_on(before: Device, heard: Message?, after: Device) -> Bool {
   not is_host(before)
-    and after.news == learned(before.news, heard)
+    and learns(before.news, heard, after.news)
     and (every card: Card {
       has_received(after, card) == (has_received(before, card) or brings(heard, after, card))
     })
@@ -87,6 +106,7 @@ pub spec fn brings(heard: Message?, device: Device, card: Card) -> Bool {
     and to == device.id
     and message.news.term == device.news.term
     and device.news.table.seats.has(device.id)
+    and not has_folded(device)
     and cards.has(card)
 }
 
@@ -97,23 +117,53 @@ pub spec fn discards(before: Device, after: Device) -> Bool {
     and after.news.term == before.news.term
     and not before.news.is_paused
     and not after.news.is_paused
-    and table.turn() == before.id
+    and identical(after.news.sealed, before.news.sealed)
+    and identical(next.folded, table.folded)
+    and identical(next.fifths, table.fifths)
+    and is_to_play(table, before.id)
     and next.plays.size == table.plays.size + 1
     and (every at, play in table.plays { next.plays[at] == play })
     and next.plays[table.plays.size].player == before.id
     and has_received(before, next.plays[table.plays.size].card)
     and (every play in table.plays { play.card != next.plays[table.plays.size].card })
     and (every seat in table.seats { next.seats.has(seat) })
+    and next.seats.size >= table.seats.size
+    and cards_used(next) <= deck_size
     and every seat in next.seats { table.seats.has(seat) or knows_newcomer(before, seat) }
 }
 
+// A fold seals just the cards that had reached its player.
+pub spec fn folds(before: Device, after: Device) -> Bool {
+  table = before.news.table
+  next = after.news.table
+  has_fifth = received_by(before) > hand_size + turns_of(table, before.id)
+  before.role is :player(player)
+    and after.role is :player(folded)
+    and identical(folded.received, player.received)
+    and folded.newcomers == player.newcomers
+    and after.news.term == before.news.term
+    and after.news.is_paused == before.news.is_paused
+    and table.seats.has(before.id)
+    and not has_folded(before)
+    and has_same_plays(next, table)
+    and (every id: DeviceId {
+      next.folded.has(id) == (table.folded.has(id) or id == before.id)
+    })
+    and (every id: DeviceId {
+      next.fifths.has(id) == (table.fifths.has(id) or (id == before.id and has_fifth))
+    })
+    and every card: Card {
+      after.news.sealed.get(card)
+        == if has_received(before, card) { some(before.id) } else { before.news.sealed.get(card) }
+    }
+}
+
 pub spec fn takes_over(before: Device, heard: Message?, after: Device, records: Records) -> Bool {
-  news = learned(before.news, heard)
   not is_player(before)
     and after.news.term.dealer == before.id
-    and is_later(after.news.term, news.term)
+    and is_later(after.news.term, newer(before.news, heard).term)
     and after.news.is_paused
-    and after.news.table == news.table
+    and learns_table(before.news, heard, after.news)
     and records.heard.size == 0
     and records.holders.size == 0
 }
@@ -125,6 +175,8 @@ pub spec fn is_new_record(before: Device, heard: Message?) -> Bool {
     and message.body is :hand(_, _)
     and message.news.term == before.news.term
     and not records.heard.has(message.from)
+    and not before.news.table.folded.has(message.from)
+    and not message.news.table.folded.has(message.from)
 }
 
 // Whose record a successor has, once it has read the message.
@@ -151,44 +203,48 @@ pub spec fn collects(
   players: [DeviceId],
 ) -> Bool {
   before.role is :collecting(_)
-    and learned(before.news, heard).term == before.news.term
+    and newer(before.news, heard).term == before.news.term
     and (every player: DeviceId { players.has(player) == has_heard(before, heard, player) })
     and every card: Card { holders.get(card) == recorded_holder(before, heard, card) }
 }
 
-// A successor begins to deal only with a record from every seat that it knows of.
-pub spec fn resumes(before: Device, heard: Message?, after: Device, holders: Holders) -> Bool {
-  before.role is :collecting(_)
-    and learned(before.news, heard).term == before.news.term
-    and after.news.term == before.news.term
-    and after.news.table == learned(before.news, heard).table
-    and (every seat in after.news.table.seats { has_heard(before, heard, seat) })
-    and every card: Card { holders.get(card) == recorded_holder(before, heard, card) }
+pub spec fn has_every_hand(before: Device, heard: Message?, after: Device) -> Bool {
+  table = after.news.table
+  every seat in table.seats { has_heard(before, heard, seat) or table.folded.has(seat) }
 }
 
-// A dealer takes no card back, and deals only to a player who asks.
-pub spec fn deals_on(before: Device, heard: Message?, after: Device, holders: Holders) -> Bool {
-  before.role is :dealing(stock)
-    and after.news == learned(before.news, heard)
+// A successor begins to deal only with a record or a fold from every seat that it knows of.
+pub spec fn resumes(before: Device, heard: Message?, after: Device, holders: Holders) -> Bool {
+  before.role is :collecting(_)
+    and newer(before.news, heard).term == before.news.term
     and after.news.term == before.news.term
+    and learns_table(before.news, heard, after.news)
+    and has_every_hand(before, heard, after)
     and every card: Card {
-      holders.get(card) == stock.holders.get(card)
-        or (not stock.holders.has(card)
-          and heard is some(message)
-          and message.body is :draw(_)
-          and holders.get(card) == message.from)
+      holders.get(card) == (after.news.sealed.get(card) else recorded_holder(before, heard, card))
     }
 }
 
-pub spec fn turns_of(table: Table, player: Int) -> Int {
-  table.plays.count(play => play.player == player)
+// The card was dealt to a player who folded without it.
+pub spec fn is_late(holders: Holders, news: News, card: Card) -> Bool {
+  holders.get(card) is some(holder)
+    and news.table.folded.has(holder)
+    and news.sealed.get(card) != holder
 }
 
-// Whether it's the player's turn, in a round that isn't over.
-pub spec fn is_to_play(table: Table, player: Int) -> Bool {
-  table.turn() == player
-    and table.winner is none
-    and table.seats.size * hand_size + table.plays.size != deck_size
+// A dealer takes back only late cards, and deals only to a player who asks.
+pub spec fn deals_on(before: Device, heard: Message?, after: Device, holders: Holders) -> Bool {
+  before.role is :dealing(stock)
+    and learns(before.news, heard, after.news)
+    and after.news.term == before.news.term
+    and every card: Card {
+      holders.get(card) == stock.holders.get(card)
+        or ((not stock.holders.has(card) or is_late(stock.holders, after.news, card))
+          and (not holders.has(card)
+            or (heard is some(message)
+              and message.body is :draw(_)
+              and holders.get(card) == message.from)))
+    }
 }
 
 // How many cards the device has asked for, or would begin by asking for.
@@ -200,22 +256,40 @@ pub spec fn received_by(device: Device) -> Int {
   if device.role is :player(player) { player.received.size } else { 0 }
 }
 
-// A player asks for one more card in each turn, and ends the turn only once it has arrived. A
-// dealer deals no more than it's asked for.
+// A player asks for one more card in each turn, and ends the turn only once it has arrived. A fold
+// needs a whole hand, and gives up any card that's still owed.
 pub spec fn keeps_count(before: Device, heard: Message?, after: Device) -> Bool {
   table = before.news.table
   has_drawn = wanted_by(before) > hand_size + turns_of(table, before.id)
   received_by(after) >= received_by(before)
-    and (wanted_by(after) == wanted_by(before)
-      or (wanted_by(after) == wanted_by(before) + 1
-        and is_to_play(table, before.id)
-        and not has_drawn))
+    and (if has_folded(before) { received_by(after) == received_by(before) })
+    and (if heard is none and has_folded(after) and not has_folded(before) {
+      wanted_by(after) == received_by(before) and received_by(before) >= hand_size
+    } else {
+      wanted_by(after) == wanted_by(before)
+        or (wanted_by(after) == wanted_by(before) + 1
+          and heard is none
+          and identical(after.news, before.news)
+          and is_to_play(table, before.id)
+          and not has_drawn)
+    })
     and (if heard is none and after.news.table.plays.size > table.plays.size {
       is_to_play(table, before.id) and has_drawn and received_by(before) >= wanted_by(before)
     })
-    and if before.role is :dealing(earlier) and after.role is :dealing(stock) {
-      every player: DeviceId {
-        share(stock.holders, player) <= max(share(earlier.holders, player), asked_in(heard, player))
+    and if after.role is :dealing(stock) { deals_no_more(before, heard, after.news, stock.holders) }
+}
+
+// A dealer deals no more than it's asked for, and nothing to a player whose fold it knows. On
+// hearing of a fold, it takes back any card that's not in the folded hand.
+pub spec fn deals_no_more(before: Device, heard: Message?, news: News, holders: Holders) -> Bool {
+  :dealing(earlier) = before.role else return true
+  (every player: DeviceId {
+    asked = if news.table.folded.has(player) { 0 } else { asked_in(heard, player) }
+    share(holders, player) <= max(share(earlier.holders, player), asked)
+  })
+    and every card: Card {
+      if is_late(holders, news, card) and holders.get(card) is some(holder) {
+        before.news.table.folded.has(holder)
       }
     }
 }
@@ -228,23 +302,33 @@ pub spec fn asked_in(heard: Message?, player: DeviceId) -> Int {
   }
 }
 
-// A dealer's pile has the cards that this message asks for.
+// A dealer's pile has the cards that this message asks for, once the dealer has read its news.
 pub spec fn can_serve(device: Device, message: Message) -> Bool {
-  if device.role is :dealing(stock) and message.body is :draw(total) {
-    stock.can_supply(message.from, total)
+  if device.role is :dealing(_) and message.body is :draw(total) {
+    every news: News {
+      every stock: Stock {
+        if learns_table(device.news, message, news)
+            and deals_no_more(device, message, news, stock.holders)
+            and not news.table.folded.has(message.from) {
+          stock.can_supply(message.from, total)
+        }
+      }
+    }
   }
 }
 
 // A message tells the truth about its sender, as it is after the step.
 pub spec fn is_truthful(sender: Device, sent: Message?) -> Bool {
   message = sent else return true
-  message.from == sender.id and message.news == sender.news and match message.body {
+  message.from == sender.id and identical(message.news, sender.news) and match message.body {
     :beat | :play | :alarm | :call => true
     :join => is_player(sender)
     :draw(total) => sender.role is :player(player)
       and total == player.wanted
       and sender.news.table.seats.has(sender.id)
     :hand(cards, _) => is_player(sender)
+      and sender.news.table.seats.has(sender.id)
+      and cards.size == received_by(sender)
       and every card: Card { cards.has(card) == has_received(sender, card) }
     :cards(to, cards) => sender.role is :dealing(stock)
       and every card in cards { stock.holders.get(card) == to }

@@ -6,6 +6,22 @@ import ./game { DeviceId }
 // Who each card was dealt to, whether it's on its way, in their hand or already discarded.
 pub type Holders = Map<Card, DeviceId>
 
+pub fn add_holders(edit holders: Holders, others: Holders) {
+  claim every card: Card {
+    holders.get(card) == (others.get(card) else (old holders).get(card))
+  }
+
+  for card, holder in others { holders[card] = holder }
+}
+
+pub fn add_hand(edit holders: Holders, player: DeviceId, cards: [Card]) {
+  claim every card: Card {
+    holders.get(card) == if cards.has(card) { some(player) } else { (old holders).get(card) }
+  }
+
+  for card in cards { holders[card] = player }
+}
+
 pub type Stock { pub readonly pile: List<Card>, pub readonly holders: Holders }
   // Every card has been dealt, or else is in the pile once.
   claim every card: Card { @pile.count_of(card) == Int(not @holders.has(card)) }
@@ -74,7 +90,10 @@ pub fn Stock.take_back(edit self, folded: Set<DeviceId>, sealed: Holders) {
     @holders.get(card) == if is_late { none } else { holder }
   }
 
+  claim every player: DeviceId { share(@holders, player) <= share(old @holders, player) }
+
   late = @holders.filter((card, holder) => folded.has(holder) and sealed.get(card) != holder)
   @holders.retain((card, _) => not late.has(card))
+  prove every card: Card { late.keys().count_of(card) == Int(late.has(card)) }
   @pile = late.keys() + @pile
 }
