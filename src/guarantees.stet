@@ -3,12 +3,13 @@
 import ./cards { Card }
 import ./draws { hand_is_what_was_kept, takes_only_what_was_dealt }
 import ./game { DeviceId }
+import ./history { result_is_final }
 import ./invariant { is_sound_device }
-import ./notices { Notice }
+import ./notices { Notice, standing }
 import ./player { Player }
 import ./preservation { State, turn_is_current }
 import ./round { Round }
-import ./steps { has_received, is_host, may_show }
+import ./steps { has_received, is_host, is_player, may_show }
 import ./tables { is_first_in, is_to_play }
 
 // A device keeps a record of every card that it has ever shown its player as theirs.
@@ -53,6 +54,30 @@ pub proof fn everyone_sees_the_same_plays(round: Round) {
   claim every device in round.devices {
     device.news.table.plays.is_prefix_of(round.overview.table.plays)
   }
+}
+
+// A device that knows of an end knows the real one, whichever folds it has yet to hear of.
+pub proof fn everyone_sees_the_same_result(round: Round, id: DeviceId) {
+  require id < round.devices.size, round.devices[id].news.table.is_over()
+  claim round.overview.table.is_over()
+  claim standing(round.devices[id].news.table) == standing(round.overview.table)
+
+  result_is_final(round.overview, round.devices[id].news.table)
+}
+
+// Any device that knows of a fold carries that whole hand, and none of it is anywhere else.
+pub proof fn a_folded_hand_is_kept(round: Round, carrier: DeviceId, id: DeviceId, card: Card) {
+  require carrier < round.devices.size, round.devices[carrier].news.table.folded.has(id)
+
+  spec is_sealed = round.devices[carrier].news.sealed.get(card) == id
+  claim id < round.devices.size and is_player(round.devices[id])
+  claim is_sealed == has_received(round.devices[id], card)
+  claim if is_sealed {
+    round.overview.stock.pile.count_of(card) == 0
+      and every other, device in round.devices { other == id or not has_received(device, card) }
+  }
+
+  prove is_sound_device(round.devices, round.overview, round.devices[carrier])
 }
 
 pub proof fn players_discard_only_their_own_cards(round: Round) {

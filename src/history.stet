@@ -8,6 +8,7 @@ import ./device { Device }
 import ./game { DeviceId, Table }
 import ./invariant { is_sound, is_sound_news }
 import ./messages { Message }
+import ./notices { standing }
 import ./preservation { State, advances, is_move, turn_is_current }
 import ./round { Overview }
 import ./steps { discards, folds, learns_table, news_in }
@@ -100,6 +101,18 @@ pub proof fn turn_lasts(overview: Overview, table: Table, later: Table, id: Devi
     size_is_within(later.fifths, table.fifths)
   } else {
     prove later.plays[table.plays.size] == overview.table.plays[table.plays.size]
+  }
+}
+
+// If any table of the round is over, the latest one ended in the same way.
+pub proof fn result_is_final(overview: Overview, table: Table) {
+  require has_history(overview), fits_history(overview, table), table.is_over()
+  claim overview.table.is_over(), standing(overview.table) == standing(table)
+
+  update_follows(overview, table, overview.table)
+  prove has_same_plays(table, overview.table)
+  if table.seats.all(seat => table.folded.has(seat)) {
+    size_is_within(overview.table.fifths, table.fifths)
   }
 }
 

@@ -3,7 +3,9 @@
 // Nothing calls these functions. Each adds to a viewer's transcript in two ways that differ only in
 // what's hidden from the viewer, and is proved to end up with the same transcript both times.
 import ./cards { Card }
+import ./device { Device }
 import ./game { DeviceId }
+import ./messages { News }
 import ./notices { Refusal, Screen }
 import ./round { Round }
 import ./script { Move }
@@ -65,6 +67,14 @@ pub fn others_screens_are_hidden(
   proof_only(identical(one, other))
 }
 
+// The devices may carry different folded hands, and have different timers.
+spec fn is_alike_unsealed(device: Device, other: Device) -> Bool {
+  device.id == other.id
+    and identical(device.role, other.role)
+    and identical(device.news, News { ..other.news, sealed: device.news.sealed })
+}
+
+// A summary doesn't depend on other devices, or on the sealed hands that the viewer's own carries.
 pub fn others_devices_are_hidden(
   before: Transcript,
   tick: Int,
@@ -73,7 +83,8 @@ pub fn others_devices_are_hidden(
   away: Set<DeviceId>,
 ) -> ProofOnly<Bool> {
   proved require before.viewer is some(viewer)
-    and identical(round.devices.get(viewer), other_round.devices.get(viewer))
+    and viewer < min(round.devices.size, other_round.devices.size)
+    and is_alike_unsealed(round.devices[viewer], other_round.devices[viewer])
   claim result
 
   var one = before, other = before

@@ -5,12 +5,12 @@ import ./cards { Card }
 import ./device { Device }
 import ./draws { is_fair, is_fair_message, move_is_fair, sent_is_fair, fifth_is_in_turn }
 import ./game { DeviceId, Table }
-import ./history { fits_history, is_in_step, move_is_in_step, table_still_fits }
+import ./history { fits_history, is_in_step, move_is_in_step, result_is_final, table_still_fits }
 import ./invariant { is_sound, is_sound_message }
 import ./messages { Message, News, Term }
-import ./notices { Notice, Screen }
+import ./notices { Notice, Screen, standing }
 import ./preservation { State, grows, message_stays_sound, move_is_sound, observes, sent_is_sound }
-import ./steps { is_discreet, is_fresh, may_show }
+import ./steps { has_folded, has_received, is_discreet, is_fresh, may_show }
 import ./stock { Stock }
 import ./supply { is_allowed, is_supplied, move_is_supplied, pile_is_enough, sent_is_allowed }
 
@@ -82,10 +82,24 @@ pub fn Round.new(
 
 // Has one device take one step, and returns the message that it sent.
 pub fn Round.act(edit self, id: DeviceId, action: Action, edit screen: Screen) -> MessageId? {
-  // A player never becomes a host, nor a host a player, and no card or play is taken back.
+  // A player never becomes a host, nor a host a player, and no card, play or fold is
+  // taken back.
   claim @devices.size == (old @devices).size
   claim every at, device in old @devices { grows(device, @devices[at]) }
   claim (old @overview.table.plays).is_prefix_of(@overview.table.plays)
+
+  // A folded hand stays as it was, and so does a result.
+  claim every at, device in old @devices {
+    every card: Card {
+      if has_folded(device) {
+        has_received(@devices[at], card) == has_received(device, card)
+      }
+    }
+  }
+
+  claim if (old @overview.table).is_over() {
+    @overview.table.is_over() and standing(@overview.table) == standing(old @overview.table)
+  }
 
   // A player is shown no card of anyone else's hand.
   claim if id < @devices.size { is_discreet(@devices[id], old screen, screen) }
@@ -124,6 +138,13 @@ pub fn Round.act(edit self, id: DeviceId, action: Action, edit screen: Screen) -
   proof move_is_in_step(now, id, heard, next)
   prove every _, message in @mail { fits_history(@overview, message.news.table) } by {
     table_still_fits(now.overview, @overview, message.news.table)
+  }
+
+  prove if now.overview.table.is_over() {
+    @overview.table.is_over() and standing(@overview.table) == standing(now.overview.table)
+  } by {
+    table_still_fits(now.overview, @overview, now.overview.table)
+    result_is_final(@overview, now.overview.table)
   }
 
   proof move_is_fair(now, id, heard, next)
