@@ -18,3 +18,21 @@ test "$(grep -c '^Round ' out)" = 200
 
 # P1's view in each round's summary shows that the round was finished.
 test "$(grep -A1 '^  P1 plays' out | grep -c 'wins')" = 200
+
+# The same again, but in each round all except P1 and P2 fold and go, as the dealer does.
+folders=$(seq -f 'P%g' 3 12)
+{
+  echo "people $(seq -s ' ' -f 'P%g' 1 60)"
+  for _ in $(seq 200); do
+    printf 'mend\nP13 deals to %s\nP13 leaves\n' "$players"
+    printf '%s folds\n' $folders
+    printf '%s leaves\n' $folders
+    printf 'noise 40\nautoplay 5000\n'
+    printf '%s returns\n' P13 $folders
+  done
+  echo 'wait 100000'
+} > winter
+
+"$PROGRAM" winter > out
+test "$(grep -A1 '^  P1 plays' out | grep -c 'wins')" = 200
+test "$(grep -c '^  52 cards: .*, 40 folded$' out)" = 200
