@@ -22,6 +22,12 @@ number is the tick, and the names in brackets are who saw the line:
 Each player holds four cards. A turn is one draw from the pile, and one discard, face up. Whoever
 ends a turn with four cards of one suit wins. If the pile runs out first, nobody does.
 
+A seated player who has their first four cards may fold at any time: in turn or out, during a pause,
+or with no dealer. The four or five cards that had reached them lie face down for the rest of the
+round, and a fifth uses up a card of the pile. A card that was still on its way is dropped, and the
+dealer puts it at the bottom of the pile. Turns skip folded players, and the last one left plays on
+alone. If everyone folds, nobody wins.
+
 ## Scripts
 | Line | What it does |
 |-|-|
@@ -30,6 +36,7 @@ ends a turn with four cards of one suit wins. If the pile runs out first, nobody
 | `Dee deals to Ann Bo` | Begins a round, with up to 12 players. Everyone else is idle. |
 | `Ann draws` | Asks the dealer for a card. |
 | `Ann discards 7H` | Discards a card. If none is named, it's one of her shortest suit. |
+| `Ann folds` | Lays her hand face down for the rest of the round. She may then leave for good. |
 | `Eve joins` | Asks for a seat in the round under way. |
 | `Dee leaves`, `Dee returns` | While away, a device is silent and deaf, but forgets nothing. |
 | `lose MESSAGES` | Loses them. |
@@ -39,11 +46,11 @@ ends a turn with four cards of one suit wins. If the pile runs out first, nobody
 | `noise 30` | Loses, delays or repeats that percentage of the other messages, at random. |
 | `mend` | Ends every fault, and the noise. |
 | `wait 20` | Lets that many ticks pass. |
-| `autoplay 200` | The same, but players move when they can. It stops once the round is over and everyone present knows. |
+| `autoplay 200` | The same, but players draw and discard when they can, and never fold. It stops once the round is over and everyone present knows. |
 | `look` | Prints where the cards are, and what each person can see. So does a round's end. |
 
-A message takes one tick. Three pass after a deal, a draw, a discard or a join, and none after a
-departure or a fault. `#` begins a comment.
+A message takes one tick. Three pass after a deal, a draw, a discard, a fold or a join, and none
+after a departure or a fault. `#` begins a comment.
 
 MESSAGES is `[KIND] [from NAME] [to NAME]`, and a part that's left out matches anything. The kinds:
 
@@ -52,7 +59,7 @@ MESSAGES is `[KIND] [from NAME] [to NAME]`, and a part that's left out matches a
 | `beat` | the dealer | all | I'm still here. |
 | `draw` | a player | the dealer | Deal me up to this many cards. |
 | `cards` | the dealer | a player | These are yours. |
-| `play` | a player | all | Here are the plays so far. |
+| `play` | a player | all | Here are the discards and folds so far. |
 | `join` | a newcomer | all | I'd like a seat. |
 | `alarm` | a player | all | I can't hear the dealer. |
 | `call` | a successor | all | Send me your hand records. |
@@ -65,6 +72,10 @@ MESSAGES is `[KIND] [from NAME] [to NAME]`, and a part that's left out matches a
    record. The plays that come with it name any newcomers, whose records are then needed too.
 3. With every record in, the successor shuffles the cards that are in none of them. A draw that had
    arrived stands. One that hadn't goes back in the pile, and the player is dealt another.
+
+A successor needs no record from a player whose fold it knows. Every message carries the folds that
+its sender knows, each with its hand sealed, so a folded hand outlasts both its player and the
+dealer. Only that player's device and one that has dealt show it.
 
 src/device.stet has the rules that each device follows, and src/invariant.stet says why they work.
 
@@ -79,36 +90,42 @@ src/device.stet has the rules that each device follows, and src/invariant.stet s
 ## What's proved
 These hold after every step of a round, for any number of devices, in whatever order they act, and
 however messages are lost, delayed or repeated. The devices are trusted to follow the rules.
-- Every card is in exactly one place: a hand, an unsettled draw, the discards, or the pile of the
-  latest dealer to begin play.
+- Every card is in exactly one place: a hand, a folded hand, an unsettled draw, the discards, or the
+  pile of the latest dealer to begin play.
 - A card that one player has been shown as theirs never goes to another, and is never in that pile
   again. A late card that was dropped unseen doesn't count, and may go to anyone.
+- A folded hand never changes, and its cards never go to another player or back in that pile. Every
+  device that knows of the fold carries just the cards that had reached its player.
 - Hand records are sent only to devices that have dealt or taken over. Such a device never becomes a
   player in that round, and a player's device never deals.
 - Any other device puts no cards on its screen but its player's own and the discards.
 - Every device keeps the same discards in the same order, though it may lack the latest. No discard
-  is undone, and each was of the player's own card.
-- Nobody gains a card or skips a draw. A player holds at most four cards, or five in their own turn,
-  and never fewer than four once they've had a turn.
-- No dealer, even one who has been replaced, is asked for more cards than its pile has.
-- Once a device knows that the round is over, it announces no more turns, pauses or takeovers, and
-  doesn't announce the result again.
+  or fold is undone, and each discard was of the player's own card.
+- Every device that knows that the round is over has the same result, in whatever order it heard of
+  the folds, and that result never changes.
+- Nobody gains a card or skips a draw. A player holds at most four cards, or five in their own turn
+  or in a hand that was folded then, and never fewer than four once they've had a turn.
+- No dealer, even one who has been replaced, has to deal more cards than its pile has.
+- Once a device knows that the round is over, it announces no more turns, folds, pauses or
+  takeovers, and doesn't announce the result again.
 - A screen says that late cards were dropped only if one of them is a card that its player hasn't
   had.
 
 A device also does its part at each step. That the steps add up to a finished round is only tested.
-- It accepts a draw or a discard just when the rules allow it, as far as it knows the table.
+- It accepts a draw, a discard or a fold just when the rules allow it, as far as it knows the table.
 - A seated player answers the latest successor's call. A successor resumes play as soon as it has
-  every record.
+  a record or a fold from every seat, whichever message brings the last.
+- A seated player who knows of a fold that a beat lacks replies to that beat, with the fold.
 - Unless play is paused, a seated player who is owed cards asks again at each beat. A dealer meets
-  a request of its own term in full, and the player takes the cards unless they've heard of a later
-  term.
+  a request of its own term in full, unless it knows that the player has folded. The player takes
+  the cards unless they've folded or heard of a later term.
 
 With `--as`, the text that's printed is covered too:
 - The script's lines and other people's refusals add nothing to it, and a refusal names no card.
 - What a tick or a move adds depends on no screen but the viewer's, and that screen has only what
   the viewer's own device may show.
-- What a summary adds depends on no device but the viewer's.
+- What a summary adds depends on no device but the viewer's, and not on the sealed hands that it
+  carries.
 
 Those three cover the ways that the transcript is written today, apart from a round's heading. A new
 way would need its own claim in src/privacy.stet.
@@ -118,12 +135,14 @@ way would need its own claim in src/privacy.stet.
   network is mended. Generated rounds try this after departures, joins and every kind of fault, with
   everyone back, and with dealers and collecting successors gone or cut off for good. They also try
   a network that stays slow. One that keeps losing messages can stall play.
+- That the round ends without a player who folded, once one other player has heard, even if the
+  dealer goes too.
 - That `--as` finds the right person and prints all of their lines, and how a screen or a summary is
   worded. Generated rounds check each card that a player is shown against where it lies just then,
-  and that every screen shows each discard once, in order.
+  and that every screen shows each discard once, in order, and ends with the same result.
 - That one round's messages don't reach the next.
-- Turn order, winning, who takes over and when, reading scripts, and that each fault does what it
-  says.
+- Turn order, winning, who takes over and when, which reason a refusal gives, that a late card goes
+  to the bottom of the pile, reading scripts, and that each fault does what it says.
 
 ## What's checked at run time
 The proofs are about steps that finish. Apart from dealing from the pile, they don't rule out a
