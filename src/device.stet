@@ -9,8 +9,8 @@ import ./notices { Refusal, Screen, standing }
 import ./player { Player }
 import ./reports { is_change, reports_truly }
 import ./steps {
-  adds_record, can_serve, deals_no_more, is_late, learns, is_discreet, is_fresh, is_step,
-  is_truthful, keeps_count, wanted_by,
+  adds_record, can_serve, deals_no_more, is_discreet, is_fresh, is_late, is_step, is_truthful,
+  keeps_count, learns, wanted_by,
 }
 import ./stock { Holders, Stock, add_hand, add_holders }
 

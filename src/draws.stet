@@ -7,18 +7,18 @@ import ./cards { Card }
 import ./device { Device }
 import ./game { DeviceId, Table, hand_size }
 import ./history {
-  extends, fits_history, table_still_fits, is_in_step, is_orderly_move, turn_lasts,
+  extends, fits_history, is_in_step, is_orderly_move, table_still_fits, turn_lasts,
 }
-import ./invariant { is_sound, is_sound_device, is_sound_message }
+import ./invariant { is_sound, is_sound_device }
 import ./messages { Message }
 import ./player { Player }
 import ./preservation { State, is_move, turn_is_current }
 import ./round { Overview }
 import ./steps {
-  discards, resumes, learns_table, has_folded, received_by, has_received, is_truthful, keeps_count,
+  discards, has_folded, has_received, is_truthful, keeps_count, learns_table, received_by, resumes,
   wanted_by,
 }
-import ./tables { has_plays_of, precedes, is_to_play, leads_to, turns_of }
+import ./tables { has_plays_of, is_to_play, leads_to, precedes, turns_of }
 import ./stock { Holders, share }
 
 pub spec fn is_fair(devices: [Device], overview: Overview) -> Bool {
@@ -91,8 +91,6 @@ pub proof fn has_no_more_than_asked(now: State, id: DeviceId) {
   require id < now.devices.size, not has_folded(now.devices[id])
   claim received_by(now.devices[id]) <= wanted_by(now.devices[id])
 
-  prove is_sound_device(now.devices, now.overview, now.devices[id])
-
   if now.devices[id].role is :player(player) {
     takes_only_what_was_dealt(player.received, now.overview.stock.holders, id)
   }
@@ -101,17 +99,11 @@ pub proof fn has_no_more_than_asked(now: State, id: DeviceId) {
 pub proof fn counts_own_turns(table: Table, later: Table, id: DeviceId) {
   require precedes(table, later), has_plays_of(table, later, id)
   claim turns_of(table, id) == turns_of(later, id)
-
-  rest = later.plays[table.plays.size..]
-  prove later.plays == table.plays + rest
-  prove rest.count(play => play.player == id) == 0
 }
 
 pub proof fn knows_own_turns(now: State, id: DeviceId) {
   require is_sound(now.devices, now.overview), id < now.devices.size
   claim turns_of(now.devices[id].news.table, id) == turns_of(now.overview.table, id)
-
-  prove is_sound_device(now.devices, now.overview, now.devices[id])
 
   counts_own_turns(now.devices[id].news.table, now.overview.table, id)
 }
@@ -127,7 +119,6 @@ pub proof fn fifth_is_in_turn(now: State, id: DeviceId, heard: Message?, next: S
   }
 
   knows_own_turns(now, id)
-  prove has_one_draw_a_turn(now.overview, now.devices[id])
   if not has_folded(now.devices[id]) { has_no_more_than_asked(now, id) }
 }
 
@@ -169,7 +160,6 @@ proof fn actor_stays_counted(now: State, id: DeviceId, heard: Message?, next: St
   if not has_folded(before) { has_no_more_than_asked(now, id) }
   if learns_table(before.news, heard, after.news) {
     prove has_folded(after) == has_folded(before)
-    prove after.news.table.fifths.has(id) == table.fifths.has(id)
     if is_to_play(table, id) {
       turn_is_current(now, id)
       table_still_fits(now.overview, next.overview, table)

@@ -10,7 +10,7 @@ import ./player { Player }
 import ./preservation { State, turn_is_current }
 import ./round { Round }
 import ./steps { has_received, is_host, is_player, may_show }
-import ./tables { is_first_in, is_to_play }
+import ./tables { is_to_play }
 
 // A device keeps a record of every card that it has ever shown its player as theirs.
 pub proof fn a_seen_card_is_never_dealt_again(round: Round, card: Card, first: Int, second: Int) {
@@ -102,7 +102,6 @@ pub proof fn a_player_gets_one_card_a_turn(round: Round, id: DeviceId, player: P
   own = round.devices[id].news.table
   if is_to_play(own, id) {
     turn_is_current(State { devices: round.devices, overview: round.overview }, id)
-    prove is_first_in(table, id)
   }
 
   takes_only_what_was_dealt(player.received, round.overview.stock.holders, id)

@@ -12,9 +12,7 @@ import ./notices { standing }
 import ./preservation { State, advances, is_move, turn_is_current }
 import ./round { Overview }
 import ./steps { discards, folds, learns_table, news_in }
-import ./tables {
-  cards_used, has_same_plays, is_first_in, is_merge, is_reached, is_to_play, leads_to, precedes,
-}
+import ./tables { cards_used, has_same_plays, is_merge, is_reached, is_to_play, leads_to, precedes }
 
 pub spec fn is_within(part: Set<DeviceId>, whole: Set<DeviceId>) -> Bool {
   every id: DeviceId {
@@ -72,8 +70,6 @@ pub spec fn is_update(overview: Overview, table: Table, later: Table) -> Bool {
 pub proof fn size_is_within(part: Set<DeviceId>, whole: Set<DeviceId>) {
   require is_within(part, whole)
   claim part.size <= whole.size
-
-  pigeonhole(part.keys(), id => id, whole.keys())
 }
 
 pub proof fn update_follows(overview: Overview, table: Table, later: Table) {
@@ -96,12 +92,7 @@ pub proof fn turn_lasts(overview: Overview, table: Table, later: Table, id: Devi
   }
 
   update_follows(overview, table, later)
-  if later.plays.size == table.plays.size {
-    prove is_within(overview.history[table.plays.size].fifths, table.fifths)
-    size_is_within(later.fifths, table.fifths)
-  } else {
-    prove later.plays[table.plays.size] == overview.table.plays[table.plays.size]
-  }
+  if later.plays.size == table.plays.size { size_is_within(later.fifths, table.fifths) }
 }
 
 // If any table of the round is over, the latest one ended in the same way.
@@ -110,6 +101,8 @@ pub proof fn result_is_final(overview: Overview, table: Table) {
   claim overview.table.is_over(), standing(overview.table) == standing(table)
 
   update_follows(overview, table, overview.table)
+
+  // Nobody can play on from a table that's over, so only folds can have come since.
   prove has_same_plays(table, overview.table)
   if table.seats.all(seat => table.folded.has(seat)) {
     size_is_within(overview.table.fifths, table.fifths)
@@ -125,11 +118,6 @@ pub proof fn merge_fits(overview: Overview, own: Table, theirs: Table, merged: T
   prove leads_to(merged, overview.table)
   prove precedes(overview.history[own.plays.size], own)
   prove precedes(overview.history[theirs.plays.size], theirs)
-
-  if own.plays.size == theirs.plays.size {
-    stage = overview.history[own.plays.size]
-    prove has_same_plays(stage, own) and has_same_plays(stage, theirs)
-  }
 }
 
 // A move from a state that's in step. Any fifth card that it folds is folded in turn.
@@ -168,8 +156,6 @@ pub spec fn extends(overview: Overview, later: Overview) -> Bool {
 pub proof fn table_still_fits(overview: Overview, later: Overview, table: Table) {
   require has_history(overview), extends(overview, later), fits_history(overview, table)
   claim fits_history(later, table)
-
-  prove leads_to(table, later.table)
 }
 
 proof fn move_extends(now: State, id: DeviceId, heard: Message?, next: State) {
@@ -189,7 +175,6 @@ proof fn discard_fits(now: State, id: DeviceId, heard: Message?, next: State) {
   after = next.devices[id].news.table
   turn_is_current(now, id)
   turn_lasts(now.overview, before, now.overview.table, id)
-  prove is_sound_news(next.devices, next.overview, next.devices[id].news)
   prove identical(next.overview.history[after.plays.size], next.overview.table)
   prove every stage in now.overview.history { precedes(stage, before) and precedes(stage, after) }
 
@@ -225,7 +210,6 @@ proof fn actor_fits(now: State, id: DeviceId, heard: Message?, next: State) {
   after = next.devices[id]
   if learns_table(before.news, heard, after.news) {
     merge_fits(now.overview, before.news.table, news_in(heard, before.news).table, after.news.table)
-    table_still_fits(now.overview, next.overview, after.news.table)
     size_is_within(next.overview.table.fifths, now.overview.table.fifths)
   } else if discards(before, after) {
     discard_fits(now, id, heard, next)
@@ -242,9 +226,4 @@ pub proof fn move_is_in_step(now: State, id: DeviceId, heard: Message?, next: St
   actor_fits(now, id, heard, next)
   table_still_fits(now.overview, next.overview, now.overview.table)
   merge_fits(next.overview, now.overview.table, next.devices[id].news.table, next.overview.table)
-  prove every other in 0..now.devices.size {
-    fits_history(next.overview, now.devices[other].news.table)
-  } by {
-    table_still_fits(now.overview, next.overview, now.devices[other].news.table)
-  }
 }

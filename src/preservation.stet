@@ -3,14 +3,14 @@ import ./cards { Card }
 import ./device { Device, Records }
 import ./game { DeviceId }
 import ./invariant {
-  has_answered, has_reached, is_player_at, is_sound, is_sound_device, is_sound_message,
-  is_sound_news, is_sound_overview, is_sound_player, is_sound_records, is_sound_seal,
+  has_answered, has_reached, is_sound, is_sound_device, is_sound_message, is_sound_news,
+  is_sound_overview, is_sound_player, is_sound_records, is_sound_seal,
 }
 import ./messages { Message, News }
 import ./round { Overview }
 import ./steps {
-  collects, deals_on, discards, folds, has_received, is_host, is_later, is_player, is_step,
-  is_truthful, learns, learns_table, resumes, takes_over,
+  collects, discards, folds, has_received, is_host, is_later, is_player, is_step, is_truthful,
+  learns, learns_table, resumes, takes_over,
 }
 import ./tables { has_same_plays, is_first_in, is_merge, leads_to }
 
@@ -107,8 +107,6 @@ proof fn news_stays_sound(now: State, next: State, news: News) {
 pub proof fn message_stays_sound(now: State, next: State, message: Message) {
   require advances(now, next), is_sound_message(now.devices, now.overview, message)
   claim is_sound_message(next.devices, next.overview, message)
-
-  news_stays_sound(now, next, message.news)
 }
 
 pub proof fn sent_is_sound(state: State, id: DeviceId, message: Message) {
@@ -188,7 +186,6 @@ proof fn overview_stays_sound(now: State, id: DeviceId, heard: Message?, next: S
   }
 
   prove is_sound_device(now.devices, now.overview, before)
-  if is_first_in(before.news.table, id) { turn_is_current(now, id) }
   if next.overview.term != now.overview.term { records_are_complete(now, id, heard, next) }
 }
 
@@ -214,7 +211,6 @@ proof fn actors_news_is_sound(now: State, id: DeviceId, heard: Message?, next: S
 
   before = now.devices[id]
   after = next.devices[id]
-  prove is_sound_news(now.devices, now.overview, before.news)
   news_stays_sound(now, next, before.news)
   if learns_table(before.news, heard, after.news) {
     learned_is_sound(now, id, heard, next)
@@ -222,8 +218,6 @@ proof fn actors_news_is_sound(now: State, id: DeviceId, heard: Message?, next: S
     prove is_sound_seal(next.devices, after.news)
   } else if discards(before, after) {
     turn_is_current(now, id)
-    prove leads_to(after.news.table, next.overview.table)
-    prove is_sound_seal(next.devices, after.news)
   } else {
     prove folds(before, after)
     prove leads_to(after.news.table, next.overview.table)

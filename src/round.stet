@@ -3,7 +3,7 @@
 import random
 import ./cards { Card }
 import ./device { Device }
-import ./draws { is_fair, is_fair_message, move_is_fair, sent_is_fair, fifth_is_in_turn }
+import ./draws { fifth_is_in_turn, is_fair, is_fair_message, move_is_fair, sent_is_fair }
 import ./game { DeviceId, Table }
 import ./history { fits_history, is_in_step, move_is_in_step, result_is_final, table_still_fits }
 import ./invariant { is_sound, is_sound_message }
@@ -82,8 +82,8 @@ pub fn Round.new(
 
 // Has one device take one step, and returns the message that it sent.
 pub fn Round.act(edit self, id: DeviceId, action: Action, edit screen: Screen) -> MessageId? {
-  // A player never becomes a host, nor a host a player, and no card, play or fold is
-  // taken back.
+  // A player never becomes a host, nor a host a player, and no card that has arrived, play or fold
+  // is taken back.
   claim @devices.size == (old @devices).size
   claim every at, device in old @devices { grows(device, @devices[at]) }
   claim (old @overview.table.plays).is_prefix_of(@overview.table.plays)

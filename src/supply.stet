@@ -6,8 +6,8 @@
 import ./cards { Card, deck_size }
 import ./device { Device }
 import ./draws {
-  has_no_more_than_asked, share_is_within, counts_own_turns, has_one_draw_a_turn, is_counted_move,
-  is_fair, knows_own_turns, may_hold_five,
+  counts_own_turns, has_no_more_than_asked, has_one_draw_a_turn, is_counted_move, is_fair,
+  knows_own_turns, may_hold_five, share_is_within,
 }
 import ./game { DeviceId, Table, hand_size }
 import ./history { fits_history, is_in_step, is_update, merge_fits, turn_lasts, update_follows }
@@ -16,8 +16,8 @@ import ./messages { Message, News }
 import ./preservation { State }
 import ./round { Overview }
 import ./steps {
-  can_serve, deals_no_more, has_folded, has_received, is_truthful, learns_table, news_in,
-  received_by, resumes, is_new_record, recorded_holder, takes_over,
+  can_serve, deals_no_more, has_folded, has_received, is_new_record, is_truthful, learns_table,
+  news_in, recorded_holder, resumes,
 }
 import ./stock { Holders, Stock, share }
 import ./tables { cards_used, is_to_play, turns_of }
@@ -71,11 +71,7 @@ proof fn allowance_grows(overview: Overview, table: Table, later: Table, id: Dev
   update_follows(overview, table, later)
   rest = later.plays[table.plays.size..]
   prove later.plays == table.plays + rest
-  prove turns_of(later, id) == turns_of(table, id) + rest.count(play => play.player == id)
-  if is_to_play(table, id) {
-    turn_lasts(overview, table, later, id)
-    if rest.size > 0 { prove rest[0].player == id }
-  }
+  if is_to_play(table, id) { turn_lasts(overview, table, later, id) }
 }
 
 proof fn counts_add_up<T: Exact>(items: [T], owner: fn(T) -> Int, people: Int) {
@@ -192,7 +188,6 @@ proof fn share_is_among(holders: Holders, player: DeviceId, cards: [Card]) {
   claim share(holders, player) <= cards.size
 
   dealt = holders.keys().filter(card => holders.get(card) == player)
-  prove dealt.size == share(holders, player)
   pigeonhole(dealt, card => card, cards)
 }
 
@@ -214,6 +209,8 @@ proof fn dealers_share_is_allowed(
     folded_hand_is_allowed(now, news.table, holders, player)
   } else {
     allowance_grows(now.overview, own.table, news.table, player)
+
+    // A request is allowed by its sender's table, which the dealer has just merged into its own.
     if not news.table.folded.has(player) {
       allowance_grows(now.overview, news_in(heard, own).table, news.table, player)
     }
@@ -238,7 +235,6 @@ proof fn recorded_share_is_allowed(
 
   before = now.devices[id]
   informed_is_an_update(now, id, heard, news)
-  prove is_sound_device(now.devices, now.overview, before)
   if is_new_record(before, heard)
       and heard is some(message)
       and message.from == player
@@ -247,7 +243,6 @@ proof fn recorded_share_is_allowed(
     allowance_grows(now.overview, message.news.table, news.table, player)
   } else if before.role is :collecting(records) {
     share_is_within(holders, records.holders, player)
-    allowance_grows(now.overview, before.news.table, news.table, player)
   }
 }
 
@@ -264,8 +259,6 @@ proof fn rebuilt_share_is_allowed(
 
   informed_is_an_update(now, id, heard, after.news)
   if after.news.table.folded.has(player) {
-    prove is_sound_device(now.devices, now.overview, now.devices[id])
-    prove now.overview.table.folded.has(player) and player < now.devices.size
     folded_hand_is_allowed(now, after.news.table, holders, player)
   } else {
     recorded_share_is_allowed(now, id, heard, after.news, holders, player)
@@ -329,7 +322,6 @@ pub proof fn move_is_supplied(now: State, id: DeviceId, heard: Message?, next: S
 
   news = next.devices[id].news
   if next.devices[id].role is :dealing(stock) {
-    prove is_informed(now, id, heard, news)
     prove every player: DeviceId {
       share(stock.holders, player) <= allowance(news.table, player)
     } by {
