@@ -212,7 +212,13 @@ proof fn has_one_place(round: Round, card: Card) {
       counts_only(plays, at, play => play.card == card)
       prove plays[at].player == holder
       prove round.devices[holder].news.table.plays[at] == plays[at]
+    } else {
+      prove not round.devices[holder].news.table.is_discarded(card)
     }
+  } else {
+    // A card that's still in the pile has reached nobody.
+    prove every device in round.devices { not has_received(device, card) }
+    prove every play in plays { play.card != card }
   }
 }
 

@@ -2,7 +2,7 @@
 import random
 import ./game { DeviceId }
 import ./network { Delivery, Network, Ticks }
-import ./notices { Screen }
+import ./notices { Notice, Screen }
 import ./round { Action, Round }
 import ./script { Line, Move, Script }
 import ./steps { may_show }
@@ -162,13 +162,27 @@ fn Simulation.show(edit self, screens: [Screen]) {
 // Each person's screen has only what their own device may show.
 spec fn are_discreet(round: Round?, screens: [Screen]) -> Bool {
   every id, screen in screens {
-    every notice in screen {
-      round is some(current) and id < current.devices.size and may_show(current.devices[id], notice)
-    }
+    every notice in screen { is_showable(round, id, notice) }
   }
 }
 
+spec fn is_showable(round: Round?, id: Int, notice: Notice) -> Bool {
+  round is some(current)
+    and 0 <= id < current.devices.size
+    and may_show(current.devices[id], notice)
+}
+
 fn Simulation.step(edit self, device: DeviceId, action: Action, edit screen: Screen) {
+  claim every id: DeviceId {
+    every notice: Notice {
+      if is_showable(old @round, id, notice) { is_showable(@round, id, notice) }
+    }
+  }
+
+  claim every notice in screen {
+    (old screen).has(notice) or is_showable(@round, device, notice)
+  }
+
   if @away.has(device) { return }
   @try_step(device, action, edit screen) catch _ {
     panic("a device refuses only its owner's moves")
