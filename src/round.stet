@@ -213,6 +213,7 @@ proof fn has_one_place(round: Round, card: Card) {
       prove plays[at].player == holder
       prove round.devices[holder].news.table.plays[at] == plays[at]
     } else {
+      // No device has a discard that the overview lacks.
       prove not round.devices[holder].news.table.is_discarded(card)
     }
   } else {
