@@ -175,7 +175,6 @@ proof fn discard_fits(now: State, id: DeviceId, heard: Message?, next: State) {
   after = next.devices[id].news.table
   turn_is_current(now, id)
   turn_lasts(now.overview, before, now.overview.table, id)
-  prove identical(next.overview.history[after.plays.size], next.overview.table)
   prove every stage in now.overview.history { precedes(stage, before) and precedes(stage, after) }
 
   size_is_within(next.overview.table.fifths, after.fifths)

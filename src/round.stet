@@ -143,7 +143,6 @@ pub fn Round.act(edit self, id: DeviceId, action: Action, edit screen: Screen) -
   prove if now.overview.table.is_over() {
     @overview.table.is_over() and standing(@overview.table) == standing(now.overview.table)
   } by {
-    table_still_fits(now.overview, @overview, now.overview.table)
     result_is_final(@overview, now.overview.table)
   }
 

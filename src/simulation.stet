@@ -135,6 +135,7 @@ fn Simulation.tick(edit self) {
   var screens = List.filled(@people, Screen())
   arrivals = @network.advance()
   for Delivery { message, to } in arrivals {
+    // One device's step never makes another's screen show too much.
     invariant are_discreet(@round, screens)
 
     @step(to, :receive(message), edit screens[to])
@@ -145,6 +146,7 @@ fn Simulation.tick(edit self) {
   }
 
   for person in 0..@people {
+    // Nor does its tick.
     invariant are_discreet(@round, screens)
 
     @step(person, :tick, edit screens[person])

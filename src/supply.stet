@@ -334,7 +334,6 @@ pub proof fn move_is_supplied(now: State, id: DeviceId, heard: Message?, next: S
   }
 
   if next.devices[id].role is :collecting(records) and records.holders.size > 0 {
-    prove is_informed(now, id, heard, news)
     prove every player: DeviceId {
       if not news.table.folded.has(player) {
         share(records.holders, player) <= allowance(news.table, player)
