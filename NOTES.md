@@ -1,7 +1,13 @@
 # Notes
 
 ## Open questions
-None. README.md has the owner's answers to the earlier ones, under "What's settled".
+- Should a knockout wait for a last player who is away or cut off? It does now. Nobody else can tell
+  whether that player has folded too, or has discarded and so won or seated a newcomer. Announcing
+  the win without them could give two results, which rule 5 forbids.
+- If the last two players of a knockout fold, each before hearing of the other's fold, is it right
+  that nobody wins? No device can tell which was first, and rule 5 lets neither fold be undone.
+
+README.md has the owner's answers to the earlier ones, under "What's settled".
 
 ## Rules that must always hold
 1. Every card is in exactly one place: a hand, a folded hand, the undealt pile, the discard pile or
@@ -19,6 +25,8 @@ None. README.md has the owner's answers to the earlier ones, under "What's settl
    switched off. Nobody gains or loses a draw by the takeover.
 7. Once a player who's still in has heard of a fold, the round can finish without the one who
    folded, even if the dealer goes too.
+8. Winning a knockout needs neither the turn, nor a dealer, nor the end of a pause.
+9. A round that isn't a knockout is never won by being the last one left.
 
 ## Other rules
 - A device counts as having dealt from the moment that it calls for the hands, even if it never gets
@@ -35,7 +43,16 @@ None. README.md has the owner's answers to the earlier ones, under "What's settl
   knew of the end says nothing, but lists the fold in its summary.
 - A card that was on its way to a folded player counts as unsettled until the dealer hears of the
   fold, or a successor reshuffles. A dealer who knows of the fold ignores that player's requests.
-- A summary marks a device that has missed a takeover as out of date, unless its player has folded.
+- A summary marks any device that has missed a takeover as out of date, even a folded player's.
+- A knockout is won when the last player's own device hears of the last fold. The others announce it
+  once word comes from there. Until then they go on as in any round, and may say that it's that
+  player's turn.
+- A move that the last player makes before hearing of the last fold stands. So a discard may still
+  win with four of a suit, use up the pile, or seat a newcomer, with whom the round goes on.
+- The pile hasn't run out while its last card is drawn but neither discarded nor folded. So a player
+  who holds that card can still win a knockout.
+- A knockout's winner sends everyone a `play` whenever it hears a message that lacks the win.
+- A winner who is still owed cards goes on asking for them, and a dealer still deals them.
 - A successor says whom it's waiting for after each record that it needed, and not after a fold.
 - A discard needs no dealer, so a player who has drawn can finish the turn while the dealer is gone.
   Nobody can draw or discard between hearing of a takeover and its end.
