@@ -50,6 +50,7 @@ At tick 38
   52 cards: 38 undealt, 4 in hands, 1 discarded, 0 unsettled, 9 folded
   Ann (away) has folded KD 4H 5H 7H JH.
     No discards. Folded: Ann. It's Bo's turn.
+    (Out of date: Eve has taken over since.)
   Bo plays, and holds 6C KC 4S KS.
     Discards: 9D. Folded: Ann, Cy. It's Bo's turn.
   Cy has folded 2C 4C 8D 7S.

@@ -119,8 +119,7 @@ pub fn Transcript.add_summary(edit self, tick: Int, round: Round, away: Set<Devi
   @add("  {census(round)}")
   for device in round.devices {
     @add_view(device, away.has(device.id))
-    has_folded = device.news.table.folded.has(device.id)
-    if round.overview.term.is_after(device.news.term) and not has_folded {
+    if round.overview.term.is_after(device.news.term) {
       @add("    (Out of date: {@names[round.overview.term.dealer]} has taken over since.)")
     }
   }

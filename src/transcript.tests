@@ -301,6 +301,7 @@ test "a folded fifth card outlasts both the player and the dealer" {
       52 cards: 38 undealt, 9 in hands, 0 discarded, 0 unsettled, 5 folded
       Ann (away) has folded KD 4H 5H 7H JH.
         No discards. Folded: Ann. It's Bo's turn.
+        (Out of date: Eve has taken over since.)
       Bo plays, and holds 6C KC 9D 4S KS.
         No discards. Folded: Ann. It's Bo's turn.
       Cy plays, and holds 2C 4C 8D 7S.
