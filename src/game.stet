@@ -22,15 +22,17 @@ pub type Table {
   pub readonly winner: DeviceId? = none,
   pub readonly folded: Set<DeviceId> = Set(),
   pub readonly fifths: Set<DeviceId> = Set(),  // those who folded with a fifth card
+  pub readonly is_knockout: Bool = false,
+  pub readonly survivor: DeviceId? = none,  // who has declared a win as the last player left
 }
   claim @next_seat < @seats.size
   // One deck is enough for every hand and every finished turn.
   claim @seats.size * hand_size + @plays.size <= deck_size
 
-pub fn Table.new(players: [DeviceId]) -> Table {
+pub fn Table.new(players: [DeviceId], is_knockout: Bool = false) -> Table {
   require 1 <= players.size <= max_players
 
-  Table { seats: copy players }
+  Table { seats: copy players, is_knockout }
 }
 
 // Turns skip folded players. It's nobody's once all have folded.
@@ -54,7 +56,10 @@ pub fn Table.cards_left(self) -> Int {
 }
 
 pub fn Table.is_over(self) -> Bool {
-  @winner is not none or @cards_left() <= 0 or @seats.all(seat => @folded.has(seat))
+  @winner is not none
+    or @survivor is not none
+    or @cards_left() <= 0
+    or @seats.all(seat => @folded.has(seat))
 }
 
 // There has to be a card left to draw after a newcomer's hand is dealt.
@@ -94,11 +99,23 @@ pub fn Table.fold(edit self, player: DeviceId, has_fifth: Bool) {
   if has_fifth { @fifths.add(player) }
 }
 
-// Keeps the newer plays, and the folds of both.
+// Wins a knockout for this player, if everyone else has folded and the round hasn't ended
+// otherwise.
+//
+// Only the player's own device may call this. Any other copy of the table may lack their fold, or a
+// discard of theirs that won or seated a newcomer.
+pub fn Table.win_if_last(edit self, player: DeviceId) {
+  if not @is_knockout or @is_over() { return }
+  if @seats.all(seat => seat == player or @folded.has(seat)) { @survivor = player }
+}
+
+// Keeps the newer plays, the folds of both, and a knockout's win from either.
 pub fn Table.merge(edit self, other: Table) {
   claim is_merge(old self, other, self)
 
+  survivor = @survivor else other.survivor
   if other.plays.size > @plays.size { self = Table { ..other, folded: @folded, fifths: @fifths } }
+  @survivor = survivor
   @folded.add_all(other.folded)
   @fifths.add_all(other.fifths)
 }

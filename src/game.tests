@@ -83,3 +83,42 @@ test "a fold that crosses with a play gives the same table in either order" {
   expect one == other
   expect one.seats == [0, 1, 2, 7] and one.is_discarded(9) and one.turn() == 2
 }
+
+test "only the last player left can win by that, and only in a knockout" {
+  is_knockout = each(false, true)
+  player: DeviceId = each(5, 2, 7, 9)
+  var table = Table.new([5, 2, 7], is_knockout)
+  table.fold(5, has_fifth: false)
+  table.win_if_last(player)
+  expect not table.is_over()
+
+  table.fold(7, has_fifth: false)
+  table.win_if_last(player)
+  expect table.is_over() == (is_knockout and player == 2)
+  expect table.survivor == if table.is_over() { some(player) } else { none }
+}
+
+test "a knockout that has ended in another way isn't won by the last player left" {
+  var table = Table.new([0, 1], is_knockout: true)
+  match each("suit", "pile", "folds") {
+    "suit" => table.play(0, has_won: true)
+    "pile" => for card in 0..44 { table.play(card, has_won: false) }
+    else => table.fold(0, has_fifth: false)
+  }
+
+  table.fold(1, has_fifth: false)
+  table.win_if_last(0)
+  expect table.is_over() and table.survivor is none
+}
+
+test "a knockout's win survives a merge in either order" {
+  var behind = Table.new([0, 1], is_knockout: true), won = copy behind
+  if each(false, true) { won.play(9, has_won: false) }
+  won.fold(1, has_fifth: false)
+  won.win_if_last(0)
+
+  var one = copy behind, other = copy won
+  one.merge(won)
+  other.merge(behind)
+  expect one == won and other == won and won.survivor == 0
+}

@@ -38,7 +38,7 @@ spec fn names_card(notice: Notice, card: Card) -> Bool {
     :played(play) => play.card == card
     :asked_to_draw | :asked_to_join | :seated(_) | :turn(_) | :won(_) | :pile_ran_out => false
     :silent(_) | :took_over(_) | :paused(_) | :waiting_for(_) | :reshuffled(_) => false
-    :resumed(_) | :retired | :dropped_cards(_) | :folded(_) | :all_folded => false
+    :resumed(_) | :retired | :dropped_cards(_) | :folded(_) | :all_folded | :survived(_) => false
   }
 }
 

@@ -12,6 +12,7 @@ pub type Notice =
   | folded(DeviceId)
   | turn(DeviceId)
   | won(DeviceId)
+  | survived(DeviceId)
   | pile_ran_out
   | all_folded
   | silent(dealer: DeviceId)
@@ -30,6 +31,7 @@ pub type Screen = List<Notice>
 pub fn standing(table: Table) -> Notice {
   if table.winner is some(winner) { return :won(winner) }
   if table.cards_left() <= 0 { return :pile_ran_out }
+  if table.survivor is some(survivor) { return :survived(survivor) }
   if table.turn() is some(player) { :turn(player) } else { :all_folded }
 }
 

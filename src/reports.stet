@@ -24,6 +24,7 @@ spec fn fits(before: Device, heard: Message?, after: Device, notice: Notice) -> 
   is_ending = table.is_over() and not before.news.table.is_over()
   match notice {
     :won(player) => is_ending and table.winner == player
+    :survived(player) => is_ending and table.survivor == player
     :pile_ran_out => is_ending and table.winner is none and table.cards_left() <= 0
     :all_folded => is_ending and table.winner is none and table.cards_left() > 0
     :folded(player) => table.folded.has(player)
@@ -50,7 +51,7 @@ pub spec fn is_change(before: News, after: News, notice: Notice) -> Bool {
     :folded(player) => table.folded.has(player)
       and not before.table.folded.has(player)
       and not before.table.is_over()
-    :won(_) | :pile_ran_out | :all_folded => is_ending and notice == standing(table)
+    :won(_) | :survived(_) | :pile_ran_out | :all_folded => is_ending and notice == standing(table)
     :turn(player) => not table.is_over() and table.turn() == player
     :paused(_) | :resumed(_) => not table.is_over()
     else => false

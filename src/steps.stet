@@ -350,7 +350,7 @@ pub spec fn may_show(device: Device, notice: Notice) -> Bool {
     :played(play) => device.news.table.plays.has(play)
     :asked_to_draw | :asked_to_join | :seated(_) | :turn(_) | :won(_) | :pile_ran_out => true
     :silent(_) | :took_over(_) | :paused(_) | :waiting_for(_) | :reshuffled(_) => true
-    :resumed(_) | :retired | :dropped_cards(_) | :folded(_) | :all_folded => true
+    :resumed(_) | :retired | :dropped_cards(_) | :folded(_) | :all_folded | :survived(_) => true
   }
 }
 

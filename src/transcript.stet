@@ -87,6 +87,7 @@ fn Transcript.wording(self, notice: Notice) -> Text {
     :folded(player) => "{@names[player]} folds."
     :turn(player) => "It's {@names[player]}'s turn."
     :won(player) => "{@names[player]} wins with four of a suit."
+    :survived(player) => "{@names[player]} wins, as everyone else has folded."
     :pile_ran_out => "The pile has run out, and nobody wins."
     :all_folded => "Everyone has folded, and nobody wins."
     :silent(dealer) => "{@names[dealer]} has gone quiet."
