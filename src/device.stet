@@ -62,7 +62,8 @@ pub type Device {
   rng: random.Rng,
   age: Size = 0,  // the ticks for which it has been awake
   silence: Silence = Silence {},
-  last_play_term: Size = 1,  // the term's number when it last heard of a play
+  last_play_term: Size = 1,       // the term's number when it last heard of a play
+  has_win_to_tell: Bool = false,  // It has won a knockout, and heard from someone who didn't know.
 }
 
 // The people at the table agree in person on who deals and who plays, so all begin with that news.
@@ -101,6 +102,7 @@ pub fn Device.tick(edit self, edit screen: Screen) -> Message? {
     screen.push(:silent(@news.term.dealer))
   }
 
+  if @has_win_to_tell { return @tell_win() }
   if not is_due { return none }
   match @role {
     :dealing(_) => @message(:beat)
@@ -276,8 +278,18 @@ pub fn Device.receive(edit self, message: Message, edit screen: Screen) -> Messa
     }
   }
 
+  if @news.table.survivor == @id and message.news.table.survivor is none { @has_win_to_tell = true }
+
   // The last hand may be a folded one, which can come with any message.
-  reply else @resume(edit screen)
+  reply else @resume(edit screen) else @tell_win()
+}
+
+// The others can't work out a knockout's win for themselves. A request or a record would carry it
+// only to the dealer, so if the reply has to be one of those, this follows at the next tick.
+fn Device.tell_win(edit self) -> Message? {
+  if not @has_win_to_tell { return none }
+  @has_win_to_tell = false
+  @message(:play)
 }
 
 fn Device.learn(edit self, message: Message, edit screen: Screen) {
@@ -299,7 +311,8 @@ fn Device.learn(edit self, message: Message, edit screen: Screen) {
   // Most messages bring nothing new, and comparing is quicker than merging.
   if message.news == @news { return }
 
-  news = @news.merged(message.news)
+  var news = @news.merged(message.news)
+  news.table.win_if_last(@id)
   show_changes(@news, news, edit screen)
   if news.table.plays.size > @news.table.plays.size { @last_play_term = news.term.number }
   if news.term != @news.term {

@@ -277,3 +277,52 @@ test "a late message from an earlier term doesn't show that its sender is still 
   _ = player.hear(late)
   expect player.next_message()?.body == :alarm
 }
+
+// Returns the dealer and both players of a knockout, once the hands are dealt.
+fn new_knockout() -> (Device, Device, Device) {
+  news = News.opening(dee, [ann, bo], is_knockout: true)
+  var dealer = Device(dee, news, seed: 1)
+  var first = Device(ann, news, seed: 1), second = Device(bo, news, seed: 1)
+  serve(edit dealer, edit first)
+  serve(edit dealer, edit second)
+  (dealer, first, second)
+}
+
+test "a knockout is won on the last player's device, and the others hear of it from there" {
+  var (dealer, first, second) = new_knockout()
+  var screen = Screen()
+  fold = first.fold(edit screen)
+  _ = dealer.hear(fold)
+  expect not first.news.table.is_over() and not dealer.news.table.is_over()
+
+  screen.clear()
+  win = second.receive(fold, edit screen)
+  expect screen == [:folded(ann), :survived(bo)] and win?.body == :play
+  expect second.next_message() is none
+  expect first.hear(win) is none and dealer.hear(win) is none
+  expect first.news == second.news and dealer.news == second.news
+}
+
+test "if the last two folds of a knockout cross, nobody wins" {
+  var (_, first, second) = new_knockout()
+  var screen = Screen()
+  (one, other) = (first.fold(edit screen), second.fold(edit screen))
+  _ = first.hear(other)
+  _ = second.hear(one)
+  expect standing(first.news.table) == :all_folded and second.news == first.news
+}
+
+test "a winner whose reply is for the dealer alone tells everyone at the next tick" {
+  var (dealer, first, second) = new_knockout()
+  var screen = Screen()
+  _ = first.draw(edit screen)
+  _ = dealer.hear(second.fold(edit screen))
+
+  request = first.hear(dealer.next_message())
+  expect first.news.table.survivor == ann and request?.body == :draw(5)
+  expect first.tick(edit screen)?.body == :play and first.next_message() is none
+
+  _ = first.hear(dealer.hear(request))
+  expect first.hand().size == 5
+  expect first.discard(none, edit screen) fails :round_over
+}

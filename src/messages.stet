@@ -22,8 +22,9 @@ pub data News {
   sealed: Holders = Map(),
 }
 
-pub fn News.opening(dealer: DeviceId, players: [DeviceId]) -> News {
-  News { term: Term { number: 1, dealer }, is_paused: false, table: Table.new(players) }
+pub fn News.opening(dealer: DeviceId, players: [DeviceId], is_knockout: Bool = false) -> News {
+  table = Table.new(players, is_knockout)
+  News { term: Term { number: 1, dealer }, is_paused: false, table }
 }
 
 // A takeover may still be under way when the round turns out to be over.
