@@ -27,6 +27,8 @@ test "bad input is reported, and nothing runs" with scenarios {
     expect run_command("night --as Zed") == refused("nobody is named Zed")
     expect run_command("", input: "people A B\nA deals to B\nC draws")
       == refused("line 3: nobody is named C")
+    expect run_command("", input: "people Ann Dee\nDee deals a knockout to Ann\n")
+      == refused("line 2: a knockout needs at least two players")
   })
 }
 

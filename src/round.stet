@@ -59,11 +59,12 @@ pub fn Round.new(
   people: Size,
   dealer: DeviceId,
   players: [DeviceId],
+  is_knockout: Bool,
   edit rng: random.Rng,
 ) -> Round {
   require dealer < people and players.all(player => player < people and player != dealer)
 
-  news = News.opening(dealer, players)
+  news = News.opening(dealer, players, is_knockout)
   var devices = List<Device>()
   for id in 0..people {
     invariant devices.size == id

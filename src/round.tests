@@ -7,7 +7,7 @@ const people = 5
 
 fn new_round(seed: Int) -> Round {
   var rng = random.new(seed)
-  Round(people, dee, [ann, bo], edit rng)
+  Round(people, dee, [ann, bo], is_knockout: false, edit rng)
 }
 
 fn Round.step(edit self, id: DeviceId, action: Action) -> MessageId? {

@@ -7,7 +7,7 @@ import ./network { Effect, Fault, Percent, Ticks }
 pub type Move = draw | discard(Card?) | join | fold
 
 pub type Step =
-  | deal(dealer: DeviceId, players: List<DeviceId>)
+  | deal(dealer: DeviceId, players: List<DeviceId>, is_knockout: Bool)
   | move(DeviceId, Move)
   | leave(DeviceId)
   | come_back(DeviceId)
@@ -70,7 +70,7 @@ fn Parser.add_line(edit self, words: [Str]) {
 // Checks that the step can come next, and notes what it changes.
 fn Parser.note(edit self, step: Step) {
   match step {
-    :deal(_, _) => @has_dealt = true
+    :deal(_, _, _) => @has_dealt = true
     :leave(person) => @away.add(person)
     :come_back(person) => if not @away.swap_remove(person) {
       fail Problem { text: "{@script.names[person]} isn't away" }
@@ -105,7 +105,9 @@ fn Parser.step(self, words: [Str]) -> Step {
     ["wait", count] => :wait(ticks(count))
     ["autoplay", count] => :autoplay(ticks(count))
     ["look"] => :look
-    [name, "deals", "to", _, ..] => @deal(@present(name), words[3..])
+    [name, "deals", "to", _, ..] => @deal(@present(name), words[3..], is_knockout: false)
+    [name, "deals", "a", "knockout", "to", _, ..] =>
+      @deal(@present(name), words[5..], is_knockout: true)
     [name, "draws"] => :move(@present(name), :draw)
     [name, "discards"] => :move(@present(name), :discard(none))
     [name, "discards", card] => :move(@present(name), :discard(named_card(card)))
@@ -117,7 +119,7 @@ fn Parser.step(self, words: [Str]) -> Step {
   }
 }
 
-fn Parser.deal(self, dealer: DeviceId, names: [Str]) -> Step {
+fn Parser.deal(self, dealer: DeviceId, names: [Str], is_knockout: Bool) -> Step {
   var players = List<DeviceId>()
   for name in names {
     player = @present(name)
@@ -130,7 +132,11 @@ fn Parser.deal(self, dealer: DeviceId, names: [Str]) -> Step {
     players.push(player)
   }
 
-  :deal(dealer, players)
+  if is_knockout and players.size < 2 {
+    fail Problem { text: "a knockout needs at least two players" }
+  }
+
+  :deal(dealer, players, is_knockout)
 }
 
 // Reads [KIND] [from NAME] [to NAME].

@@ -12,22 +12,24 @@ fn problem_after_opening(line: Str) -> Text { problem_in(opening + line) }
 test "comments, blank lines and extra spaces are ignored" {
   script = parse("# A night in June\n\npeople Åsa  Dee\r\nseed 9\n Dee\tdeals to Åsa # just her\n")
   expect script.names == ["Åsa", "Dee"] and script.seed == 9
-  expect script.lines == [Line { text: "Dee deals to Åsa", step: :deal(1, [0]) }]
+  expect script.lines
+    == [Line { text: "Dee deals to Åsa", step: :deal(1, [0], is_knockout: false) }]
 }
 
 test step_of {
-  "Ann deals to Dee Bo" => :deal(0, [2, 1])
-  "Bo draws"            => :move(1, :draw)
-  "Bo discards"         => :move(1, :discard(none))
-  "Bo discards 10C"     => :move(1, :discard(9))
-  "Dee joins"           => :move(2, :join)
-  "Bo folds"            => :move(1, :fold)
-  "Dee leaves"          => :leave(2)
-  "noise 100"           => :noise(100)
-  "mend"                => :mend
-  "wait 0"              => :wait(0)
-  "autoplay 50"         => :autoplay(50)
-  "look"                => :look
+  "Ann deals to Dee Bo"            => :deal(0, [2, 1], is_knockout: false)
+  "Ann deals a knockout to Dee Bo" => :deal(0, [2, 1], is_knockout: true)
+  "Bo draws"                       => :move(1, :draw)
+  "Bo discards"                    => :move(1, :discard(none))
+  "Bo discards 10C"                => :move(1, :discard(9))
+  "Dee joins"                      => :move(2, :join)
+  "Bo folds"                       => :move(1, :fold)
+  "Dee leaves"                     => :leave(2)
+  "noise 100"                      => :noise(100)
+  "mend"                           => :mend
+  "wait 0"                         => :wait(0)
+  "autoplay 50"                    => :autoplay(50)
+  "look"                           => :look
 }
 
 test "a fault may name a kind, a sender and a receiver" {
@@ -44,6 +46,9 @@ test problem_after_opening {
   "Ann discards 1H"                 => "3: expected a card such as 7H, but found '1H'"
   "Dee deals to Dee"                => "3: Dee can't both deal and play"
   "Dee deals to Bo Bo"              => "3: Bo is named twice"
+  "Dee deals a knockout to Ann"     => "3: a knockout needs at least two players"
+  "Dee deals a knockout to Bo Bo"   => "3: Bo is named twice"
+  "Dee deals a knockout to"         => "3: can't make sense of 'Dee deals a knockout to'"
   "wait -1"                         => "3: expected a number from 0 to 4294967295, but found '-1'"
   "wait 4294967296"                 => "3: expected a number from 0 to 4294967295, but found '4294967296'"
   "noise 101"                       => "3: expected a number from 0 to 100, but found '101'"

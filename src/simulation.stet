@@ -48,10 +48,13 @@ fn Simulation.current_round(self) -> edit Round {
 }
 
 fn Simulation.follow(edit self, line: Line) {
-  if line.step is not :deal(_, _) | :look { @transcript.add_script_line(@network.now, line.text) }
+  if line.step is not :deal(_, _, _) | :look {
+    @transcript.add_script_line(@network.now, line.text)
+  }
+
   match line.step {
-    :deal(dealer, players) => {
-      @deal(dealer, players)
+    :deal(dealer, players, is_knockout) => {
+      @deal(dealer, players, is_knockout)
       @wait(move_ticks)
     }
     :move(person, move) => {
@@ -76,12 +79,12 @@ fn Simulation.summarize(edit self) {
   if @round is some(round) { @transcript.add_summary(@network.now, round, @away) }
 }
 
-fn Simulation.deal(edit self, dealer: DeviceId, players: [DeviceId]) {
+fn Simulation.deal(edit self, dealer: DeviceId, players: [DeviceId], is_knockout: Bool) {
   @summarize()
   @network.empty()
-  @round = Round(@people, dealer, players, edit @rng)
+  @round = Round(@people, dealer, players, is_knockout, edit @rng)
   @rounds_dealt += 1
-  @transcript.add_heading(@rounds_dealt, dealer, players)
+  @transcript.add_heading(@rounds_dealt, dealer, players, is_knockout)
 
   // The dealer's first beat goes out at once.
   var screen = Screen()

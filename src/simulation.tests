@@ -73,7 +73,7 @@ fn Night.new(seed: u64, people: People) -> Night {
   var night = Night { script, simulation: Simulation(script, viewer: none), rng: random.new(seed) }
   var players: List<DeviceId> = [0, 1]
   for person in 6..people { players.push(person) }
-  night.take_step(:deal(3, players))
+  night.take_step(:deal(3, players, is_knockout: false))
   night
 }
 
@@ -276,7 +276,7 @@ test "only the first in line takes over, however the alarms come and go" (seed: 
   players: List<DeviceId> = [0, 1]
   dee = 3
   var night = Night(seed, people: 8)
-  night.take_step(:deal(dee, players))
+  night.take_step(:deal(dee, players, is_knockout: false))
 
   // Some of those at the head of the line are out of the room throughout.
   var line: List<DeviceId> = [2, 4, 5, 6, 7]
@@ -387,7 +387,7 @@ test "a viewer gets all of their own lines, and no others" (seed: u64, people: P
   var night = stormy_night(seed, people)
 
   // The roles change hands, and a round's summary is printed without a `look`.
-  night.take_step(:deal(0, [3, 4, 2]))
+  night.take_step(:deal(0, [3, 4, 2], is_knockout: false))
   for _ in 0..5 { night.make_trouble() }
 
   whole = run(night.script, viewer: none)
@@ -472,7 +472,7 @@ test "once one player has heard of a fold, the round is played out without its p
 test "messages are freed once they've been delivered" {
   var simulation = Simulation(Script { names: everyone }, viewer: none)
   simulation.take_step(:noise(50))
-  simulation.take_step(:deal(3, [0, 1]))
+  simulation.take_step(:deal(3, [0, 1], is_knockout: false))
   simulation.take_step(:wait(1000))
   simulation.take_step(:mend)
   simulation.take_step(:wait(100))
@@ -575,7 +575,7 @@ test "autoplay lets time pass in an empty room" {
 test "autoplay stops early only if the round is over, whoever is away" {
   ticks: Ticks = each(0, 1, 10, 100)
   var simulation = Simulation(Script { names: copy everyone[..4] }, viewer: none)
-  simulation.take_step(:deal(2, [0, 1]))
+  simulation.take_step(:deal(2, [0, 1], is_knockout: false))
   for person in 0..4 {
     if each(false, true) { simulation.take_step(:leave(person)) }
   }

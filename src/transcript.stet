@@ -28,9 +28,16 @@ pub fn Transcript.add_gap(edit self) {
   if not @text.is_empty() and not @text.ends_with("\n\n") { @add("") }
 }
 
-pub fn Transcript.add_heading(edit self, number: Int, dealer: DeviceId, players: [DeviceId]) {
+pub fn Transcript.add_heading(
+  edit self,
+  number: Int,
+  dealer: DeviceId,
+  players: [DeviceId],
+  is_knockout: Bool,
+) {
   @add_gap()
-  @add("Round {number}: {@names[dealer]} deals to {@list(players)}")
+  deals = if is_knockout { "deals a knockout" } else { "deals" }
+  @add("Round {number}: {@names[dealer]} {deals} to {@list(players)}")
 }
 
 // A script may name a card that's still in a hand, so a viewer isn't shown its lines.
