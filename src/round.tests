@@ -5,9 +5,9 @@ const bo = 1
 const dee = 2
 const people = 5
 
-fn new_round(seed: Int) -> Round {
+fn new_round(seed: Int, is_knockout: Bool = false) -> Round {
   var rng = random.new(seed)
-  Round(people, dee, [ann, bo], is_knockout: false, edit rng)
+  Round(people, dee, [ann, bo], is_knockout, edit rng)
 }
 
 fn Round.step(edit self, id: DeviceId, action: Action) -> MessageId? {
@@ -51,14 +51,17 @@ fn Round.random_step(edit self, edit rng: random.Rng, fold_chance: F64) {
 }
 
 test "the rules hold in any order of steps" (seed: Int) {
-  var round = new_round(seed), rng = random.new(seed)
-  fold_chance = each(0.0, 0.005)
+  (fold_chance, is_knockout) = each((0.0, false), (0.005, false), (0.02, true))
+  var round = new_round(seed, is_knockout), rng = random.new(seed)
   for step in 0..1000 {
     round.random_step(edit rng, fold_chance)
     if step % 50 == 0 { expect full_deck().all(card => round.places(card).size == 1) }
     for device in round.devices {
       plays = device.news.table.plays
       expect plays == round.overview.table.plays[..plays.size]
+      if device.news.table.is_over() {
+        expect standing(device.news.table) == standing(round.overview.table)
+      }
     }
   }
 }

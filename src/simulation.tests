@@ -68,12 +68,12 @@ fn Simulation.random_attempt(self, edit rng: random.Rng) -> Line {
 // A script that's run as it's written, so that each line can suit what has happened.
 type Night { script: Script, simulation: Simulation, rng: random.Rng, has_folds: Bool = false }
 
-fn Night.new(seed: u64, people: People) -> Night {
+fn Night.new(seed: u64, people: People, is_knockout: Bool = false) -> Night {
   script = Script { names: copy everyone[..people], seed }
   var night = Night { script, simulation: Simulation(script, viewer: none), rng: random.new(seed) }
   var players: List<DeviceId> = [0, 1]
   for person in 6..people { players.push(person) }
-  night.take_step(:deal(3, players, is_knockout: false))
+  night.take_step(:deal(3, players, is_knockout))
   night
 }
 
@@ -96,14 +96,25 @@ fn Night.try_folding(edit self) {
 
 fn Night.make_trouble(edit self) {
   if @has_folds and @rng.chance(0.15) { @try_folding() }
+
+  // Folds come in bursts in a knockout, so that the last ones often cross.
+  if @simulation.current_round().overview.table.is_knockout and @rng.chance(0.3) {
+    for _ in 0..@simulation.people { @try_folding() }
+  }
+
   @take_step(@simulation.random_trouble(edit @rng))
   if @rng.chance(0.25) { @follow(@simulation.random_attempt(edit @rng)) }
   @take_step(:autoplay(Ticks(@rng.below(15))))
 }
 
 // Plays a round through every kind of trouble, and then lets it finish in peace.
-fn stormy_night(seed: u64, people: People, has_folds: Bool = false) -> Night {
-  var night = Night { ..Night(seed, people), has_folds }
+fn stormy_night(
+  seed: u64,
+  people: People,
+  has_folds: Bool = false,
+  is_knockout: Bool = false,
+) -> Night {
+  var night = Night { ..Night(seed, people, is_knockout), has_folds }
   for _ in 0..40 {
     night.make_trouble()
     round = night.simulation.current_round()
@@ -117,8 +128,11 @@ fn stormy_night(seed: u64, people: People, has_folds: Bool = false) -> Night {
   night
 }
 
+// Cards are printed in capitals, so the word "as" isn't the ace of spades.
 fn cards_in(text: Str) -> List<Card> {
-  text.words().filter_map(word => parse_card(word.trim_chars(ascii_set(".,;"))))
+  text.words()
+    .filter(word => word != "as")
+    .filter_map(word => parse_card(word.trim_chars(ascii_set(".,;"))))
 }
 
 // Reads from a transcript each card that's announced as dealt to this person.
@@ -141,8 +155,18 @@ fn Simulation.expect_played_out(self, gone: [DeviceId]) {
     dealt = cards_dealt(@transcript.text, name)
     seen.extend(dealt)
 
+    // A knockout may be won in the middle of a draw. The card still comes, unless the dealer has
+    // gone, since nobody takes over a round that's over.
+    table = round.overview.table
+    device = round.devices[person]
+    var has_fifth = table.fifths.has(person)
+    if table.survivor == person and device.role is :player(player) {
+      expect not player.is_waiting() or gone.has(device.news.term.dealer)
+      has_fifth = player.has_drawn(person, table) and not player.is_waiting()
+    }
+
     // A newcomer who is seated just before the end may not have been dealt in.
-    turns = round.overview.table.turns_taken(person) + Int(round.overview.table.fifths.has(person))
+    turns = table.turns_taken(person) + Int(has_fifth)
     if turns > 0 { expect dealt.size == 4 + turns } else { expect dealt.size is 0 | 4 }
   }
 
@@ -348,7 +372,8 @@ test "a player sees a card only once it's theirs or has been discarded" (
 ) {
   set_time_limit(120s)
   viewer: DeviceId = each(0, 2)
-  night = stormy_night(seed, people, has_folds: each(false, true))
+  (has_folds, is_knockout) = each((false, false), (true, false), (true, true))
+  night = stormy_night(seed, people, has_folds, is_knockout)
   var simulation = Simulation(night.script, viewer)
   for line in night.script.lines {
     if line.step is :autoplay(ticks) {
@@ -417,7 +442,7 @@ test "everyone is told of a fold at most once, and last of all of the same resul
   people: People,
 ) {
   set_time_limit(120s)
-  var night = stormy_night(seed, people, has_folds: true)
+  var night = stormy_night(seed, people, has_folds: true, is_knockout: each(false, true))
 
   // A fold that crossed with the round's end may not have reached everyone yet.
   night.take_step(:wait(10))
@@ -447,7 +472,7 @@ test "once one player has heard of a fold, the round is played out without its p
 ) {
   set_time_limit(120s)
   (ann, bo) = (0, 1)
-  var night = Night(seed, people)
+  var night = Night(seed, people, is_knockout: each(false, true))
   for _ in 0..storm { night.make_trouble() }
   for person in [ann, bo] { night.take_step(:come_back(person)) }
 
@@ -695,4 +720,82 @@ test "if the last to fold takes the last card, it's the pile's end that's announ
 test "a newcomer can't fold before a seat" {
   seen = run_table_of_three("Eve joins\nEve folds")
   expect seen.contains("[Eve] Can't fold: only a seated player can.")
+}
+
+fn run_knockout(lines: Str, viewer: DeviceId? = none) -> Text {
+  run(script.parse("people Ann Bo Dee Eve\nDee deals a knockout to Ann Bo\n{lines}"), viewer)
+}
+
+const bo_wins = "Bo wins, as everyone else has folded."
+
+test "every screen has a knockout's win within the last fold's three ticks" {
+  // Bo may be out of turn, in turn or holding five, with a dealer, without one, or in a pause.
+  turn = each("", "Ann draws\nAnn discards", "Ann draws\nAnn discards\nBo draws")
+  dealer = each("", "Dee leaves", "Dee leaves\nwait 15", "lose hand\nDee leaves\nwait 24")
+  night = "{turn}\n{dealer}\nwait {each(0..3)}\nAnn folds"
+  viewer: DeviceId = each(0..4)
+  is_away = viewer == 2 and dealer != ""
+  expect run_knockout(night, viewer).count("] {bo_wins}") == Int(not is_away)
+  expect run_knockout(night, viewer).ends_with("Folded: Ann. {bo_wins}\n") == not is_away
+}
+
+test "a knockout waits for a last player who is away" {
+  seen = run_knockout("Bo leaves\nAnn folds\nwait 30\nlook\nBo returns\nwait 4")
+  (before, some(after)) = seen.cut_text("> Bo returns") else panic("Bo returns")
+  expect not before.contains("wins") and before.count("Folded: Ann. It's Bo's turn.") == 3
+  expect after.count("Folded: Ann. {bo_wins}") == 4
+}
+
+test "no screen names a winner if a knockout's last two folds cross" {
+  seen = run_knockout("hold to Bo\nAnn folds\nhold from Bo\nBo folds\nwait 6\nmend\nwait 3")
+  expect not seen.contains("as everyone else")
+  expect seen.count("Folded: Ann, Bo. Everyone has folded, and nobody wins.") == 4
+}
+
+test "a winning discard that crosses with a knockout's last fold is the result" {
+  text = """
+    people Ann Bo Dee
+    seed 30
+    Dee deals a knockout to Ann Bo
+    Ann draws
+    hold to Ann
+    Bo folds
+    Ann discards
+    mend
+    wait 6
+    """
+  seen = run(script.parse(text), viewer: none)
+  expect not seen.contains("as everyone else")
+  expect seen.count("Folded: Bo. Ann wins with four of a suit.") == 3
+}
+
+test "a knockout goes on if its last fold crosses with a discard that seats a newcomer" {
+  seen = run_knockout("""
+    Ann draws
+    Ann discards
+    Eve joins
+    Bo draws
+    hold to Bo
+    Ann folds
+    Bo discards
+    mend
+    wait 6
+    """)
+  expect not seen.contains("wins") and seen.count("Folded: Ann. It's Eve's turn.") == 4
+}
+
+test "a knockout's win gets out though the winner's replies to the dealer never do" {
+  // Bo misses the fold, and then hears of it from a call or a beat.
+  trouble = each("lose hand\nDee leaves\nwait 24", "Ann draws\nAnn discards\nlose draw\nBo draws")
+
+  // His first word of the win may be lost too.
+  loss = each("", "lose play from Bo")
+  night =
+    "{trouble}\nlose from Ann to Bo\n{loss}\nAnn folds\nwait 6\ndelay play from Bo by 0\nwait 6"
+  expect run_knockout(night, viewer: 0).count("] {bo_wins}") == 1
+}
+
+test "a knockout's win gets out with no dealer, though the first word of it is lost" {
+  night = "Dee leaves\nEve leaves\nlose from Bo\nAnn folds\nmend\nwait 12"
+  expect run_knockout(night, viewer: 0).count("] {bo_wins}") == 1
 }
