@@ -10,7 +10,7 @@ import ./player { Player }
 import ./reports { is_change, reports_truly }
 import ./steps {
   adds_record, can_serve, deals_no_more, is_discreet, is_fresh, is_late, is_step, is_truthful,
-  keeps_count, learns, wanted_by,
+  keeps_count, keeps_knockout, learns, wanted_by,
 }
 import ./stock { Holders, Stock, add_hand, add_holders }
 
@@ -90,8 +90,9 @@ fn Device.has_folded(self) -> Bool { @news.table.folded.has(@id) }
 
 // Lets one tick pass.
 pub fn Device.tick(edit self, edit screen: Screen) -> Message? {
+  claim if old @has_win_to_tell { result?.body == :play }
   claim is_step(old self, none, self) and is_truthful(self, result)
-  claim keeps_count(old self, none, self)
+  claim keeps_count(old self, none, self) and keeps_knockout(old self, none, self)
   claim is_discreet(self, old screen, screen)
   claim reports_truly(old self, none, self, old screen, screen)
 
@@ -118,7 +119,7 @@ pub fn Device.tick(edit self, edit screen: Screen) -> Message? {
 pub fn Device.join(edit self, edit screen: Screen) -> Message {
   claim if succeeds { is_step(old self, none, self) and is_truthful(self, result) }
   claim if fails { identical(self, old self) }
-  claim keeps_count(old self, none, self)
+  claim keeps_count(old self, none, self) and keeps_knockout(old self, none, self)
   claim is_discreet(self, old screen, screen)
   claim reports_truly(old self, none, self, old screen, screen)
 
@@ -146,7 +147,7 @@ pub fn Device.draw(edit self, edit screen: Screen) -> Message {
 
   claim if succeeds { is_step(old self, none, self) and is_truthful(self, result) }
   claim if fails { identical(self, old self) }
-  claim keeps_count(old self, none, self)
+  claim keeps_count(old self, none, self) and keeps_knockout(old self, none, self)
   claim is_discreet(self, old screen, screen)
   claim reports_truly(old self, none, self, old screen, screen)
 
@@ -165,7 +166,7 @@ pub fn Device.discard(edit self, choice: Card?, edit screen: Screen) -> Message 
   claim if succeeds and choice is some(card) { @news.table.plays.last()?.card == card }
   claim if succeeds { is_step(old self, none, self) and is_truthful(self, result) }
   claim if fails { identical(self, old self) }
-  claim keeps_count(old self, none, self)
+  claim keeps_count(old self, none, self) and keeps_knockout(old self, none, self)
   claim is_discreet(self, old screen, screen)
   claim reports_truly(old self, none, self, old screen, screen)
 
@@ -190,7 +191,7 @@ pub fn Device.fold(edit self, edit screen: Screen) -> Message {
   claim if succeeds { @news.table.folded.has(@id) and result.body is :play }
   claim if succeeds { is_step(old self, none, self) and is_truthful(self, result) }
   claim if fails { identical(self, old self) }
-  claim keeps_count(old self, none, self)
+  claim keeps_count(old self, none, self) and keeps_knockout(old self, none, self)
   claim is_discreet(self, old screen, screen)
   claim reports_truly(old self, none, self, old screen, screen)
 
@@ -241,9 +242,14 @@ pub fn Device.receive(edit self, message: Message, edit screen: Screen) -> Messa
   require message.is_for(@id)
   proved require can_serve(self, message)
   claim is_step(old self, message, self) and is_truthful(self, result)
-  claim keeps_count(old self, message, self)
+  claim keeps_count(old self, message, self) and keeps_knockout(old self, message, self)
   claim answers(old self, message, self, result)
   claim resumes_at_once(old self, message, self, result)
+  claim if old @has_win_to_tell
+      or (@news.table.survivor == @id and message.news.table.survivor is none) {
+    result?.body == :play or @has_win_to_tell
+  }
+
   claim is_discreet(self, old screen, screen)
   claim reports_truly(old self, message, self, old screen, screen)
 
@@ -294,6 +300,7 @@ fn Device.tell_win(edit self) -> Message? {
 
 fn Device.learn(edit self, message: Message, edit screen: Screen) {
   claim @id == old @id and learns(old @news, message, @news)
+  claim keeps_knockout(old self, message, self)
   claim is_discreet(self, old screen, screen)
   claim reports_truly(old self, none, self, old screen, screen)
   claim match old @role {

@@ -10,7 +10,11 @@ import ./steps {
 import ./tables { cards_used, is_to_play, turns_of }
 
 spec fn is_on_turn(device: Device) -> Bool {
-  is_player(device) and is_to_play(device.news.table, device.id) and not device.news.is_paused
+  table = device.news.table
+  is_player(device)
+    and is_to_play(table, device.id)
+    and table.survivor is none
+    and not device.news.is_paused
 }
 
 spec fn has_asked(device: Device) -> Bool {
@@ -35,6 +39,7 @@ pub spec fn may_fold(device: Device) -> Bool {
     and table.seats.has(device.id)
     and not has_folded(device)
     and table.winner is none
+    and table.survivor is none
     and cards_used(table) < deck_size
     and received_by(device) >= hand_size
 }

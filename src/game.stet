@@ -1,6 +1,6 @@
 // The rules of the game, and the part of a round that everyone may see.
 import ./cards { Card, deck_size, suit }
-import ./tables { cards_used, is_first_in, is_merge }
+import ./tables { cards_used, is_first_in, is_last_in, is_merge }
 
 pub const hand_size = 4
 
@@ -82,6 +82,7 @@ pub fn Table.play(edit self, card: Card, has_won: Bool, newcomers: [DeviceId] = 
   claim every seat in @seats { (old @seats).has(seat) or newcomers.has(seat) }
   claim @seats.size >= (old @seats).size and cards_used(self) <= deck_size
   claim identical(@folded, old @folded) and identical(@fifths, old @fifths)
+  claim @is_knockout == old @is_knockout and @survivor is none
 
   player = @turn() else panic("it's someone's turn until the round is over")
   @plays.push(Play { player, card })
@@ -105,6 +106,10 @@ pub fn Table.fold(edit self, player: DeviceId, has_fifth: Bool) {
 // Only the player's own device may call this. Any other copy of the table may lack their fold, or a
 // discard of theirs that won or seated a newcomer.
 pub fn Table.win_if_last(edit self, player: DeviceId) {
+  claim identical(self, Table { ..old self, survivor: @survivor })
+  claim @survivor
+    == (old @survivor else if is_last_in(old self, player) { some(player) } else { none })
+
   if not @is_knockout or @is_over() { return }
   if @seats.all(seat => seat == player or @folded.has(seat)) { @survivor = player }
 }
@@ -112,10 +117,16 @@ pub fn Table.win_if_last(edit self, player: DeviceId) {
 // Keeps the newer plays, the folds of both, and a knockout's win from either.
 pub fn Table.merge(edit self, other: Table) {
   claim is_merge(old self, other, self)
+  claim @is_knockout == old @is_knockout and @survivor == (old @survivor else other.survivor)
 
-  survivor = @survivor else other.survivor
-  if other.plays.size > @plays.size { self = Table { ..other, folded: @folded, fifths: @fifths } }
-  @survivor = survivor
+  if other.plays.size > @plays.size {
+    @seats = other.seats
+    @next_seat = other.next_seat
+    @plays = other.plays
+    @winner = other.winner
+  }
+
+  @survivor = @survivor else other.survivor
   @folded.add_all(other.folded)
   @fifths.add_all(other.fifths)
 }

@@ -9,7 +9,7 @@ import ./notices { Notice, standing }
 import ./player { Player }
 import ./preservation { State, turn_is_current }
 import ./round { Round }
-import ./steps { has_received, is_host, is_player, may_show }
+import ./steps { has_folded, has_received, is_host, is_player, may_show }
 import ./tables { is_to_play }
 
 // A device keeps a record of every card that it has ever shown its player as theirs.
@@ -106,4 +106,19 @@ pub proof fn a_player_gets_one_card_a_turn(round: Round, id: DeviceId, player: P
 
   takes_only_what_was_dealt(player.received, round.overview.stock.holders, id)
   hand_is_what_was_kept(player, id, own, table)
+}
+
+// No screen or summary gives a knockout to someone who has folded, or over anyone who is still in,
+// whatever has yet to reach it. Nor does one end an ordinary round that way.
+pub proof fn only_the_last_player_left_wins_a_knockout(
+  round: Round,
+  id: DeviceId,
+  winner: DeviceId,
+) {
+  require id < round.devices.size, standing(round.devices[id].news.table) == :survived(winner)
+
+  spec table = round.overview.table
+  claim table.is_knockout and table.winner is none and table.cards_left() > 0
+  claim table.seats.has(winner) and not has_folded(round.devices[winner])
+  claim every seat in table.seats { seat == winner or has_folded(round.devices[seat]) }
 }

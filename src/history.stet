@@ -12,7 +12,10 @@ import ./notices { standing }
 import ./preservation { State, advances, is_move, turn_is_current }
 import ./round { Overview }
 import ./steps { discards, folds, learns_table, news_in }
-import ./tables { cards_used, has_same_plays, is_merge, is_reached, is_to_play, leads_to, precedes }
+import ./tables {
+  cards_used, has_same_plays, is_last_in, is_merge, is_reached, is_to_play, leads_to, precedes,
+  shares_knockout,
+}
 
 pub spec fn is_within(part: Set<DeviceId>, whole: Set<DeviceId>) -> Bool {
   every id: DeviceId {
@@ -98,9 +101,13 @@ pub proof fn turn_lasts(overview: Overview, table: Table, later: Table, id: Devi
 // If any table of the round is over, the latest one ended in the same way.
 pub proof fn result_is_final(overview: Overview, table: Table) {
   require has_history(overview), fits_history(overview, table), table.is_over()
+  require shares_knockout(table, overview.table)
+  require if overview.table.survivor is some(id) { is_last_in(overview.table, id) }
   claim overview.table.is_over(), standing(overview.table) == standing(table)
 
   update_follows(overview, table, overview.table)
+
+  if table.survivor is not none { return }
 
   // Nobody can play on from a table that's over, so only folds can have come since.
   prove has_same_plays(table, overview.table)

@@ -115,7 +115,7 @@ pub proof fn sent_is_sound(state: State, id: DeviceId, message: Message) {
   claim is_sound_message(state.devices, state.overview, message)
 }
 
-proof fn learned_is_sound(now: State, id: DeviceId, heard: Message?, next: State) {
+pub proof fn learned_is_sound(now: State, id: DeviceId, heard: Message?, next: State) {
   require is_move(now, id, heard, next)
   require learns_table(now.devices[id].news, heard, next.devices[id].news)
   claim leads_to(next.devices[id].news.table, now.overview.table)

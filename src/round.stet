@@ -7,12 +7,14 @@ import ./draws { fifth_is_in_turn, is_fair, is_fair_message, move_is_fair, sent_
 import ./game { DeviceId, Table }
 import ./history { fits_history, is_in_step, move_is_in_step, result_is_final, table_still_fits }
 import ./invariant { is_sound, is_sound_message }
+import ./knockout { is_decided, move_is_decided }
 import ./messages { Message, News, Term }
 import ./notices { Notice, Screen, standing }
 import ./preservation { State, grows, message_stays_sound, move_is_sound, observes, sent_is_sound }
 import ./steps { has_folded, has_received, is_discreet, is_fresh, may_show }
 import ./stock { Stock }
 import ./supply { is_allowed, is_supplied, move_is_supplied, pile_is_enough, sent_is_allowed }
+import ./tables { shares_knockout }
 
 pub type MessageId = Size
 
@@ -30,6 +32,8 @@ pub data Overview {
 
 fn Overview.observe(edit self, device: Device) {
   claim observes(old self, device, self)
+  claim @table.is_knockout == old @table.is_knockout
+  claim @table.survivor == (old @table.survivor else device.news.table.survivor)
 
   @table.merge(device.news.table)
   @history =
@@ -54,6 +58,8 @@ pub type Round {
   claim every _, message in @mail { is_fair_message(@devices, @overview, message) }
   claim is_supplied(@devices)
   claim every _, message in @mail { is_allowed(message) }
+  claim is_decided(@devices, @overview)
+  claim every _, message in @mail { shares_knockout(message.news.table, @overview.table) }
 
 pub fn Round.new(
   people: Size,
@@ -63,6 +69,7 @@ pub fn Round.new(
   edit rng: random.Rng,
 ) -> Round {
   require dealer < people and players.all(player => player < people and player != dealer)
+  claim result.overview.table.is_knockout == is_knockout
 
   news = News.opening(dealer, players, is_knockout)
   var devices = List<Device>()
@@ -88,6 +95,9 @@ pub fn Round.act(edit self, id: DeviceId, action: Action, edit screen: Screen) -
   claim @devices.size == (old @devices).size
   claim every at, device in old @devices { grows(device, @devices[at]) }
   claim (old @overview.table.plays).is_prefix_of(@overview.table.plays)
+
+  // A round never becomes a knockout, or stops being one.
+  claim @overview.table.is_knockout == old @overview.table.is_knockout
 
   // A folded hand stays as it was, and so does a result.
   claim every at, device in old @devices {
@@ -141,6 +151,7 @@ pub fn Round.act(edit self, id: DeviceId, action: Action, edit screen: Screen) -
     table_still_fits(now.overview, @overview, message.news.table)
   }
 
+  proof move_is_decided(now, id, heard, next)
   prove if now.overview.table.is_over() {
     @overview.table.is_over() and standing(@overview.table) == standing(now.overview.table)
   } by {

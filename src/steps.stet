@@ -6,7 +6,7 @@ import ./game { DeviceId, hand_size }
 import ./messages { Message, News, Term }
 import ./notices { Notice }
 import ./stock { Holders, Stock, share }
-import ./tables { cards_used, has_same_plays, is_merge, is_to_play, turns_of }
+import ./tables { cards_used, has_same_plays, is_last_in, is_merge, is_to_play, turns_of }
 
 pub spec fn is_later(a: Term, b: Term) -> Bool {
   a.number > b.number or (a.number == b.number and a.dealer > b.dealer)
@@ -277,6 +277,22 @@ pub spec fn keeps_count(before: Device, heard: Message?, after: Device) -> Bool 
       is_to_play(table, before.id) and has_drawn and received_by(before) >= wanted_by(before)
     })
     and if after.role is :dealing(stock) { deals_no_more(before, heard, after.news, stock.holders) }
+}
+
+// A player wins a knockout just as they hear that they're the last one in, whoever's turn it is and
+// whoever deals, paused or not. Any other device has to be told. Nobody who knows of it moves
+// again.
+pub spec fn keeps_knockout(before: Device, heard: Message?, after: Device) -> Bool {
+  table = before.news.table
+  next = after.news.table
+  known = table.survivor else news_in(heard, before.news).table.survivor
+  next.is_knockout == table.is_knockout
+    and (if heard is some(message) and message.news != before.news and is_last_in(next, before.id) {
+      next.survivor == (known else some(before.id))
+    } else {
+      next.survivor == known
+    })
+    and if heard is none and known is not none { identical(after.news, before.news) }
 }
 
 // A dealer deals no more than it's asked for, and nothing to a player whose fold it knows. On

@@ -33,11 +33,26 @@ pub spec fn is_to_play(table: Table, player: DeviceId) -> Bool {
   is_first_in(table, player) and table.winner is none and cards_used(table) < deck_size
 }
 
+// Whether everyone else has folded in a knockout that hasn't ended in another way.
+pub spec fn is_last_in(table: Table, player: DeviceId) -> Bool {
+  table.is_knockout
+    and table.winner is none
+    and cards_used(table) < deck_size
+    and table.seats.has(player)
+    and every seat in table.seats { table.folded.has(seat) == (seat != player) }
+}
+
+// The table is of the same kind of round as the later one, which has any win that it has.
+pub spec fn shares_knockout(table: Table, later: Table) -> Bool {
+  table.is_knockout == later.is_knockout
+    and (table.survivor is none or table.survivor == later.survivor)
+}
+
 pub spec fn turns_of(table: Table, player: Int) -> Int {
   table.plays.count(play => play.player == player)
 }
 
-// The tables differ only in their folds.
+// The tables have the same plays, and all that follows from them.
 pub spec fn has_same_plays(a: Table, b: Table) -> Bool {
   a.plays == b.plays and a.seats == b.seats and a.next_seat == b.next_seat and a.winner == b.winner
 }
