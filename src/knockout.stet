@@ -42,6 +42,8 @@ proof fn win_stands(now: State, id: DeviceId, heard: Message?, next: State, winn
   prove learns_table(now.devices[id].news, heard, next.devices[id].news)
 
   learned_is_sound(now, id, heard, next)
+
+  // So the step brings the latest table no play, and no fifth card either.
   prove has_same_plays(next.overview.table, now.overview.table)
   size_is_within(next.overview.table.fifths, now.overview.table.fifths)
 }

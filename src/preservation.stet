@@ -172,7 +172,6 @@ proof fn move_advances(now: State, id: DeviceId, heard: Message?, next: State) {
   }
 
   prove is_sound_device(now.devices, now.overview, before)
-  if is_first_in(before.news.table, id) { turn_is_current(now, id) }
   if next.overview.term != now.overview.term { records_are_complete(now, id, heard, next) }
 }
 

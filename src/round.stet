@@ -148,6 +148,7 @@ pub fn Round.act(edit self, id: DeviceId, action: Action, edit screen: Screen) -
   proof fifth_is_in_turn(now, id, heard, next)
   proof move_is_in_step(now, id, heard, next)
   prove every _, message in @mail { fits_history(@overview, message.news.table) } by {
+    // A move only adds to the history, so a table that's in flight still fits it.
     table_still_fits(now.overview, @overview, message.news.table)
   }
 
