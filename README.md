@@ -28,12 +28,22 @@ round, and a fifth uses up a card of the pile. A card that was still on its way 
 dealer puts it at the bottom of the pile. Turns skip folded players, and the last one left plays on
 alone. If everyone folds, nobody wins.
 
+A table may agree that a round is a knockout. Then the last player left wins, once every other
+seated player has folded, unless the pile has run out too. That needs neither the turn, nor a dealer,
+nor the end of a pause. The winner's hand stays private, and a card on its way still arrives.
+
+The winner's own device declares that win as it hears of the last fold, and tells the others. Only it
+can know that its player hasn't folded or discarded in the meantime. So the win waits for a player
+who is away, and if the last two folds cross, nobody wins. examples/knockout.txt has a win and then
+a crossing.
+
 ## Scripts
 | Line | What it does |
 |-|-|
 | `people Ann Bo Dee Eve` | Names everyone who has a device. This comes first. |
 | `seed 7` | Picks the shuffles and the noise, before the first round. The default is 1. |
 | `Dee deals to Ann Bo` | Begins a round, with up to 12 players. Everyone else is idle. |
+| `Dee deals a knockout to Ann Bo` | The same, but this round is a knockout. It needs at least two players. |
 | `Ann draws` | Asks the dealer for a card. |
 | `Ann discards 7H` | Discards a card. If none is named, it's one of her shortest suit. |
 | `Ann folds` | Lays her hand face down for the rest of the round. She may then leave for good. |
@@ -59,7 +69,7 @@ MESSAGES is `[KIND] [from NAME] [to NAME]`, and a part that's left out matches a
 | `beat` | the dealer | all | I'm still here. |
 | `draw` | a player | the dealer | Deal me up to this many cards. |
 | `cards` | the dealer | a player | These are yours. |
-| `play` | a player | all | Here are the discards and folds so far. |
+| `play` | a player | all | Here are the discards and folds so far, and any knockout's win. |
 | `join` | a newcomer | all | I'd like a seat. |
 | `alarm` | a player | all | I can't hear the dealer. |
 | `call` | a successor | all | Send me your hand records. |
@@ -103,6 +113,8 @@ however messages are lost, delayed or repeated. The devices are trusted to follo
   or fold is undone, and each discard was of the player's own card.
 - Every device that knows that the round is over has the same result, in whatever order it heard of
   the folds, and that result never changes.
+- A knockout goes only to a seated player who hasn't folded, when every other seated player has, the
+  pile hasn't run out and nobody has won with four of a suit. No other round is won that way.
 - Nobody gains a card or skips a draw. A player holds at most four cards, or five in their own turn
   or in a hand that was folded then, and never fewer than four once they've had a turn.
 - No dealer, even one who has been replaced, has to deal more cards than its pile has.
@@ -115,6 +127,9 @@ A device also does its part at each step. That the steps add up to a finished ro
 - It accepts a draw, a discard or a fold just when the rules allow it, as far as it knows the table.
 - A seated player answers the latest successor's call. A successor resumes play as soon as it has
   a record or a fold from every seat, whichever message brings the last.
+- A player's device wins a knockout with the very message that shows it to be the last one left,
+  whoever's turn it is, paused or not, and whether or not there's a dealer. Whenever it then hears a
+  message that lacks the win, it sends everyone the news, at once or at its next tick.
 - A seated player who knows of a fold that a beat lacks replies to that beat, with the fold.
 - Unless play is paused, a seated player who is owed cards asks again at each beat. A dealer meets
   a request of its own term in full, unless it knows that the player has folded. The player takes
@@ -137,12 +152,15 @@ way would need its own claim in src/privacy.stet.
   a network that stays slow. One that keeps losing messages can stall play.
 - That the round ends without a player who folded, once one other player has heard, even if the
   dealer goes too.
+- That every screen announces a knockout's win, the winner's straight after the last fold. If nobody
+  has been away and there are no faults, the others do within that fold's three ticks.
 - That `--as` finds the right person and prints all of their lines, and how a screen or a summary is
   worded. Generated rounds check each card that a player is shown against where it lies just then,
   and that every screen shows each discard once, in order, and ends with the same result.
 - That one round's messages don't reach the next.
-- Turn order, winning, who takes over and when, which reason a refusal gives, that a late card goes
-  to the bottom of the pile, reading scripts, and that each fault does what it says.
+- Turn order, winning with four of a suit, who takes over and when, which reason a refusal gives,
+  that a late card goes to the bottom of the pile, reading scripts, that just the rounds that a
+  script names are knockouts, and that each fault does what it says.
 
 ## What's checked at run time
 The proofs are about steps that finish. Apart from dealing from the pile, they don't rule out a
