@@ -52,8 +52,8 @@ README.md has the owner's answers to the earlier ones, under "What's settled".
 - The pile hasn't run out while its last card is drawn but neither discarded nor folded. So a player
   who holds that card can still win a knockout.
 - A knockout's winner sends everyone a `play` whenever it hears a message that lacks the win.
-- A winner who is still owed cards goes on asking for them, and a dealer still deals them. But nobody
-  takes over just for that, so if the dealer has gone, a lost draw stays unsettled.
+- A winner who is still owed cards goes on asking for them, and a dealer still deals them. But
+  nobody takes over just for that, so if the dealer has gone, a lost draw stays unsettled.
 - A successor says whom it's waiting for after each record that it needed, and not after a fold.
 - A discard needs no dealer, so a player who has drawn can finish the turn while the dealer is gone.
   Nobody can draw or discard between hearing of a takeover and its end.

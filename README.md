@@ -29,13 +29,14 @@ dealer puts it at the bottom of the pile. Turns skip folded players, and the las
 alone. If everyone folds, nobody wins.
 
 A table may agree that a round is a knockout. Then the last player left wins, once every other
-seated player has folded, unless the pile has run out too. That needs neither the turn, nor a dealer,
-nor the end of a pause. The winner's hand stays private, and a card on its way still arrives.
+seated player has folded, unless the pile has run out too. That needs neither the turn, nor a
+dealer, nor the end of a pause. The winner's hand stays private, and a card on its way still
+arrives.
 
-The winner's own device declares that win as it hears of the last fold, and tells the others. Only it
-can know that its player hasn't folded or discarded in the meantime. So the win waits for a player
-who is away, and if the last two folds cross, nobody wins. examples/knockout.txt has a win and then
-a crossing.
+The winner's own device declares that win as it hears of the last fold, and tells the others. Only
+it can know that its player hasn't folded or discarded in the meantime. So the win waits for a
+player who is away, and if the last two folds cross, nobody wins. examples/knockout.txt has a win
+and then a crossing.
 
 ## Scripts
 | Line | What it does |
