@@ -103,24 +103,26 @@ These hold after every step of a round, for any number of devices, in whatever o
 however messages are lost, delayed or repeated. The devices are trusted to follow the rules.
 - Every card is in exactly one place: a hand, a folded hand, an unsettled draw, the discards, or the
   pile of the latest dealer to begin play.
-- A card that one player has been shown as theirs never goes to another, and is never in that pile
-  again. A late card that was dropped unseen doesn't count, and may go to anyone.
+- A card that one player has been shown as theirs never joins another's hand, and is never in that
+  pile again. A dealer who doesn't know that it has been replaced may still deal its own copy, but
+  no other player takes it. A late card that was dropped unseen doesn't count, and may go to anyone.
 - A folded hand never changes, and its cards never go to another player or back in that pile. Every
   device that knows of the fold carries just the cards that had reached its player.
 - Hand records are sent only to devices that have dealt or taken over. Such a device never becomes a
   player in that round, and a player's device never deals.
-- Any other device puts no cards on its screen but its player's own and the discards.
+- Any other device may carry folded hands, but shows only its player's own cards and the discards.
 - Every device keeps the same discards in the same order, though it may lack the latest. No discard
   or fold is undone, and each discard was of the player's own card.
 - Every device that knows that the round is over has the same result, in whatever order it heard of
-  the folds, and that result never changes.
+  the folds, and that result never changes. It isn't proved that every device gets to know.
 - A knockout goes only to a seated player who hasn't folded, when every other seated player has, the
   pile hasn't run out and nobody has won with four of a suit. No other round is won that way.
 - Nobody gains a card or skips a draw. A player holds at most four cards, or five in their own turn
   or in a hand that was folded then, and never fewer than four once they've had a turn.
 - No dealer, even one who has been replaced, has to deal more cards than its pile has.
-- Once a device knows that the round is over, it announces no more turns, folds, pauses or
-  takeovers, and doesn't announce the result again.
+- Once a device knows that the round is over, it announces no more turns, folds, pauses or new
+  takeovers, and doesn't announce the result again. A successor that had already called for the
+  hands may still list them and reshuffle.
 - A screen says that late cards were dropped only if one of them is a card that its player hasn't
   had.
 
@@ -128,20 +130,19 @@ A device also does its part at each step. That the steps add up to a finished ro
 - It accepts a draw, a discard or a fold just when the rules allow it, as far as it knows the table.
 - A seated player answers the latest successor's call. A successor resumes play as soon as it has
   a record or a fold from every seat, whichever message brings the last.
-- A player's device wins a knockout with the very message that shows it to be the last one left,
-  whoever's turn it is, paused or not, and whether or not there's a dealer. Whenever it then hears a
-  message that lacks the win, it sends everyone the news, at once or at its next tick.
-- A seated player who knows of a fold that a beat lacks replies to that beat, with the fold.
+- A player wins a knockout as soon as their device hears that everyone else has folded. That needs
+  neither the turn, nor a dealer, nor the end of a pause. Whenever the winner hears from someone who
+  doesn't know, it sends out the news, at once or at its next tick.
+- A seated player who knows of a fold replies with it to any beat from a dealer who doesn't.
 - Unless play is paused, a seated player who is owed cards asks again at each beat. A dealer meets
   a request of its own term in full, unless it knows that the player has folded. The player takes
-  the cards unless they've folded or heard of a later term.
+  the cards unless they've folded or heard of a later takeover.
 
-With `--as`, the text that's printed is covered too:
-- The script's lines and other people's refusals add nothing to it, and a refusal names no card.
-- What a tick or a move adds depends on no screen but the viewer's, and that screen has only what
-  the viewer's own device may show.
-- What a summary adds depends on no device but the viewer's, and not on the sealed hands that it
-  carries.
+What `--as` prints for one person is proved private too:
+- It has none of the script's lines or other people's refusals, and a refusal names no card.
+- Its lines of play come from that person's screen alone. So they show nobody else's hand, unless
+  that person has dealt or taken over.
+- Its summaries come from that person's device alone, and not from the sealed hands that it carries.
 
 Those three cover the ways that the transcript is written today, apart from a round's heading. A new
 way would need its own claim in src/privacy.stet.
@@ -153,12 +154,14 @@ way would need its own claim in src/privacy.stet.
   a network that stays slow. One that keeps losing messages can stall play.
 - That the round ends without a player who folded, once one other player has heard, even if the
   dealer goes too.
-- That every screen announces a knockout's win, the winner's straight after the last fold. If nobody
-  has been away and there are no faults, the others do within that fold's three ticks.
+- That every screen announces the result, once everyone is back and the network is mended. Someone
+  who missed the end never hears of it if only idle devices are left to tell them: see REVIEWS.md.
+- That a knockout's winner announces it straight after the last fold. If nobody has been away and
+  there are no faults, the others do within that fold's three ticks.
 - That `--as` finds the right person and prints all of their lines, and how a screen or a summary is
   worded. Generated rounds check each card that a player is shown against where it lies just then,
   and that every screen shows each discard once, in order, and ends with the same result.
-- That one round's messages don't reach the next.
+- That a message is sent to everyone it's meant for, and that one round's don't reach the next.
 - Turn order, winning with four of a suit, who takes over and when, which reason a refusal gives,
   that a late card goes to the bottom of the pile, reading scripts, that just the rounds that a
   script names are knockouts, and that each fault does what it says.
