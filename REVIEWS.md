@@ -73,3 +73,70 @@ README.md or NOTES.md allows each of these, but they could hurt a player.
 5. **A newcomer who asks and then leaves is seated anyway, and stalls the round.** After `people Ann
    Bo Dee Eve; Dee deals a knockout to Ann Bo; Eve joins; Eve leaves; Ann draws; Ann discards; Bo
    folds`, Ann doesn't win. The turn waits for Eve, who had no way to withdraw, and no hand to fold.
+
+## 2027-01-08, a second look
+Three more bugs. Each can leave a round stalled for good beside a device that could deal. The code
+hasn't changed since the review above, so its findings stand too. `;` stands for a new line.
+
+### Tried
+- 30,000 random scripts that end with the network mended and the players who are still in present,
+  along with a device that may deal. Everyone else was gone for good, present, or heard by only some
+  devices. Most stalls were a player who is cut off, a fold that nobody present had heard, or the
+  owner's questions 2, 3 and 5 above. The rest led to bugs 3 and 4.
+- 10,000 scripts with no knockout, against a build from before that ticket. The only difference is
+  the ticket's correction. The given cases all match, apart from the one that it corrects.
+- Joining near the end of the pile, drawing before the first hand arrives, and summaries in the
+  middle of a takeover.
+- Each example cut short at every byte, a script reached through a link, a byte order mark, names
+  with commas or combining accents, control characters, and odd arguments. Nothing panicked.
+- 10,000 rounds, 50,000 `look`s, 50,000 faults, and every message 10,000 ticks late. None took over
+  9 s. A million ticks of `hold` at a table of three takes 765 MB.
+
+### Bug 3: a newcomer who missed being seated waits for ever, and nobody takes over
+    people Ann Bo Dee Eve Flo; Dee deals to Ann Bo; Eve joins; Eve leaves; Ann draws; Ann discards
+    Dee leaves; Ann folds; Ann leaves; Bo folds; Bo leaves; Eve returns; wait 1000; Eve draws
+
+**Right:** Eve learns of her seat, Flo takes over, and Eve is dealt in and plays. She is the only
+player still in, Flo may deal, both are present and there are no faults. So rule 6 rules out a
+stall. That is what happens if Bo, who has folded, stays in the room.
+
+**Seen:** Flo's screen says `Eve takes a seat.` at tick 10, and `It's Eve's turn.` at 16. Eve's says
+neither, and Flo never takes over. At tick 1018 Eve gets `Can't draw: only a seated player can.`,
+and her summary says `has asked for a seat` and `It's Ann's turn.` With `deals a knockout to`, she
+never gets her win, though rule 8 says that it needs no dealer.
+
+Unlike bug 1, the round isn't over. Unlike question 2 above, there's no dealer, and no alarm either.
+
+### Bug 4: two badly heard devices take over from each other for ever, and a sound one never does
+    people Ann Bo Dee Eve Flo; Dee deals to Ann Bo
+    lose from Dee to Bo; lose from Dee to Eve; lose from Dee to Flo
+    lose from Eve to Bo; lose from Eve to Dee; lose from Eve to Flo; autoplay 100000
+
+**Right:** Flo takes over and the round is played out, by rule 6. Ann, Bo and Flo hear each other
+perfectly. No idle device can hear the dealer, so this isn't question 3 above. Nor is it the dealer
+who's "heard but can't hear", since Dee and Eve hear both players and Flo, and miss only each other.
+
+**Seen:** Dee and Eve take over 129 times between them, and Flo never does. At tick 100003 play is
+still paused, with one discard made. With `people Ann Bo Flo Dee Eve` and the same faults, there's
+one takeover and the round is won. Switching Dee off with `leaves` also frees it.
+
+### Bug 5 (slight): a join that can never be seated is accepted, and costs the spare dealer
+    people A B C D E F G H I J K Dee Eve; Dee deals to A B C D E F G H I J K
+    A draws; A discards; B draws; B discards; C draws; C discards
+    Eve joins; Dee leaves; autoplay 1000
+
+**Right:** `Can't join: there aren't enough cards left for another hand.`, and then Eve takes over.
+Five cards are left, and the discard that would seat her leaves four. So by NOTES.md's rule for
+newcomers she can never be seated, whatever anyone does. No page says just when a join is refused,
+but one turn later it is, for this very reason, and the round is then played out.
+
+**Seen:** `You ask for a seat.` Eve is never seated and never told so. Having asked, she won't take
+over, so at tick 1024 D is still waiting for a card.
+
+### For the owner to decide
+6. **Should `(Out of date: …)` cover a device that missed only part of a takeover?** NOTES.md
+   says that it marks "any device that has missed a takeover". After `people Ann Bo Dee Eve; Dee
+   deals to Ann Bo; Dee leaves; Bo leaves; wait 1000`, Eve has been taking over since tick 17, but
+   Bo's `It's Ann's turn.` and Dee's `deals from a pile of 44` have no mark. examples/walk-away.out
+   has the same, so it may be meant. With `wait 15; Bo leaves; wait 9` after `Dee leaves` instead,
+   play has resumed, and Bo's `Play is paused.` has no mark either.
