@@ -799,3 +799,48 @@ test "a knockout's win gets out with no dealer, though the first word of it is l
   night = "Dee leaves\nEve leaves\nlose from Bo\nAnn folds\nmend\nwait 12"
   expect run_knockout(night, viewer: 0).count("] {bo_wins}") == 1
 }
+
+test "a newcomer who missed being seated is dealt in by the device that tells her" {
+  text = """
+    people Ann Bo Dee Eve Flo
+    Dee deals to Ann Bo
+    Eve joins
+    Eve leaves
+    Ann draws
+    Ann discards
+    Dee leaves
+    Ann folds
+    Ann leaves
+    Bo folds
+    Bo leaves
+    Eve returns
+    wait 1000
+    """
+  seen = run(script.parse(text), viewer: none)
+  expect seen.contains("[Flo] You take over from Dee") and cards_dealt(seen, "Eve").size == 4
+}
+
+test "a newcomer who has stopped asking for a seat still hears the result, or passes it on" {
+  // Gus takes the last seat. One person misses the folds, and only one other is left to tell them.
+  (knows, missed) = each(("Eve", "Flo"), ("Flo", "A"))
+  players = "A B C D E F G H I J K"
+  var text = """
+    people {players} Dee Eve Flo Gus
+    Dee deals a knockout to {players}
+    Gus joins
+    Flo joins
+    A draws
+    A discards
+    wait 6
+    A folds
+    {missed} leaves
+
+    """
+  for name in "B C D E F G H I J K".words() { text.add("{name} folds\n") }
+  for name in "{players} Dee Eve Flo Gus".words() {
+    if name != knows and name != missed { text.add("{name} leaves\n") }
+  }
+
+  seen = run(script.parse("{text}wait 3\n{missed} returns\nwait 30"), viewer: none)
+  expect seen.contains("[{missed}] Gus wins, as everyone else has folded.")
+}
