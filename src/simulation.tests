@@ -1,7 +1,7 @@
 // These tests run generated nights, and judge them by what people see.
 import ./cards { Card, card_name, deck_size, full_deck, parse_card }
 import ./device { Role }
-import ./messages { Kind }
+import ./messages { Kind, News }
 import ./network { Effect, Fault, Percent }
 import ./round { Place }
 import ./script { Step }
@@ -843,4 +843,40 @@ test "a newcomer who has stopped asking for a seat still hears the result, or pa
 
   seen = run(script.parse("{text}wait 3\n{missed} returns\nwait 30"), viewer: none)
   expect seen.contains("[{missed}] Gus wins, as everyone else has folded.")
+}
+
+// Whether the news has something that the other needs in order to play, or to stop waiting.
+fn has_news_for(news: News, other: News) -> Bool {
+  merged = other.merged(news)
+  merged.table != other.table or (other.is_held_up() and not merged.is_paused)
+}
+
+test "within 30 ticks of a mend, nobody in the game lacks news that's in the room" (
+  seed: u64,
+  people: People,
+) {
+  set_time_limit(120s)
+  var night = Night { ..Night(seed, people, is_knockout: each(false, true)), has_folds: true }
+  for _ in 0..12 {
+    for _ in 0..night.rng.below(4) { night.make_trouble() }
+
+    // Whatever is still in flight arrives in an empty room. Then a few people come back.
+    var after = copy night.simulation
+    after.take_step(:mend)
+    for person in 0..people { after.take_step(:leave(person)) }
+    after.take_step(:wait(60))
+    for _ in 0..4 {
+      var room = copy after
+      present = List.filled_by(night.rng.between(2, 4), _ => DeviceId(night.rng.below(people)))
+      for person in present { room.take_step(:come_back(person)) }
+      room.take_step(:wait(30))
+      for person in present {
+        device = room.current_round().devices[person]
+        if device.role is :idle | :retired { continue }
+        for other in present {
+          expect not has_news_for(after.current_round().devices[other].news, device.news)
+        }
+      }
+    }
+  }
 }
