@@ -6,6 +6,9 @@
   the win without them could give two results, which rule 5 forbids.
 - If the last two players of a knockout fold, each before hearing of the other's fold, is it right
   that nobody wins? No device can tell which was first, and rule 5 lets neither fold be undone.
+- Does a delayed message that's still on its way after `mend` count as a fault? It does now, for
+  rule 10's 30 ticks. A player who is still getting a departed dealer's old beats raises no alarm,
+  so no onlooker can tell that they're behind until those stop.
 
 README.md has the owner's answers to the earlier ones, under "What's settled".
 
@@ -27,6 +30,8 @@ README.md has the owner's answers to the earlier ones, under "What's settled".
    folded, even if the dealer goes too.
 8. Winning a knockout needs neither the turn, nor a dealer, nor the end of a pause.
 9. A round that isn't a knockout is never won by being the last one left.
+10. Once the network is mended, no player waits for news that a device in the room has. A player,
+    newcomer or dealer has its discards, seats, folds and result within 30 ticks.
 
 ## Other rules
 - A device counts as having dealt from the moment that it calls for the hands, even if it never gets
@@ -51,6 +56,12 @@ README.md has the owner's answers to the earlier ones, under "What's settled".
   win with four of a suit, use up the pile, or seat a newcomer, with whom the round goes on.
 - The pile hasn't run out while its last card is drawn but neither discarded nor folded. So a player
   who holds that card can still win a knockout.
+- A device with no seat sends its `play` within 12 ticks of hearing from someone who lacks a
+  discard, a seat, a fold, the result or the end of a pause, unless it hears another tell everyone
+  first. The tick varies, but is the same in every run. A dealer's beats and a successor's calls do
+  that job for them. An onlooker who is behind says nothing, so it may stay behind.
+- A newcomer stops asking once there's no room. It then sends a `play` if nobody has told everyone
+  all that it knows for 12 ticks, or sometimes sooner.
 - A knockout's winner sends everyone a `play` whenever it hears a message that lacks the win.
 - A winner who is still owed cards goes on asking for them, and a dealer still deals them. But
   nobody takes over just for that, so if the dealer has gone, a lost draw stays unsettled.

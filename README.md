@@ -70,7 +70,7 @@ MESSAGES is `[KIND] [from NAME] [to NAME]`, and a part that's left out matches a
 | `beat` | the dealer | all | I'm still here. |
 | `draw` | a player | the dealer | Deal me up to this many cards. |
 | `cards` | the dealer | a player | These are yours. |
-| `play` | a player | all | Here are the discards and folds so far, and any knockout's win. |
+| `play` | a player, or a device with no seat | all | Here are the discards, seats and folds so far, and any result. |
 | `join` | a newcomer | all | I'd like a seat. |
 | `alarm` | a player | all | I can't hear the dealer. |
 | `call` | a successor | all | Send me your hand records. |
@@ -87,6 +87,10 @@ MESSAGES is `[KIND] [from NAME] [to NAME]`, and a part that's left out matches a
 A successor needs no record from a player whose fold it knows. Every message carries the folds that
 its sender knows, each with its hand sealed, so a folded hand outlasts both its player and the
 dealer. Only that player's device and one that has dealt show it.
+
+A device with no seat passes on the news too, when it hears from someone who lacks it. So once there
+are no faults, a player, newcomer or dealer catches up with everyone in the room within 30 ticks.
+Onlookers wait a little first, and keep quiet if someone else says it, so few of a crowd speak.
 
 src/device.stet has the rules that each device follows, and src/invariant.stet says why they work.
 
@@ -154,8 +158,9 @@ way would need its own claim in src/privacy.stet.
   a network that stays slow. One that keeps losing messages can stall play.
 - That the round ends without a player who folded, once one other player has heard, even if the
   dealer goes too.
-- That every screen announces the result, once everyone is back and the network is mended. Someone
-  who missed the end never hears of it if only idle devices are left to tell them: see REVIEWS.md.
+- That every screen announces the result, once everyone is back and the network is mended.
+- That a player, newcomer or dealer catches up within 30 ticks with whoever else is in the room,
+  once the network is mended and the late messages have come, and that few of a crowd tell them.
 - That a knockout's winner announces it straight after the last fold. If nobody has been away and
   there are no faults, the others do within that fold's three ticks.
 - That `--as` finds the right person and prints all of their lines, and how a screen or a summary is

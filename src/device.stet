@@ -7,6 +7,7 @@ import ./game { DeviceId, Table, hand_size, is_winning, weakest_card }
 import ./messages { Body, Message, News, Term }
 import ./notices { Refusal, Screen, standing }
 import ./player { Player }
+import ./relay { Relay }
 import ./reports { is_change, reports_truly }
 import ./steps {
   adds_record, can_serve, deals_no_more, is_discreet, is_fresh, is_late, is_step, is_truthful,
@@ -60,6 +61,7 @@ pub type Device {
   pub readonly news: News,
   pub readonly role: Role,
   rng: random.Rng,
+  relay: Relay,
   age: Size = 0,  // the ticks for which it has been awake
   silence: Silence = Silence {},
   last_play_term: Size = 1,       // the term's number when it last heard of a play
@@ -79,7 +81,7 @@ pub fn Device.new(id: DeviceId, news: News, seed: u64) -> Device {
     :idle
   }
 
-  Device { id, news, role, rng }
+  Device { id, news, role, rng, relay: Relay(id) }
 }
 
 fn Device.message(self, take body: Body) -> Message { Message { from: @id, news: @news, body } }
@@ -104,7 +106,11 @@ pub fn Device.tick(edit self, edit screen: Screen) -> Message? {
   }
 
   if @has_win_to_tell { return @tell_win() }
-  if not is_due { return none }
+  routine = if is_due { @routine_message() } else { none }
+  routine else @pass_on()
+}
+
+fn Device.routine_message(self) -> Message? {
   match @role {
     :dealing(_) => @message(:beat)
     :collecting(_) => @message(:call)
@@ -112,6 +118,16 @@ pub fn Device.tick(edit self, edit screen: Screen) -> Message? {
     :player(_) => if @silence.ticks >= patience_ticks { @message(:alarm) } else { none }
     :idle | :retired => none
   }
+}
+
+// A dealer, a successor and a seated player have routine messages that carry their news. Any other
+// device has to pass it on.
+fn Device.pass_on(edit self) -> Message? {
+  if @is_seated() or @role is :collecting(_) | :dealing(_) { return none }
+
+  // A newcomer stops asking once there's no room, and then nobody could tell that it's behind.
+  if @role is :player(_) and not @news.table.has_room() { @relay.start() }
+  if @relay.tick() { @message(:play) } else { none }
 }
 
 // Asks for a seat, which the next player to discard will give. From now on this device won't take
@@ -256,6 +272,13 @@ pub fn Device.receive(edit self, message: Message, edit screen: Screen) -> Messa
   @learn(message, edit screen)
   is_current = message.news.term == @news.term
   if is_current and message.from == @news.term.dealer { @silence = Silence {} }
+
+  // News needs passing on if the sender lacks it, and no longer does once everyone has been told.
+  if message.news.is_behind(@news) {
+    @relay.start()
+  } else if message.is_for_all() {
+    @relay.cancel()
+  }
 
   // Only messages of the current term move cards. So once a player has answered a successor, no
   // earlier dealer can add to that hand. No dealer can add to a folded one.

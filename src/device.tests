@@ -326,3 +326,45 @@ test "a winner whose reply is for the dealer alone tells everyone at the next ti
   expect first.hand().size == 5
   expect first.discard(none, edit screen) fails :round_over
 }
+
+// Returns the messages that the device sends of its own accord in 30 ticks.
+fn Device.messages_soon(edit self) -> List<Body> {
+  var screen = Screen(), sent = List<Body>()
+  for _ in 0..30 {
+    if @tick(edit screen) is some(message) { sent.push(message.body) }
+  }
+
+  sent
+}
+
+test "an onlooker passes on the news once to whoever lacks it, unless another has first" {
+  var (dealer, first, _) = new_knockout()
+  var onlooker = Device(eve, dealer.news, seed: 1), other = Device(flo, dealer.news, seed: 1)
+  var screen = Screen()
+  fold = first.fold(edit screen)
+  _ = onlooker.hear(fold)
+  _ = other.hear(fold)
+  expect onlooker.messages_soon().is_empty()
+
+  beat = dealer.next_message()
+  _ = onlooker.hear(beat)
+  _ = other.hear(beat)
+  expect onlooker.messages_soon() == [:play]
+  _ = other.hear(onlooker.message(:play))
+  expect other.messages_soon().is_empty()
+}
+
+test "an onlooker passes on the end of a pause, and not its start" {
+  var dealer = new_device(dee), successor = new_device(eve), onlooker = new_device(flo)
+  var first = new_device(ann), second = new_device(bo)
+  call = raise_alarm(edit first, edit successor)
+  _ = onlooker.hear(call)
+  _ = onlooker.hear(dealer.next_message())
+  expect onlooker.messages_soon().is_empty()
+
+  _ = successor.hear(first.hear(call))
+  _ = onlooker.hear(successor.hear(second.hear(call)))
+  first.wait(patience_ticks)
+  _ = onlooker.hear(first.next_message())
+  expect onlooker.messages_soon() == [:play]
+}

@@ -30,6 +30,12 @@ pub fn News.opening(dealer: DeviceId, players: [DeviceId], is_knockout: Bool = f
 // A takeover may still be under way when the round turns out to be over.
 pub fn News.is_held_up(self) -> Bool { @is_paused and not @table.is_over() }
 
+// Whether this lacks a discard, a seat, a fold, the result or the end of a pause that's in the news
+// that it was merged into. The start of a pause doesn't count, since nobody waits for that.
+pub fn News.is_behind(self, merged: News) -> Bool {
+  @table != merged.table or (@is_held_up() and not merged.is_paused)
+}
+
 // Keeps whichever is newer of each part, and the folds of both.
 pub fn News.merged(self, other: News) -> News {
   is_later = other.term.is_after(@term) or (other.term == @term and not other.is_paused)
@@ -48,7 +54,7 @@ pub type Body =
   | beat                                    // The dealer is still here.
   | draw(total: Int)                        // A player asks to be dealt up to this many cards.
   | cards(to: DeviceId, cards: List<Card>)  // These are all that the player has been dealt.
-  | play                                    // A player passes on the news.
+  | play                                    // A device passes on the news.
   | join                                    // A newcomer asks for a seat.
   | alarm                                   // A player can't hear the dealer.
   | call                                    // A successor asks for the players' hand records.
@@ -70,6 +76,14 @@ pub fn Message.kind(self) -> Kind {
     :call => :call
     :hand(_, _) => :hand
   }
+}
+
+pub fn Message.is_for_all(self) -> Bool {
+  claim every device: DeviceId {
+    if result and device != @from { @is_for(device) }
+  }
+
+  @body is :beat | :play | :join | :alarm | :call
 }
 
 pub fn Message.is_for(self, device: DeviceId) -> Bool {

@@ -1,0 +1,38 @@
+// Starts the whole crowd's wait again at every tick. Returns when the first of them spoke, and how
+// many did then.
+fn first_to_speak(edit crowd: [Relay]) -> (Int, Int) {
+  for tick in 0..100 {
+    var speakers = 0
+    for edit relay in crowd {
+      relay.start()
+      speakers += Int(relay.tick())
+    }
+
+    if speakers > 0 {
+      for edit relay in crowd { relay.cancel() }
+      return (tick, speakers)
+    }
+  }
+
+  panic("nobody spoke")
+}
+
+test "someone always speaks in time, and on average fewer than two of any crowd do" {
+  size = each(1, 2, 30, 1000)
+  gap = each(1, 2, 64)
+  var crowd = List.filled_by(size, index => Relay(DeviceId(5 + index * gap))), total = 0
+  for _ in 0..200 {
+    (tick, speakers) = first_to_speak(edit crowd)
+    expect tick <= 12
+    total += speakers
+  }
+
+  expect total < 2 * 200
+}
+
+test "a wait that's canceled ends in silence" {
+  var relay = Relay(0)
+  relay.start()
+  relay.cancel()
+  for _ in 0..100 { expect not relay.tick() }
+}
