@@ -64,10 +64,20 @@ pub fn Network.send(edit self, message: Message, delivery: Delivery) {
   }
 }
 
+// Whether a fault loses this message, whoever it's for. Onlookers who can't hear each other all
+// pass on the news, so it saves time not to try every pair of them.
+pub fn Network.loses_for_all(self, message: Message) -> Bool {
+  @faults.last_where(fault => fault.may_match(message)) is some(fault)
+    and fault.effect is :lose
+    and fault.to is none
+}
+
+fn Fault.may_match(self, message: Message) -> Bool {
+  (@kind is none or @kind == message.kind()) and (@from is none or @from == message.from)
+}
+
 fn Fault.matches(self, message: Message, to: DeviceId) -> Bool {
-  (@kind is none or @kind == message.kind())
-    and (@from is none or @from == message.from)
-    and (@to is none or @to == to)
+  @may_match(message) and (@to is none or @to == to)
 }
 
 fn Network.noise_effect(edit self) -> Effect? {

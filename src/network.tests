@@ -37,6 +37,18 @@ test "the latest fault that matches is the one that applies" {
   expect arrivals_with([Fault { effect: :lose }, Fault { effect: :delay(2), to: 1 }]) == [3]
 }
 
+test "a message that's said to be lost for all reaches nobody" {
+  var network = Network(1)
+  for _ in 0..2 {
+    effect: Effect = each(:lose, :delay(1))
+    network.add_fault(Fault { effect, from: each(none, 0, 1), to: each(none, 1, 2) })
+  }
+
+  message = Message { from: 0, news: News.opening(0, [1]), body: :beat }
+  for to in 1..=3 { network.send(message, Delivery { message: 7, to }) }
+  if network.loses_for_all(message) { expect network.drain() == [] }
+}
+
 test "a held message arrives once the network is mended" {
   var network = Network(1)
   network.add_fault(Fault { effect: :hold })

@@ -198,8 +198,10 @@ fn Simulation.step(edit self, device: DeviceId, action: Action, edit screen: Scr
 fn Simulation.try_step(edit self, device: DeviceId, action: Action, edit screen: Screen) {
   id = @current_round().act(device, action, edit screen) else return
   message = @current_round().mail[id]
-  for to in 0..@people {
-    if message.is_for(to) { @network.send(message, Delivery { message: id, to }) }
+  if not @network.loses_for_all(message) {
+    for to in 0..@people {
+      if message.is_for(to) { @network.send(message, Delivery { message: id, to }) }
+    }
   }
 
   if not @network.is_carrying(id) { @current_round().forget(id) }
