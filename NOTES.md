@@ -58,10 +58,11 @@ README.md has the owner's answers to the earlier ones, under "What's settled".
   who holds that card can still win a knockout.
 - A device with no seat sends its `play` within 12 ticks of hearing from someone who lacks a
   discard, a seat, a fold, the result or the end of a pause, unless it hears another tell everyone
-  first. The tick varies, but is the same in every run. A dealer's beats and a successor's calls do
-  that job for them. An onlooker who is behind says nothing, so it may stay behind.
+  first. That wait doesn't run until 12 ticks after everyone was last told. The tick varies, but is
+  the same in every run. Beats, calls and joins carry the news too. An onlooker who is behind says
+  nothing, so it may stay behind.
 - A newcomer stops asking once there's no room. It then sends a `play` if nobody has told everyone
-  all that it knows for 12 ticks, or sometimes sooner.
+  all that it knows for 13 ticks, or sometimes sooner.
 - A knockout's winner sends everyone a `play` whenever it hears a message that lacks the win.
 - A winner who is still owed cards goes on asking for them, and a dealer still deals them. But
   nobody takes over just for that, so if the dealer has gone, a lost draw stays unsettled.

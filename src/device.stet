@@ -125,8 +125,9 @@ fn Device.routine_message(self) -> Message? {
 fn Device.pass_on(edit self) -> Message? {
   if @is_seated() or @role is :collecting(_) | :dealing(_) { return none }
 
-  // A newcomer stops asking once there's no room, and then nobody could tell that it's behind.
-  if @role is :player(_) and not @news.table.has_room() { @relay.start() }
+  // A newcomer stops asking once there's no room, and then nobody could tell that it's behind. So
+  // it speaks unprompted, and soon enough to leave time for a reply.
+  if @role is :player(_) and not @news.table.has_room() { @relay.start_without_rest() }
   if @relay.tick() { @message(:play) } else { none }
 }
 
@@ -277,7 +278,7 @@ pub fn Device.receive(edit self, message: Message, edit screen: Screen) -> Messa
   if message.news.is_behind(@news) {
     @relay.start()
   } else if message.is_for_all() {
-    @relay.cancel()
+    @relay.finish()
   }
 
   // Only messages of the current term move cards. So once a player has answered a successor, no

@@ -7,11 +7,16 @@ import ./game { DeviceId }
 // Whoever is behind is heard within 15 ticks, so this leaves time to catch up within 30.
 const longest_wait = 12
 
+// Once everyone has been told, no wait runs for this long, so someone who can't hear isn't told
+// again and again. It's shorter than those 15 ticks, so the 30 still hold.
+const full_rest = 12
+
 type Wait = Int where 0 <= it <= longest_wait
 
 pub type Relay {
   rng: random.Rng,  // It has its own, so that the shuffles don't depend on it.
   ticks_left: Wait? = none,
+  rest_ticks: Size = 0,
 }
 
 pub fn Relay.new(id: DeviceId) -> Relay { Relay { rng: random.new(id) } }
@@ -19,13 +24,27 @@ pub fn Relay.new(id: DeviceId) -> Relay { Relay { rng: random.new(id) } }
 // Begins the wait, unless it's under way.
 pub fn Relay.start(edit self) { @ticks_left = @ticks_left else longest_wait }
 
-pub fn Relay.cancel(edit self) { @ticks_left = none }
+pub fn Relay.start_without_rest(edit self) {
+  @rest_ticks = 0
+  @start()
+}
+
+// Called once the news has been sent to everyone, by this device or another.
+pub fn Relay.finish(edit self) {
+  @ticks_left = none
+  @rest_ticks = full_rest
+}
 
 // Lets one tick pass, and returns whether to speak now. The chance doubles at each tick until it's
 // certain, so only one or two of a crowd are first, whoever happens to be in the room.
 pub fn Relay.tick(edit self) -> Bool {
+  if @rest_ticks > 0 {
+    @rest_ticks -= 1
+    return false
+  }
+
   ticks_left = @ticks_left else return false
   is_due = ticks_left == 0 or @rng.below(1 << ticks_left) == 0
-  @ticks_left = if is_due { none } else { ticks_left - 1 }
+  if is_due { @finish() } else { @ticks_left = ticks_left - 1 }
   is_due
 }

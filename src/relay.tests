@@ -9,7 +9,7 @@ fn first_to_speak(edit crowd: [Relay]) -> (Int, Int) {
     }
 
     if speakers > 0 {
-      for edit relay in crowd { relay.cancel() }
+      for edit relay in crowd { relay.finish() }
       return (tick, speakers)
     }
   }
@@ -21,18 +21,19 @@ test "someone always speaks in time, and on average fewer than two of any crowd 
   size = each(1, 2, 30, 1000)
   gap = each(1, 2, 64)
   var crowd = List.filled_by(size, index => Relay(DeviceId(5 + index * gap))), total = 0
-  for _ in 0..200 {
+  for turn in 0..200 {
     (tick, speakers) = first_to_speak(edit crowd)
-    expect tick <= 12
+    rest = if turn == 0 { 0 } else { 12 }
+    expect rest <= tick <= rest + 12
     total += speakers
   }
 
   expect total < 2 * 200
 }
 
-test "a wait that's canceled ends in silence" {
+test "a wait ends in silence if everyone is told first" {
   var relay = Relay(0)
   relay.start()
-  relay.cancel()
+  relay.finish()
   for _ in 0..100 { expect not relay.tick() }
 }
