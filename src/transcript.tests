@@ -783,3 +783,33 @@ test "a newcomer who missed being seated wins a knockout on hearing of it" {
 
     """
 }
+
+test "the one device that everyone hears gets to deal, though two others keep taking over" {
+  night = """
+    people Ann Bo Dee Eve Flo Gus
+    Dee deals to Ann Bo
+    Gus leaves
+    lose from Dee to Bo
+    lose from Dee to Eve
+    lose from Dee to Flo
+    lose from Eve to Bo
+    lose from Eve to Dee
+    lose from Eve to Flo
+    wait 300
+    hold to Gus
+    Gus returns
+    wait 6
+    mend
+    wait 1
+    """
+  expect seen(night, viewer: "Gus") == """
+    Round 1: Dee deals to Ann, Bo
+      310  [Gus] Flo is the dealer now. Play resumes.
+      310  [Gus] It's Ann's turn.
+
+    At tick 310
+      Gus sits out, and has seen no hand.
+        No discards. It's Ann's turn.
+
+    """
+}
