@@ -880,3 +880,44 @@ test "within 30 ticks of a mend, nobody in the game lacks news that's in the roo
     }
   }
 }
+
+test "the round is played out if one device that may deal is sound, however the others fight" (
+  seed: u64,
+  people: People,
+  storm: StormLength,
+) {
+  set_time_limit(120s)
+  (ann, bo, dee) = (0, 1, 3)
+  var night = Night(seed, people)
+  night.take_step(:deal(dee, [ann, bo], is_knockout: false))
+  for _ in 0..storm { night.make_trouble() }
+  night.take_step(:mend)
+  for person in 0..people { night.take_step(:come_back(person)) }
+
+  // The sound device may be anywhere in line, may have dealt, and may be slow to be heard.
+  ids = List.filled_by(people, id => DeviceId(id))
+  var others = ids.filter(id => night.role(id) is not :player(_))
+  night.rng.shuffle(edit others)
+  sound = others.remove(0)
+  if night.rng.chance(0.5) {
+    night.take_step(:fault(Fault { effect: :delay(Ticks(night.rng.below(30))), from: sound }))
+  }
+
+  // Of the rest, some leave. Bo hears none of those who stay, and nor does the next of them, so
+  // they take over from each other. The sound device may hear them all.
+  rivals = others[..night.rng.between(1, others.size)]
+  for id in others[rivals.size..] { night.take_step(:leave(id)) }
+  chance = each(0.0, 0.6)
+  for at, from in rivals {
+    next = if rivals.size > 1 { rivals[(at + 1) % rivals.size] } else { sound }
+    for to in ids {
+      if to == bo or to == next or (to != ann and night.rng.chance(chance)) {
+        night.take_step(:fault(Fault { effect: :lose, from, to }))
+      }
+    }
+  }
+
+  night.take_step(:autoplay(10_000))
+  devices = night.simulation.current_round().devices
+  expect [ann, bo, sound].all(id => devices[id].news.table.is_over())
+}
