@@ -16,7 +16,7 @@ import ./steps {
 import ./stock { Holders, Stock, add_hand, add_holders }
 
 // A device repeats itself once in this many ticks. That's longer than a request and its reply take.
-const beat_ticks = 3
+pub const beat_ticks = 3
 
 // A dealer who hasn't been heard for this long may have gone.
 const patience_ticks = 4 * beat_ticks
@@ -274,11 +274,12 @@ pub fn Device.receive(edit self, message: Message, edit screen: Screen) -> Messa
   is_current = message.news.term == @news.term
   if is_current and message.from == @news.term.dealer { @silence = Silence {} }
 
-  // News needs passing on if the sender lacks it, and no longer does once everyone has been told.
   if message.news.is_behind(@news) {
-    @relay.start()
+    @relay.hear_someone_behind()
   } else if message.is_for_all() {
-    @relay.finish()
+    @relay.hear_news(
+      is_passed_on: message.body is :play and not @news.table.seats.has(message.from)
+    )
   }
 
   // Only messages of the current term move cards. So once a player has answered a successor, no

@@ -2,6 +2,7 @@
 // each told all the others, the traffic would grow with the square of their number. So each waits
 // for a while, and gives up if someone else says it first.
 import random
+import ./device { beat_ticks }
 import ./game { DeviceId }
 
 // Whoever is behind is heard within 15 ticks, so this leaves time to catch up within 30.
@@ -17,27 +18,39 @@ pub type Relay {
   rng: random.Rng,  // It has its own, so that the shuffles don't depend on it.
   ticks_left: Wait? = none,
   rest_ticks: Size = 0,
+  lag_ticks: Size = 0,  // until whoever was behind would have been heard again, if they still were
 }
 
 pub fn Relay.new(id: DeviceId) -> Relay { Relay { rng: random.new(id) } }
 
 // Begins the wait, unless it's under way.
-pub fn Relay.start(edit self) { @ticks_left = @ticks_left else longest_wait }
+fn Relay.start(edit self) { @ticks_left = @ticks_left else longest_wait }
 
 pub fn Relay.start_without_rest(edit self) {
   @rest_ticks = 0
   @start()
 }
 
-// Called once the news has been sent to everyone, by this device or another.
-pub fn Relay.finish(edit self) {
+fn Relay.finish(edit self) {
   @ticks_left = none
   @rest_ticks = full_rest
+}
+
+pub fn Relay.hear_someone_behind(edit self) {
+  @lag_ticks = beat_ticks + 1
+  @start()
+}
+
+// Called when another device sends everyone all that this one knows. Unless it was passing that on
+// as well, it has been saying so all along, and whoever is still behind can't be hearing it.
+pub fn Relay.hear_news(edit self, is_passed_on: Bool) {
+  if is_passed_on or @lag_ticks == 0 { @finish() }
 }
 
 // Lets one tick pass, and returns whether to speak now. The chance doubles at each tick until it's
 // certain, so only one or two of a crowd are first, whoever happens to be in the room.
 pub fn Relay.tick(edit self) -> Bool {
+  if @lag_ticks > 0 { @lag_ticks -= 1 }
   if @rest_ticks > 0 {
     @rest_ticks -= 1
     return false

@@ -845,6 +845,11 @@ test "a newcomer who has stopped asking for a seat still hears the result, or pa
   expect seen.contains("[{missed}] Gus wins, as everyone else has folded.")
 }
 
+test "an onlooker tells a player who can't hear the dealer or the winner" {
+  night = "lose from Dee to Ann\nlose from Bo to Ann\nAnn folds\nwait 60"
+  expect run_knockout(night, viewer: 0).count("] {bo_wins}") == 1
+}
+
 // Whether the news has something that the other needs in order to play, or to stop waiting.
 fn has_news_for(news: News, other: News) -> Bool {
   merged = other.merged(news)
