@@ -9,6 +9,9 @@
 - Does a delayed message that's still on its way after `mend` count as a fault? It does now, for
   rule 10's 30 ticks. A player who is still getting a departed dealer's old beats raises no alarm,
   so no onlooker can tell that they're behind until those stop.
+- Should a device that hears the dealer step in, if others keep taking over from each other? It does
+  now, once it has been passed over and a player raises an alarm, or rule 11 would fail. That's the
+  one case in which a dealer whom the idle devices hear is replaced.
 
 README.md has the owner's answers to the earlier ones, under "What's settled".
 
@@ -32,6 +35,8 @@ README.md has the owner's answers to the earlier ones, under "What's settled".
 9. A round that isn't a knockout is never won by being the last one left.
 10. Once the network is mended, no player waits for news that a device in the room has. A player,
     newcomer or dealer has its discards, seats, folds and result within 30 ticks.
+11. While takeovers keep coming with no discard between them, every device that may deal gets its
+    try, even one that has dealt before.
 
 ## Other rules
 - A device counts as having dealt from the moment that it calls for the hands, even if it never gets
@@ -74,7 +79,11 @@ README.md has the owner's answers to the earlier ones, under "What's settled".
 - After two takeovers with no discard since, the next waits 12 ticks longer, the one after that 24,
   and so on until someone discards. So a dealer who is only slow to be heard gets time enough in the
   end. A fold doesn't count, since it needs no dealer.
+- A device is passed over once another has taken over twice since the last discard, and since its
+  own last try. It then waits longer only for the takeovers up to that try, so it gains 12 ticks on
+  its rivals at each of theirs. Losing a tie for a term doesn't count as a try.
 - A dealer whom the idle devices can still hear isn't replaced, even if a player can't reach it.
+  But a device that has been passed over answers an alarm whether or not it hears the dealer.
 - A dealer who has been replaced may go on dealing until it hears so. No player takes those cards.
 - A move that the rules refuse is shown on that person's screen, and the script goes on. Having
   someone act while they're away is a mistake in the script.

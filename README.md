@@ -84,6 +84,9 @@ MESSAGES is `[KIND] [from NAME] [to NAME]`, and a part that's left out matches a
 3. With every record in, the successor shuffles the cards that are in none of them. A draw that had
    arrived stands. One that hadn't goes back in the pile, and the player is dealt another.
 
+If devices keep taking over from each other and nobody discards, those that they've passed over move
+up the line. So each gets its try, until one is found that every player can hear.
+
 A successor needs no record from a player whose fold it knows. Every message carries the folds that
 its sender knows, each with its hand sealed, so a folded hand outlasts both its player and the
 dealer. Only that player's device and one that has dealt show it.
@@ -156,6 +159,7 @@ way would need its own claim in src/privacy.stet.
   network is mended. Generated rounds try this after departures, joins and every kind of fault, with
   everyone back, and with dealers and collecting successors gone or cut off for good. They also try
   a network that stays slow. One that keeps losing messages can stall play.
+- That one sound device gets to deal, however many badly heard ones keep taking over.
 - That the round ends without a player who folded, once one other player has heard, even if the
   dealer goes too.
 - That every screen announces the result, once everyone is back and the network is mended.

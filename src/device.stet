@@ -56,6 +56,25 @@ fn Silence.tick(edit self) {
   @ticks += 1
 }
 
+// The takeovers since the deal or the last discard, as far as one device has heard of them.
+type Streak {
+  first_term: Size,  // the term's number when it began
+  own_term: Size = 0,  // that of this device's last try at dealing, if it has had one since
+  rivals: Set<DeviceId> = Set(),  // who has taken over since that try
+  // This device is passed over once a rival takes over twice. It then counts the time from each
+  // takeover, even if it hears the dealer. Or rivals whom it hears could keep it out for ever.
+  passed_over: Silence? = none,
+}
+
+fn Streak.add_rival(edit self, rival: DeviceId) {
+  if @rivals.has(rival) or @passed_over is not none { @passed_over = Silence {} }
+  @rivals.add(rival)
+}
+
+fn Streak.end_try(edit self, term: Size) {
+  self = Streak { first_term: @first_term, own_term: term }
+}
+
 pub type Device {
   pub readonly id: DeviceId,
   pub readonly news: News,
@@ -64,7 +83,7 @@ pub type Device {
   relay: Relay,
   age: Size = 0,  // the ticks for which it has been awake
   silence: Silence = Silence {},
-  last_play_term: Size = 1,       // the term's number when it last heard of a play
+  streak: Streak = Streak { first_term: 1 },
   has_win_to_tell: Bool = false,  // It has won a knockout, and heard from someone who didn't know.
 }
 
@@ -101,6 +120,7 @@ pub fn Device.tick(edit self, edit screen: Screen) -> Message? {
   is_due = @age % beat_ticks == 0
   @age += 1
   @silence.tick()
+  if edit @streak.passed_over is some(silence) { silence.tick() }
   if @is_seated() and @silence.ticks == patience_ticks and not @news.table.is_over() {
     screen.push(:silent(@news.term.dealer))
   }
@@ -346,13 +366,21 @@ fn Device.learn(edit self, message: Message, edit screen: Screen) {
   var news = @news.merged(message.news)
   news.table.win_if_last(@id)
   show_changes(@news, news, edit screen)
-  if news.table.plays.size > @news.table.plays.size { @last_play_term = news.term.number }
   if news.term != @news.term {
     @silence = Silence {}
     if @role is :collecting(_) | :dealing(_) {
       @role = :retired
       screen.push(:retired)
+
+      // Losing a tie isn't a try, or the same two could tie for ever.
+      if news.term.number > @news.term.number { @streak.end_try(@news.term.number) }
     }
+
+    @streak.add_rival(news.term.dealer)
+  }
+
+  if news.table.plays.size > @news.table.plays.size {
+    @streak = Streak { first_term: news.term.number }
   }
 
   @news = news
@@ -432,15 +460,18 @@ fn Device.drop_cards(self, from: DeviceId, cards: [Card], edit screen: Screen) {
   if cards.any(card => not player.received.has(card)) { screen.push(:dropped_cards(from)) }
 }
 
-// Called when a player can't hear the dealer. This device has to have lost the dealer too, so that
-// one bad link doesn't unseat a dealer whom the others can hear.
+// Called when a player can't hear the dealer. Unless it has been passed over, this device has to
+// have lost the dealer too, so that one bad link doesn't unseat a dealer whom the others can hear.
 fn Device.take_over(edit self, edit screen: Screen) -> Message? {
   if @role is not :idle | :retired or @news.table.is_over() { return none }
-  if @silence.ticks < patience_ticks + @backoff_ticks() { return none }
+  backoff = @backoff_ticks()
+  place = @place_in_line()
+  edit silence = @streak.passed_over else @silence
+  if silence.ticks < patience_ticks + backoff { return none }
 
   // Those ahead in line can step in only at an alarm, so time without one doesn't count.
-  @silence.alarm_end = @silence.ticks + beat_ticks
-  if @silence.alarm_ticks < stagger_ticks * @place_in_line() { return none }
+  silence.alarm_end = silence.ticks + beat_ticks
+  if silence.alarm_ticks < stagger_ticks * place { return none }
 
   screen.push(:took_over(@news.term.dealer))
   @news.term = Term { number: @news.term.number + 1, dealer: @id }
@@ -455,9 +486,11 @@ fn Device.place_in_line(self) -> Int {
 }
 
 // If takeovers keep coming with no play between them, the dealers may only be slow to be heard. So
-// each is given longer than the last, until one has time enough.
+// each is given longer than the last, until one has time enough. A device that's passed over counts
+// only the takeovers up to its own last try, so it gains on its rivals at each of theirs.
 fn Device.backoff_ticks(self) -> Int {
-  takeovers = @news.term.number - @last_play_term
+  last_term = if @streak.passed_over is none { @news.term.number } else { @streak.own_term }
+  takeovers = last_term - @streak.first_term
   patience_ticks * max(takeovers - 1, 0)
 }
 

@@ -352,6 +352,44 @@ test "takeovers come more slowly until someone plays" {
   expect night.swap_dealers(dee, cy) == 0
 }
 
+// Dee and Eve can't hear each other, and Bo hears neither.
+const duel = """
+  lose from Dee to Bo
+  lose from Dee to Eve
+  lose from Eve to Bo
+  lose from Eve to Dee
+  """
+
+// Returns who took over, in order.
+fn successors(lines: Str) -> List<Text> {
+  text = "people Ann Bo Dee Eve Flo Gus\nDee deals to Ann Bo\n{lines}"
+  run(script.parse(text), viewer: none)
+    .lines()
+    .filter(line => line.contains("] You take over"))
+    .filter_map(line => line.cut('[').1.map(rest => Text(rest.cut(']').0)))
+}
+
+test "a device that's passed over steps in, whether or not it hears its rivals" {
+  deaf = each("", "lose from Dee to Flo\nlose from Eve to Flo")
+  expect successors("{duel}\n{deaf}\nwait 300") == ["Eve", "Dee", "Eve", "Flo"]
+}
+
+test "after a discard, the line is as it was, and a dealer who is heard isn't replaced" {
+  played = "{duel}\nwait 300\nmend\nAnn draws\nAnn discards"
+  expect successors("{played}\nFlo leaves\nwait 100")[4..] == ["Dee"]
+  expect successors("{played}\nlose from Flo to Bo\nwait 1000").size == 4
+}
+
+test "takeovers by different devices don't unseat a dealer whom the idle devices hear" {
+  night = "Dee leaves\nwait 40\nEve leaves\nwait 40\nlose from Flo to Bo\nwait 1000"
+  expect successors(night) == ["Eve", "Flo"]
+}
+
+test "a slow device that loses a tie for its try gets another" {
+  bad_gus = "lose from Gus to Bo\nlose from Gus to Dee\nlose from Gus to Eve"
+  expect successors("{duel}\n{bad_gus}\ndelay from Flo by 10\nwait 3000").last() == "Flo"
+}
+
 // Follows a line, and judges each card that it shows by where the card lies just then. The line
 // mustn't let time pass before a discard.
 fn Simulation.follow_discreetly(edit self, line: Line, viewer: DeviceId) {
