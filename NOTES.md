@@ -63,9 +63,10 @@ README.md has the owner's answers to the earlier ones, under "What's settled".
   who holds that card can still win a knockout.
 - A device with no seat sends its `play` within 12 ticks of hearing from someone who lacks a
   discard, a seat, a fold, the result or the end of a pause, unless another does first. A message to
-  all from a dealer or a player will do too, once nobody is still heard to be behind. The wait
-  doesn't run until 12 ticks after everyone was last told. Its length varies, but is the same in
-  every run. An onlooker who is behind says nothing, so it may stay behind.
+  all from a dealer or a player will do too, unless someone has stayed behind for more than six
+  ticks for each device ahead in line. The wait doesn't run until 12 ticks after everyone was last
+  told. Its length varies, but is the same in every run. An onlooker who is behind says nothing, so
+  it may stay behind.
 - A newcomer stops asking once there's no room. It then sends a `play` if nobody has told everyone
   all that it knows for 13 ticks, or sometimes sooner.
 - A knockout's winner sends everyone a `play` whenever it hears a message that lacks the win.

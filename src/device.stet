@@ -293,14 +293,7 @@ pub fn Device.receive(edit self, message: Message, edit screen: Screen) -> Messa
   @learn(message, edit screen)
   is_current = message.news.term == @news.term
   if is_current and message.from == @news.term.dealer { @silence = Silence {} }
-
-  if message.news.is_behind(@news) {
-    @relay.hear_someone_behind()
-  } else if message.is_for_all() {
-    @relay.hear_news(
-      is_passed_on: message.body is :play and not @news.table.seats.has(message.from)
-    )
-  }
+  @listen_for_lag(message)
 
   // Only messages of the current term move cards. So once a player has answered a successor, no
   // earlier dealer can add to that hand. No dealer can add to a folded one.
@@ -333,6 +326,17 @@ pub fn Device.receive(edit self, message: Message, edit screen: Screen) -> Messa
 
   // The last hand may be a folded one, which can come with any message.
   reply else @resume(edit screen) else @tell_win()
+}
+
+// Notes whether the sender lacks any news, or else has just told everyone.
+fn Device.listen_for_lag(edit self, message: Message) {
+  if message.news.is_behind(@news) {
+    @relay.hear_someone_behind()
+  } else if message.body is :play and not @news.table.seats.has(message.from) {
+    @relay.finish()
+  } else if message.is_for_all() {
+    @relay.hear_routine_news(stagger_ticks * @place_in_line())
+  }
 }
 
 // The others can't work out a knockout's win for themselves. A request or a record would carry it

@@ -18,7 +18,8 @@ pub type Relay {
   rng: random.Rng,  // It has its own, so that the shuffles don't depend on it.
   ticks_left: Wait? = none,
   rest_ticks: Size = 0,
-  lag_ticks: Size = 0,  // until whoever was behind would have been heard again, if they still were
+  lag_ticks: Size = 0,  // for how long someone has kept being heard to be behind
+  lag_end: Size = 0,    // They'd have been heard again by then, if they still were.
 }
 
 pub fn Relay.new(id: DeviceId) -> Relay { Relay { rng: random.new(id) } }
@@ -31,26 +32,34 @@ pub fn Relay.start_without_rest(edit self) {
   @start()
 }
 
-fn Relay.finish(edit self) {
+// Called once this device, or another with no seat, has passed on all that this one knows.
+pub fn Relay.finish(edit self) {
   @ticks_left = none
   @rest_ticks = full_rest
 }
 
 pub fn Relay.hear_someone_behind(edit self) {
-  @lag_ticks = beat_ticks + 1
+  @lag_end = @lag_ticks + beat_ticks
   @start()
 }
 
-// Called when another device sends everyone all that this one knows. Unless it was passing that on
-// as well, it has been saying so all along, and whoever is still behind can't be hearing it.
-pub fn Relay.hear_news(edit self, is_passed_on: Bool) {
-  if is_passed_on or @lag_ticks == 0 { @finish() }
+// Called when a dealer or a player sends everyone all that this device knows. Whoever stays behind
+// after that can't hear them, or else is slow to. On a slow network onlookers can't stop each other
+// in time, so each gives it longer than the one before.
+pub fn Relay.hear_routine_news(edit self, patience_ticks: Int) {
+  if @lag_ticks <= patience_ticks { @finish() }
 }
 
 // Lets one tick pass, and returns whether to speak now. The chance doubles at each tick until it's
 // certain, so only one or two of a crowd are first, whoever happens to be in the room.
 pub fn Relay.tick(edit self) -> Bool {
-  if @lag_ticks > 0 { @lag_ticks -= 1 }
+  if @lag_ticks < @lag_end {
+    @lag_ticks += 1
+  } else {
+    @lag_ticks = 0
+    @lag_end = 0
+  }
+
   if @rest_ticks > 0 {
     @rest_ticks -= 1
     return false

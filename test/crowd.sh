@@ -13,3 +13,12 @@ for trouble in 'mend' 'lose to Bo' 'hold to Bo' 'lose play'; do
   timeout 30 "$PROGRAM" night --as Bo > out
   grep -q '\[Bo\] Ann wins' out
 done
+
+# On a slow network, someone is behind for a long time after every discard.
+{
+  echo "people Ann Bo Dee $(seq -s ' ' -f 'P%g' 1 10000)"
+  printf '%s\n' 'Dee deals to Ann Bo' 'delay by 30' 'autoplay 2000'
+} > night
+
+timeout 30 "$PROGRAM" night --as Bo > out
+grep -q '\[Bo\] .* wins' out
