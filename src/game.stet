@@ -65,6 +65,9 @@ pub fn Table.is_over(self) -> Bool {
 // There has to be a card left to draw after a newcomer's hand is dealt.
 pub fn Table.has_room(self) -> Bool { not @is_over() and @cards_left() > hand_size }
 
+// Counts the discards, the folds and a knockout's win. All else that changes follows from those.
+pub fn Table.events(self) -> Int { @plays.size + @folded.size + Int(@survivor is not none) }
+
 pub fn Table.is_discarded(self, card: Card) -> Bool { @plays.any(play => play.card == card) }
 
 pub fn Table.turns_taken(self, player: DeviceId) -> Int {

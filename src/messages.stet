@@ -33,7 +33,7 @@ pub fn News.is_held_up(self) -> Bool { @is_paused and not @table.is_over() }
 // Whether this lacks a discard, a seat, a fold, the result or the end of a pause that's in the news
 // that it was merged into. The start of a pause doesn't count, since nobody waits for that.
 pub fn News.is_behind(self, merged: News) -> Bool {
-  @table != merged.table or (@is_held_up() and not merged.is_paused)
+  @table.events() < merged.table.events() or (@is_held_up() and not merged.is_paused)
 }
 
 // Keeps whichever is newer of each part, and the folds of both.
