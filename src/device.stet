@@ -2,7 +2,7 @@
 // it. Each step changes that state, adds to the screen, and sends at most one message.
 import random
 import ./cards { Card }
-import ./duties { answers, may_discard, may_draw, may_fold, resumes_at_once }
+import ./duties { answers, may_discard, may_draw, may_fold, may_join, resumes_at_once }
 import ./game { DeviceId, Table, hand_size, is_winning, weakest_card }
 import ./messages { Body, Message, News, Term }
 import ./notices { Refusal, Screen, standing }
@@ -154,6 +154,7 @@ fn Device.pass_on(edit self) -> Message? {
 // Asks for a seat, which the next player to discard will give. From now on this device won't take
 // over, since it may have been seated without knowing it.
 pub fn Device.join(edit self, edit screen: Screen) -> Message {
+  claim succeeds == may_join(old self)
   claim if succeeds { is_step(old self, none, self) and is_truthful(self, result) }
   claim if fails { identical(self, old self) }
   claim keeps_count(old self, none, self) and keeps_knockout(old self, none, self)

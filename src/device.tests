@@ -1,5 +1,6 @@
 // These tests pass each message by hand.
 import ./cards { full_deck }
+import ./game { max_players }
 
 const ann = 0
 const bo = 1
@@ -190,6 +191,25 @@ test "a newcomer gets no cards before a seat, and never takes over" {
   expect newcomer.hear(dealer.next_message()) is none
   expect newcomer.draw(edit screen) fails :not_playing
   expect raise_alarm(edit player, edit newcomer) is none
+}
+
+test "a join is accepted just when the next discard could seat the newcomer" {
+  (dealer, newcomer) = (20, 21)
+  players = List.filled_by(each(1..=max_players), id => DeviceId(id))
+  var news = News.opening(dealer, players), screen = Screen()
+  if each(false, true) { news.table.fold(0, has_fifth: true) }
+  while not news.table.is_over() {
+    card = Card(news.table.plays.size)
+    var next = copy news.table, device = Device(newcomer, news, seed: 1)
+    next.play(card, has_won: false, newcomers: [newcomer])
+    if next.seats.has(newcomer) {
+      expect device.join(edit screen) succeeds
+    } else {
+      expect device.join(edit screen) fails :no_room
+    }
+
+    news.table.play(card, has_won: false)
+  }
 }
 
 test "a successor waits for a newcomer whom it first hears of from a record" {

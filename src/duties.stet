@@ -44,6 +44,12 @@ pub spec fn may_fold(device: Device) -> Bool {
     and received_by(device) >= hand_size
 }
 
+// The deck has to cover this turn's card, the new hand, and a card to draw after that.
+pub spec fn may_join(device: Device) -> Bool {
+  table = device.news.table
+  device.role is :idle and not table.is_over() and cards_used(table) + 6 <= deck_size
+}
+
 // A successor resumes play, and says so, as soon as it has every hand, whichever message brings the
 // last record or fold.
 pub spec fn resumes_at_once(
