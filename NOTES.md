@@ -41,6 +41,8 @@ README.md has the owner's answers to the earlier ones, under "What's settled".
 ## Other rules
 - A device counts as having dealt from the moment that it calls for the hands, even if it never gets
   to deal. It may take over again in the same round, and may play in the next.
+- A join needs six cards left, as far as that device knows. This turn's card counts until it's
+  discarded or folded. A device that's refused may still take over.
 - A newcomer is seated at the end of the table by the next discard of a player who heard them ask,
   if a card would be left to draw after their hand. From asking, their device won't take over.
 - A player leaves the game only by folding. If they just leave the room, their turn waits for them.

@@ -48,7 +48,7 @@ and then a crossing.
 | `Ann draws` | Asks the dealer for a card. |
 | `Ann discards 7H` | Discards a card. If none is named, it's one of her shortest suit. |
 | `Ann folds` | Lays her hand face down for the rest of the round. She may then leave for good. |
-| `Eve joins` | Asks for a seat in the round under way. |
+| `Eve joins` | Asks for a seat in the round under way. That needs six cards left. |
 | `Dee leaves`, `Dee returns` | While away, a device is silent and deaf, but forgets nothing. |
 | `lose MESSAGES` | Loses them. |
 | `hold MESSAGES` | Keeps them in flight until `mend`. |
@@ -134,7 +134,8 @@ however messages are lost, delayed or repeated. The devices are trusted to follo
   had.
 
 A device also does its part at each step. That the steps add up to a finished round is only tested.
-- It accepts a draw, a discard or a fold just when the rules allow it, as far as it knows the table.
+- It accepts a draw, a discard, a fold or a join just when the rules allow it, as far as it knows
+  the table.
 - A seated player answers the latest successor's call. A successor resumes play as soon as it has
   a record or a fold from every seat, whichever message brings the last.
 - A player wins a knockout as soon as their device hears that everyone else has folded. That needs

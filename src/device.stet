@@ -169,7 +169,7 @@ pub fn Device.join(edit self, edit screen: Screen) -> Message {
   }
 
   if @news.table.is_over() { fail Refusal.round_over }
-  if not @news.table.has_room() { fail Refusal.no_room }
+  if not @news.table.has_room_after_turn() { fail Refusal.no_room }
 
   @role = :player(Player {})
   screen.push(:asked_to_join)

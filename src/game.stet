@@ -68,6 +68,9 @@ pub fn Table.has_room(self) -> Bool { not @is_over() and @cards_left() > hand_si
 // Counts the discards, the folds and a knockout's win. All else that changes follows from those.
 pub fn Table.events(self) -> Int { @plays.size + @folded.size + Int(@survivor is not none) }
 
+// A newcomer is seated by a discard, so this turn's card will have been used up by then.
+pub fn Table.has_room_after_turn(self) -> Bool { not @is_over() and @cards_left() - 1 > hand_size }
+
 pub fn Table.is_discarded(self, card: Card) -> Bool { @plays.any(play => play.card == card) }
 
 pub fn Table.turns_taken(self, player: DeviceId) -> Int {
