@@ -1,11 +1,6 @@
 # Notes
 
 ## Open questions
-- Should a knockout wait for a last player who is away or cut off? It does now. Nobody else can tell
-  whether that player has folded too, or has discarded and so won or seated a newcomer. Announcing
-  the win without them could give two results, which rule 5 forbids.
-- If the last two players of a knockout fold, each before hearing of the other's fold, is it right
-  that nobody wins? No device can tell which was first, and rule 5 lets neither fold be undone.
 - Does a delayed message that's still on its way after `mend` count as a fault? It does now, for
   rule 10's 30 ticks. A player who is still getting a departed dealer's old beats raises no alarm,
   so no onlooker can tell that they're behind until those stop.
@@ -27,8 +22,13 @@ README.md has the owner's answers to the earlier ones, under "What's settled".
 5. Everyone sees the same discards in the same order, and the same result, in whatever order folds
    reach them. No discard or fold is ever undone.
 6. Play resumes once the players who are still in, and a device that may deal, are present and can
-   hear each other, provided that any dealer or successor who's heard but can't hear has been
-   switched off. Nobody gains or loses a draw by the takeover.
+   hear each other. Nobody gains or loses a draw by the takeover. The exceptions are these:
+   - A dealer or successor who's heard but can't hear has to be switched off first.
+   - A dealer whom the idle devices hear isn't replaced, even if a player can't hear it.
+   - A newcomer who asks and leaves is seated, and waited for like any player who's still in.
+   - A player whose fold no device in the room knows of is waited for too.
+   - A knockout waits for a last player who is away or cut off.
+   - Nobody takes over a round that's over, so a winner's lost card needs a dealer.
 7. Once a player who's still in has heard of a fold, the round can finish without the one who
    folded, even if the dealer goes too.
 8. Winning a knockout needs neither the turn, nor a dealer, nor the end of a pause.
@@ -55,7 +55,7 @@ README.md has the owner's answers to the earlier ones, under "What's settled".
   knew of the end says nothing, but lists the fold in its summary.
 - A card that was on its way to a folded player counts as unsettled until the dealer hears of the
   fold, or a successor reshuffles. A dealer who knows of the fold ignores that player's requests.
-- A summary marks any device that has missed a takeover as out of date, even a folded player's.
+- `Out of date` marks a folded player's summary like anyone else's.
 - A knockout is won when the last player's own device hears of the last fold. The others announce it
   once word comes from there. Until then they go on as in any round, and may say that it's that
   player's turn.
@@ -72,8 +72,7 @@ README.md has the owner's answers to the earlier ones, under "What's settled".
 - A newcomer stops asking once there's no room. It then sends a `play` if nobody has told everyone
   all that it knows for 13 ticks, or sometimes sooner.
 - A knockout's winner sends everyone a `play` whenever it hears a message that lacks the win.
-- A winner who is still owed cards goes on asking for them, and a dealer still deals them. But
-  nobody takes over just for that, so if the dealer has gone, a lost draw stays unsettled.
+- A winner who is still owed cards goes on asking for them, and a dealer still deals them.
 - A successor says whom it's waiting for after each record that it needed, and not after a fold.
 - A discard needs no dealer, so a player who has drawn can finish the turn while the dealer is gone.
   Nobody can draw or discard between hearing of a takeover and its end.
@@ -85,8 +84,8 @@ README.md has the owner's answers to the earlier ones, under "What's settled".
 - A device is passed over once another has taken over twice since the last discard, and since its
   own last try. It then waits longer only for the takeovers up to that try, so it gains 12 ticks on
   its rivals at each of theirs. Losing a tie for a term doesn't count as a try.
-- A dealer whom the idle devices can still hear isn't replaced, even if a player can't reach it.
-  But a device that has been passed over answers an alarm whether or not it hears the dealer.
+- Until its try or the next discard, a device that has been passed over answers an alarm whether or
+  not it hears the dealer.
 - A dealer who has been replaced may go on dealing until it hears so. No player takes those cards.
 - A move that the rules refuse is shown on that person's screen, and the script goes on. Having
   someone act while they're away is a mistake in the script.

@@ -85,7 +85,7 @@ MESSAGES is `[KIND] [from NAME] [to NAME]`, and a part that's left out matches a
    arrived stands. One that hadn't goes back in the pile, and the player is dealt another.
 
 If devices keep taking over from each other and nobody discards, those that they've passed over move
-up the line. So each gets its try, until one is found that every player can hear.
+up the line, so that each gets its try.
 
 A successor needs no record from a player whose fold it knows. Every message carries the folds that
 its sender knows, each with its hand sealed, so a folded hand outlasts both its player and the
@@ -94,6 +94,7 @@ dealer. Only that player's device and one that has dealt show it.
 A device with no seat passes on the news too, when it hears from someone who lacks it. So once there
 are no faults, a player, newcomer or dealer catches up with everyone in the room within 30 ticks.
 Onlookers wait a little first, and keep quiet if someone else says it, so few of a crowd speak.
+If faults hold up the `play` messages too, they all do, and a crowd of hundreds makes the run slow.
 
 src/device.stet has the rules that each device follows, and src/invariant.stet says why they work.
 
@@ -104,6 +105,14 @@ src/device.stet has the rules that each device follows, and src/invariant.stet s
 - A newcomer who has asked for a seat never takes over, even if nobody else can deal.
 - A dealer or successor who's heard but can't hear isn't replaced. The remedy is to switch that
   device off, with `leaves`.
+- A dealer whom the idle devices hear isn't replaced. NOTES.md asks about one exception, for a
+  device that has been passed over.
+- A knockout waits for a last player who is away or cut off. Nobody wins if the last two folds
+  cross, however far apart they are.
+- The others announce a knockout within three ticks only if nobody has been away.
+- A winner's lost card needs a dealer. If the dealer has gone, that draw stays unsettled.
+- A newcomer who asks and leaves is seated, and waited for.
+- `Out of date` marks only a device that hasn't heard of the latest takeover to finish.
 
 ## What's proved
 These hold after every step of a round, for any number of devices, in whatever order they act, and

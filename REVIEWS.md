@@ -1,5 +1,8 @@
 # Reviews
 
+Bugs 1, 3, 4 and 5 below have since been fixed, and so has the stall in question 2. The owner has
+settled bug 2 and the other questions: see "What's settled" in README.md.
+
 ## 2027-01-08, after the knockout ticket
 Two bugs, both in how news spreads. No card was lost, dealt twice or shown to the wrong person, and
 no two screens gave different results. In the scripts below, `;` stands for a new line.
