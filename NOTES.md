@@ -1,15 +1,5 @@
 # Notes
 
-## Open questions
-- Does a delayed message that's still on its way after `mend` count as a fault? It does now, for
-  rule 10's 30 ticks. A player who is still getting a departed dealer's old beats raises no alarm,
-  so no onlooker can tell that they're behind until those stop.
-- Should a device that hears the dealer step in, if others keep taking over from each other? It does
-  now, once it has been passed over and a player raises an alarm, or rule 11 would fail. That's the
-  one case in which a dealer whom the idle devices hear is replaced.
-
-README.md has the owner's answers to the earlier ones, under "What's settled".
-
 ## Rules that must always hold
 1. Every card is in exactly one place: a hand, a folded hand, the undealt pile, the discard pile or
    an unsettled draw.
@@ -24,7 +14,8 @@ README.md has the owner's answers to the earlier ones, under "What's settled".
 6. Play resumes once the players who are still in, and a device that may deal, are present and can
    hear each other. Nobody gains or loses a draw by the takeover. The exceptions are these:
    - A dealer or successor who's heard but can't hear has to be switched off first.
-   - A dealer whom the idle devices hear isn't replaced, even if a player can't hear it.
+   - A dealer whom the idle devices hear isn't replaced, even if a player can't hear it, except by
+     a device that has been passed over.
    - A newcomer who asks and leaves is seated, and waited for like any player who's still in.
    - A player whose fold no device in the room knows of is waited for too.
    - A knockout waits for a last player who is away or cut off.
@@ -34,7 +25,8 @@ README.md has the owner's answers to the earlier ones, under "What's settled".
 8. Winning a knockout needs neither the turn, nor a dealer, nor the end of a pause.
 9. A round that isn't a knockout is never won by being the last one left.
 10. Once the network is mended, no player waits for news that a device in the room has. A player,
-    newcomer or dealer has its discards, seats, folds and result within 30 ticks.
+    newcomer or dealer has its discards, seats, folds and result within 30 ticks. Those count from
+    when the delayed messages have all arrived.
 11. While takeovers keep coming with no discard between them, every device that may deal gets its
     try, even one that has dealt before.
 

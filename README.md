@@ -105,8 +105,7 @@ src/device.stet has the rules that each device follows, and src/invariant.stet s
 - A newcomer who has asked for a seat never takes over, even if nobody else can deal.
 - A dealer or successor who's heard but can't hear isn't replaced. The remedy is to switch that
   device off, with `leaves`.
-- A dealer whom the idle devices hear isn't replaced. NOTES.md asks about one exception, for a
-  device that has been passed over.
+- A dealer whom the idle devices hear isn't replaced, except by a device that has been passed over.
 - A knockout waits for a last player who is away or cut off. Nobody wins if the last two folds
   cross, however far apart they are.
 - The others announce a knockout within three ticks only if nobody has been away.
