@@ -29,6 +29,11 @@ test "bad input is reported, and nothing runs" with scenarios {
       == refused("line 3: nobody is named C")
     expect run_command("", input: "people Ann Dee\nDee deals a knockout to Ann\n")
       == refused("line 2: a knockout needs at least two players")
+
+    opening = "people Ann Bo Dee\nDee deals to Ann Bo\n"
+    expect run_command("--as Zed", input: opening) == refused("nobody is named Zed")
+    expect run_command("", input: "{opening}\nBo leaves\nBo draws\n")
+      == refused("line 5: Bo is away")
   })
 }
 

@@ -900,3 +900,238 @@ test "with six cards left, counting one that's drawn, a newcomer is seated" {
 
     """
 }
+
+test "a player gets one card, though the request comes twice and the reply is late" {
+  night = """
+    # Ann gets one card, though her request comes twice and the reply is late.
+    people Ann Bo Dee
+    Dee deals to Ann Bo
+    repeat draw after 2
+    delay cards to Ann by 4
+    Ann draws
+    look
+    Ann discards
+    wait 3
+    Ann discards 3H
+    """
+  expect seen(night) == """
+    Round 1: Dee deals to Ann, Bo
+        2  [Dee] You deal 4D 7D 3H 10H to Ann.
+        2  [Dee] You deal 4C 7H 3S 8S to Bo.
+        3  [Ann] You're dealt 4D 7D 3H 10H.
+        3  [Bo] You're dealt 4C 7H 3S 8S.
+        3  > repeat draw after 2
+        3  > delay cards to Ann by 4
+        3  > Ann draws
+        3  [Ann] You ask for a card.
+        4  [Dee] You deal 2C to Ann.
+
+    At tick 6
+      52 cards: 43 undealt, 8 in hands, 0 discarded, 1 unsettled
+      Ann plays, and holds 4D 7D 3H 10H, with a draw unsettled.
+        No discards. It's Ann's turn.
+      Bo plays, and holds 4C 7H 3S 8S.
+        No discards. It's Ann's turn.
+      Dee deals from a pile of 43. Ann has 2C 4D 7D 3H 10H; Bo has 4C 7H 3S 8S.
+        No discards. It's Ann's turn.
+
+        6  > Ann discards
+        6  [Ann] Can't discard: the drawn card hasn't arrived.
+        9  [Ann] You draw 2C, and hold 2C 4D 7D 3H 10H.
+        9  > wait 3
+       12  > Ann discards 3H
+       12  [Ann] Ann discards 3H.
+       12  [Ann] It's Bo's turn.
+       13  [Bo, Dee] Ann discards 3H.
+       13  [Bo, Dee] It's Bo's turn.
+
+    At tick 15
+      52 cards: 43 undealt, 8 in hands, 1 discarded, 0 unsettled
+      Ann plays, and holds 2C 4D 7D 10H.
+        Discards: 3H. It's Bo's turn.
+      Bo plays, and holds 4C 7H 3S 8S.
+        Discards: 3H. It's Bo's turn.
+      Dee deals from a pile of 43. Ann has 2C 4D 7D 10H; Bo has 4C 7H 3S 8S.
+        Discards: 3H. It's Bo's turn.
+
+    """
+}
+
+test "a dealer who comes back can't join that round, and may play in the next" {
+  night = """
+    people Ann Bo Dee Eve
+    Dee deals to Ann Bo
+    Dee leaves
+    wait 20
+    Dee returns
+    wait 4
+    Dee joins
+    Eve deals to Dee Ann
+    Dee draws
+    """
+  expect seen(night, viewer: "Dee") == """
+    Round 1: Dee deals to Ann, Bo
+        2  [Dee] You deal 4D 7D 3H 10H to Ann.
+        2  [Dee] You deal 4C 7H 3S 8S to Bo.
+       26  [Dee] Eve is the dealer now. Play resumes.
+       26  [Dee] It's Ann's turn.
+       26  [Dee] You're no longer the dealer.
+       27  [Dee] Can't join: a device that has dealt can't play in the same round.
+
+    At tick 30
+      Dee sits out, and has dealt this round.
+        No discards. It's Ann's turn.
+
+    Round 2: Eve deals to Dee, Ann
+       33  [Dee] You're dealt 8C 3H 4H AS.
+       33  [Dee] You ask for a card.
+       35  [Dee] You draw 7C, and hold 7C 8C 3H 4H AS.
+
+    At tick 36
+      Dee plays, and holds 7C 8C 3H 4H AS.
+        No discards. It's Dee's turn.
+
+    """
+}
+
+test "the second in line takes over six ticks later if the first is away" {
+  night = """
+    people Ann Bo Dee Eve Flo
+    Dee deals to Ann Bo
+    Dee leaves
+    Eve leaves
+    wait 30
+    """
+  expect seen(night) == """
+    Round 1: Dee deals to Ann, Bo
+        2  [Dee] You deal 4D 7D 3H 10H to Ann.
+        2  [Dee] You deal 4C 7H 3S 8S to Bo.
+        3  [Ann] You're dealt 4D 7D 3H 10H.
+        3  [Bo] You're dealt 4C 7H 3S 8S.
+        3  > Dee leaves
+        3  > Eve leaves
+        3  > wait 30
+       15  [Ann, Bo] Dee has gone quiet.
+       23  [Flo] You take over from Dee, and call for the hands.
+       24  [Ann, Bo] Flo is taking over. Play is paused.
+       25  [Flo] Ann holds 4D 7D 3H 10H.
+       25  [Flo] You're waiting for Bo.
+       25  [Flo] Bo holds 4C 7H 3S 8S.
+       25  [Flo] Every hand is in. You shuffle the 44 cards that nobody has had.
+       25  [Flo] It's Ann's turn.
+       26  [Ann, Bo] Flo is the dealer now. Play resumes.
+       26  [Ann, Bo] It's Ann's turn.
+
+    At tick 33
+      52 cards: 44 undealt, 8 in hands, 0 discarded, 0 unsettled
+      Ann plays, and holds 4D 7D 3H 10H.
+        No discards. It's Ann's turn.
+      Bo plays, and holds 4C 7H 3S 8S.
+        No discards. It's Ann's turn.
+      Dee (away) deals from a pile of 44. Ann has 4D 7D 3H 10H; Bo has 4C 7H 3S 8S.
+        No discards. It's Ann's turn.
+        (Out of date: Flo has taken over since.)
+      Eve (away) sits out, and has seen no hand.
+        No discards. It's Ann's turn.
+        (Out of date: Flo has taken over since.)
+      Flo deals from a pile of 44. Ann has 4D 7D 3H 10H; Bo has 4C 7H 3S 8S.
+        No discards. It's Ann's turn.
+
+    """
+}
+
+test "a device that's passed over takes over from a dealer whom it hears" {
+  night = """
+    people Ann Bo Dee Eve Flo
+    Dee deals to Ann Bo
+    lose from Dee to Bo
+    lose from Dee to Eve
+    lose from Eve to Bo
+    lose from Eve to Dee
+    wait 120
+    """
+  expect seen(night, viewer: "Flo") == """
+    Round 1: Dee deals to Ann, Bo
+       18  [Flo] Eve is taking over. Play is paused.
+       33  [Flo] Dee is taking over. Play is paused.
+       63  [Flo] Eve is taking over. Play is paused.
+       83  [Flo] You take over from Eve, and call for the hands.
+       85  [Flo] Ann holds 4D 7D 3H 10H.
+       85  [Flo] You're waiting for Bo.
+       85  [Flo] Bo holds 4C 7H 3S 8S.
+       85  [Flo] Every hand is in. You shuffle the 44 cards that nobody has had.
+       85  [Flo] It's Ann's turn.
+
+    At tick 123
+      Flo deals from a pile of 44. Ann has 4D 7D 3H 10H; Bo has 4C 7H 3S 8S.
+        No discards. It's Ann's turn.
+
+    """
+}
+
+test "an idle device tells a player who comes back of the win, within 30 ticks" {
+  night = """
+    people Ann Bo Dee Eve Flo Gus
+    seed 30
+    Dee deals to Ann Bo
+    Ann draws
+    Dee leaves
+    Bo leaves
+    Ann discards
+    Ann leaves
+    Bo returns
+    wait 30
+    """
+  expect seen(night, viewer: "Bo") == """
+    Round 1: Dee deals to Ann, Bo
+        3  [Bo] You're dealt 2D 4D 8H 10H.
+       18  [Bo] Dee has gone quiet.
+       29  [Bo] Ann discards 2H.
+       29  [Bo] Ann wins with four of a suit.
+
+    At tick 39
+      Bo plays, and holds 2D 4D 8H 10H.
+        Discards: 2H. Ann wins with four of a suit.
+
+    """
+}
+
+test "a round is played out through noise, though its dealer leaves at once" {
+  night = """
+    people Ann Bo Dee Eve
+    seed 30
+    noise 40
+    Dee deals to Ann Bo
+    Dee leaves
+    autoplay 60
+    """
+  expect seen(night, viewer: "Ann") == """
+    Round 1: Dee deals to Ann, Bo
+        3  [Ann] You're dealt AD 5D JD 2H.
+        3  [Ann] You ask for a card.
+       15  [Ann] Dee has gone quiet.
+       20  [Ann] Eve is taking over. Play is paused.
+       23  [Ann] Eve is the dealer now. Play resumes.
+       23  [Ann] It's Ann's turn.
+       25  [Ann] You draw 7H, and hold AD 5D JD 2H 7H.
+       25  [Ann] Ann discards 2H.
+       25  [Ann] It's Bo's turn.
+       32  [Ann] Bo discards 10H.
+       32  [Ann] It's Ann's turn.
+       32  [Ann] You ask for a card.
+       34  [Ann] You draw AS, and hold AD 5D JD 7H AS.
+       34  [Ann] Ann discards 7H.
+       34  [Ann] It's Bo's turn.
+       38  [Ann] Bo discards KD.
+       38  [Ann] It's Ann's turn.
+       38  [Ann] You ask for a card.
+       42  [Ann] You draw 10D, and hold AD 5D 10D JD AS.
+       42  [Ann] Ann discards AS.
+       42  [Ann] Ann wins with four of a suit.
+
+    At tick 44
+      Ann plays, and holds AD 5D 10D JD.
+        Discards: 2H 10H 7H KD AS. Ann wins with four of a suit.
+
+    """
+}
