@@ -14,16 +14,8 @@ import ./steps {
   keeps_count, keeps_knockout, learns, wanted_by,
 }
 import ./stock { Holders, Stock, add_hand, add_holders }
-
-// A device repeats itself once in this many ticks. That's longer than a request and its reply take.
-pub const beat_ticks = 3
-
-// A dealer who hasn't been heard for this long may have gone.
-const patience_ticks = 4 * beat_ticks
-
-// Each idle device waits this much longer than the one before it, so that usually just one steps
-// in.
-const stagger_ticks = 2 * beat_ticks
+import ./takeover { Watch, wait_in_line }
+import ./timing { beat_ticks }
 
 pub type Role =
   | idle
@@ -44,46 +36,14 @@ pub fn Records.missing(self, table: Table) -> List<DeviceId> {
   table.seats.filter(player => @needs(player, table))
 }
 
-// The time since a device heard from the dealer.
-type Silence {
-  ticks: Size = 0,
-  alarm_ticks: Size = 0,  // those in which it was ready to take over, and an alarm was sounding
-  alarm_end: Size = 0,    // An alarm sounds until the player's next is due.
-}
-
-fn Silence.tick(edit self) {
-  if @ticks < @alarm_end { @alarm_ticks += 1 }
-  @ticks += 1
-}
-
-// The takeovers since the deal or the last discard, as far as one device has heard of them.
-type Streak {
-  first_term: Size,  // the term's number when it began
-  own_term: Size = 0,  // that of this device's last try at dealing, if it has had one since
-  rivals: Set<DeviceId> = Set(),  // who has taken over since that try
-  // This device is passed over once a rival takes over twice. It then counts the time from each
-  // takeover, even if it hears the dealer. Or rivals whom it hears could keep it out for ever.
-  passed_over: Silence? = none,
-}
-
-fn Streak.add_rival(edit self, rival: DeviceId) {
-  if @rivals.has(rival) or @passed_over is not none { @passed_over = Silence {} }
-  @rivals.add(rival)
-}
-
-fn Streak.end_try(edit self, term: Size) {
-  self = Streak { first_term: @first_term, own_term: term }
-}
-
 pub type Device {
   pub readonly id: DeviceId,
   pub readonly news: News,
   pub readonly role: Role,
   rng: random.Rng,
   relay: Relay,
-  age: Size = 0,  // the ticks for which it has been awake
-  silence: Silence = Silence {},
-  streak: Streak = Streak { first_term: 1 },
+  watch: Watch = Watch(),
+  age: Size = 0,                  // the ticks for which it has been awake
   has_win_to_tell: Bool = false,  // It has won a knockout, and heard from someone who didn't know.
 }
 
@@ -119,9 +79,8 @@ pub fn Device.tick(edit self, edit screen: Screen) -> Message? {
 
   is_due = @age % beat_ticks == 0
   @age += 1
-  @silence.tick()
-  if edit @streak.passed_over is some(silence) { silence.tick() }
-  if @is_seated() and @silence.ticks == patience_ticks and not @news.table.is_over() {
+  @watch.tick()
+  if @is_seated() and @watch.has_just_missed_dealer() and not @news.table.is_over() {
     screen.push(:silent(@news.term.dealer))
   }
 
@@ -135,7 +94,7 @@ fn Device.routine_message(self) -> Message? {
     :dealing(_) => @message(:beat)
     :collecting(_) => @message(:call)
     :player(_) if not @is_seated() => if @news.table.has_room() { @message(:join) } else { none }
-    :player(_) => if @silence.ticks >= patience_ticks { @message(:alarm) } else { none }
+    :player(_) => if @watch.misses_dealer() { @message(:alarm) } else { none }
     :idle | :retired => none
   }
 }
@@ -292,12 +251,12 @@ pub fn Device.receive(edit self, message: Message, edit screen: Screen) -> Messa
   claim reports_truly(old self, message, self, old screen, screen)
 
   @learn(message, edit screen)
-  is_current = message.news.term == @news.term
-  if is_current and message.from == @news.term.dealer { @silence = Silence {} }
+  @watch.hear(message, @news)
   @listen_for_lag(message)
 
   // Only messages of the current term move cards. So once a player has answered a successor, no
   // earlier dealer can add to that hand. No dealer can add to a folded one.
+  is_current = message.news.term == @news.term
   reply: Message? = match message.body {
     :beat => @remind(message.news)
     :draw(total) => if is_current { @deal(message.from, total, edit screen) } else { none }
@@ -315,7 +274,7 @@ pub fn Device.receive(edit self, message: Message, edit screen: Screen) -> Messa
       if edit @role is :player(player) { player.newcomers.push_unique(message.from) }
       none
     }
-    :alarm => @take_over(edit screen)
+    :alarm => if @watch.answer_alarm(@id, @role, @news) { @take_over(edit screen) } else { none }
     :call => if is_current { @hand_record() } else { @remind(message.news) }
     :hand(cards, wanted) => {
       if is_current { @collect(message.from, cards, wanted, edit screen) }
@@ -336,7 +295,7 @@ fn Device.listen_for_lag(edit self, message: Message) {
   } else if message.body is :play and not @news.table.seats.has(message.from) {
     @relay.finish()
   } else if message.is_for_all() {
-    @relay.hear_routine_news(stagger_ticks * @place_in_line())
+    @relay.hear_routine_news(wait_in_line(@id, @news))
   }
 }
 
@@ -348,6 +307,7 @@ fn Device.tell_win(edit self) -> Message? {
   @message(:play)
 }
 
+// Merges a message's news into this device's own, and has the rest of the device keep up with it.
 fn Device.learn(edit self, message: Message, edit screen: Screen) {
   claim @id == old @id and learns(old @news, message, @news)
   claim keeps_knockout(old self, message, self)
@@ -371,25 +331,17 @@ fn Device.learn(edit self, message: Message, edit screen: Screen) {
   var news = @news.merged(message.news)
   news.table.win_if_last(@id)
   show_changes(@news, news, edit screen)
-  if news.term != @news.term {
-    @silence = Silence {}
-    if @role is :collecting(_) | :dealing(_) {
-      @role = :retired
-      screen.push(:retired)
-
-      // Losing a tie isn't a try, or the same two could tie for ever.
-      if news.term.number > @news.term.number { @streak.end_try(@news.term.number) }
-    }
-
-    @streak.add_rival(news.term.dealer)
-  }
-
-  if news.table.plays.size > @news.table.plays.size {
-    @streak = Streak { first_term: news.term.number }
-  }
-
+  @watch.follow(@id, @news, news)
+  if news.term != @news.term { @step_down(edit screen) }
   @news = news
   if edit @role is :dealing(stock) { stock.take_back(@news.table.folded, @news.sealed) }
+}
+
+// Gives up dealing or collecting, since another device has taken over.
+fn Device.step_down(edit self, edit screen: Screen) {
+  if @role is not :collecting(_) | :dealing(_) { return }
+  @role = :retired
+  screen.push(:retired)
 }
 
 fn show_changes(before: News, after: News, edit screen: Screen) {
@@ -465,38 +417,13 @@ fn Device.drop_cards(self, from: DeviceId, cards: [Card], edit screen: Screen) {
   if cards.any(card => not player.received.has(card)) { screen.push(:dropped_cards(from)) }
 }
 
-// Called when a player can't hear the dealer. Unless it has been passed over, this device has to
-// have lost the dealer too, so that one bad link doesn't unseat a dealer whom the others can hear.
-fn Device.take_over(edit self, edit screen: Screen) -> Message? {
-  if @role is not :idle | :retired or @news.table.is_over() { return none }
-  backoff = @backoff_ticks()
-  place = @place_in_line()
-  edit silence = @streak.passed_over else @silence
-  if silence.ticks < patience_ticks + backoff { return none }
-
-  // Those ahead in line can step in only at an alarm, so time without one doesn't count.
-  silence.alarm_end = silence.ticks + beat_ticks
-  if silence.alarm_ticks < stagger_ticks * place { return none }
-
+// Begins a new term, and calls for the hands. src/takeover.stet says when.
+fn Device.take_over(edit self, edit screen: Screen) -> Message {
   screen.push(:took_over(@news.term.dealer))
   @news.term = Term { number: @news.term.number + 1, dealer: @id }
   @news.is_paused = true
   @role = :collecting(Records {})
   @message(:call)
-}
-
-// Counts the devices before this one that are neither seated nor the dealer.
-fn Device.place_in_line(self) -> Int {
-  @id - @news.table.seats.count(seat => seat < @id) - Int(@news.term.dealer < @id)
-}
-
-// If takeovers keep coming with no play between them, the dealers may only be slow to be heard. So
-// each is given longer than the last, until one has time enough. A device that's passed over counts
-// only the takeovers up to its own last try, so it gains on its rivals at each of theirs.
-fn Device.backoff_ticks(self) -> Int {
-  last_term = if @streak.passed_over is none { @news.term.number } else { @streak.own_term }
-  takeovers = last_term - @streak.first_term
-  patience_ticks * max(takeovers - 1, 0)
 }
 
 fn Device.hand_record(self) -> Message? {

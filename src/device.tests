@@ -1,6 +1,8 @@
 // These tests pass each message by hand.
 import ./cards { full_deck }
 import ./game { max_players }
+import ./takeover { stagger_ticks }
+import ./timing { patience_ticks }
 
 const ann = 0
 const bo = 1
@@ -91,7 +93,7 @@ fn Device.wait(edit self, ticks: Int) {
 // Returns the successor's call.
 fn raise_alarm(edit player: Device, edit successor: Device) -> Message? {
   player.wait(patience_ticks)
-  successor.wait(patience_ticks + successor.backoff_ticks())
+  successor.wait(successor.watch.first_wait(successor.news.term))
   for _ in 0..=stagger_ticks by beat_ticks {
     if successor.hear(player.next_message()) is some(call) { return call }
     successor.wait(beat_ticks)

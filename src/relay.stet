@@ -2,8 +2,8 @@
 // each told all the others, the traffic would grow with the square of their number. So each waits
 // for a while, and gives up if someone else says it first.
 import random
-import ./device { beat_ticks }
 import ./game { DeviceId }
+import ./timing { beat_ticks }
 
 // Whoever is behind is heard within 15 ticks, so this leaves time to catch up within 30.
 const longest_wait = 12
