@@ -1,14 +1,18 @@
 // The rules that each device follows. A device knows only its own state and the messages that reach
 // it. Each step changes that state, adds to the screen, and sends at most one message.
+//
+// This file has a device's state, and what it does at each tick and each message.
+part device/moves, device/dealing, device/collecting
+
 import random
 import ./cards { Card }
 import ./duties { answers, may_discard, may_draw, may_fold, may_join, resumes_at_once }
 import ./game { DeviceId, Table, hand_size, is_winning, weakest_card }
 import ./messages { Body, Message, News, Term }
-import ./notices { Refusal, Screen, standing }
+import ./notices { Refusal, Screen, show_changes, standing }
 import ./player { Player }
 import ./relay { Relay }
-import ./reports { is_change, reports_truly }
+import ./reports { reports_truly }
 import ./steps {
   adds_record, can_serve, deals_no_more, is_discreet, is_fresh, is_late, is_step, is_truthful,
   keeps_count, keeps_knockout, learns, wanted_by,
@@ -23,18 +27,6 @@ pub type Role =
   | collecting(Records)  // It has taken over, and doesn't have every hand yet.
   | dealing(Stock)
   | retired  // It has seen hands, and another device has taken over since.
-
-// The hand records that a successor has so far.
-pub data Records { heard: List<DeviceId> = [], holders: Holders = Map() }
-
-// A fold brings its hand with it, so that player's record isn't needed.
-fn Records.needs(self, player: DeviceId, table: Table) -> Bool {
-  not @heard.has(player) and not table.folded.has(player)
-}
-
-pub fn Records.missing(self, table: Table) -> List<DeviceId> {
-  table.seats.filter(player => @needs(player, table))
-}
 
 pub type Device {
   pub readonly id: DeviceId,
@@ -108,130 +100,6 @@ fn Device.pass_on(edit self) -> Message? {
   // it speaks unprompted, and soon enough to leave time for a reply.
   if @role is :player(_) and not @news.table.has_room() { @relay.start_without_rest() }
   if @relay.tick() { @message(:play) } else { none }
-}
-
-// Asks for a seat, which the next player to discard will give. From now on this device won't take
-// over, since it may have been seated without knowing it.
-pub fn Device.join(edit self, edit screen: Screen) -> Message {
-  claim succeeds == may_join(old self)
-  claim if succeeds { is_step(old self, none, self) and is_truthful(self, result) }
-  claim if fails { identical(self, old self) }
-  claim keeps_count(old self, none, self) and keeps_knockout(old self, none, self)
-  claim is_discreet(self, old screen, screen)
-  claim reports_truly(old self, none, self, old screen, screen)
-
-  match @role {
-    :idle => {}
-    :player(_) if @has_folded() => fail Refusal.has_folded
-    :player(_) => fail Refusal.already_playing
-    :collecting(_) | :dealing(_) | :retired => fail Refusal.has_dealt
-  }
-
-  if @news.table.is_over() { fail Refusal.round_over }
-  if not @news.table.has_room_after_turn() { fail Refusal.no_room }
-
-  @role = :player(Player {})
-  screen.push(:asked_to_join)
-  @message(:join)
-}
-
-// Asks the dealer for this turn's card.
-pub fn Device.draw(edit self, edit screen: Screen) -> Message {
-  claim succeeds == may_draw(old self)
-  claim if succeeds {
-    result.body is :draw(total) and total == wanted_by(old self) + 1
-  }
-
-  claim if succeeds { is_step(old self, none, self) and is_truthful(self, result) }
-  claim if fails { identical(self, old self) }
-  claim keeps_count(old self, none, self) and keeps_knockout(old self, none, self)
-  claim is_discreet(self, old screen, screen)
-  claim reports_truly(old self, none, self, old screen, screen)
-
-  if @draw_refusal() is some(refusal) { fail refusal }
-
-  :player(player) = edit @role else panic("only a player may draw")
-  player.wanted += 1
-  total = player.wanted
-  screen.push(:asked_to_draw)
-  @message(:draw(total))
-}
-
-// Ends the turn with the chosen card, or else the suggested one. This doesn't need the dealer.
-pub fn Device.discard(edit self, choice: Card?, edit screen: Screen) -> Message {
-  claim succeeds == may_discard(old self, choice)
-  claim if succeeds and choice is some(card) { @news.table.plays.last()?.card == card }
-  claim if succeeds { is_step(old self, none, self) and is_truthful(self, result) }
-  claim if fails { identical(self, old self) }
-  claim keeps_count(old self, none, self) and keeps_knockout(old self, none, self)
-  claim is_discreet(self, old screen, screen)
-  claim reports_truly(old self, none, self, old screen, screen)
-
-  if @discard_refusal() is some(refusal) { fail refusal }
-
-  :player(player) = @role else panic("only a player may discard")
-  hand = player.hand(@news.table)
-  card = choice else weakest_card(hand) else panic("a player who has drawn holds a card")
-  if not hand.has(card) { fail Refusal.not_held }
-
-  var news = @news
-  news.table.play(card, is_winning(hand.filter(kept => kept != card)), player.newcomers)
-  show_changes(@news, news, edit screen)
-  @news = news
-  @message(:play)
-}
-
-// Lays the hand face down for the rest of the round. This needs neither the turn nor a dealer, and
-// leaves a hand record true, so a pause doesn't stop it.
-pub fn Device.fold(edit self, edit screen: Screen) -> Message {
-  claim succeeds == may_fold(old self)
-  claim if succeeds { @news.table.folded.has(@id) and result.body is :play }
-  claim if succeeds { is_step(old self, none, self) and is_truthful(self, result) }
-  claim if fails { identical(self, old self) }
-  claim keeps_count(old self, none, self) and keeps_knockout(old self, none, self)
-  claim is_discreet(self, old screen, screen)
-  claim reports_truly(old self, none, self, old screen, screen)
-
-  :player(player) = edit @role else fail Refusal.not_playing
-  if move_refusal(@id, @news.table) is some(refusal) { fail refusal }
-  if player.received.size < hand_size { fail Refusal.not_dealt_in }
-
-  // A card that's still on its way is no longer wanted.
-  player.wanted = player.received.size
-
-  var news = @news
-  news.table.fold(@id, has_fifth: player.has_drawn(@id, @news.table))
-  add_hand(edit news.sealed, @id, player.received.keys())
-  show_changes(@news, news, edit screen)
-  @news = news
-  @message(:play)
-}
-
-pub fn Device.draw_refusal(self) -> Refusal? {
-  :player(player) = @role else return :not_playing
-  if @turn_refusal() is some(refusal) { return refusal }
-  if player.has_drawn(@id, @news.table) { :already_drawn } else { none }
-}
-
-pub fn Device.discard_refusal(self) -> Refusal? {
-  :player(player) = @role else return :not_playing
-  if @turn_refusal() is some(refusal) { return refusal }
-  if not player.has_drawn(@id, @news.table) { return :not_drawn }
-  if player.is_waiting() { :card_on_its_way } else { none }
-}
-
-fn move_refusal(id: DeviceId, table: Table) -> Refusal? {
-  if not table.seats.has(id) { return :not_playing }
-  if table.folded.has(id) { return :has_folded }
-  if table.is_over() { :round_over } else { none }
-}
-
-fn Device.turn_refusal(self) -> Refusal? {
-  if move_refusal(@id, @news.table) is some(refusal) { return refusal }
-
-  // A hand record that has been sent has to stay true until the pile is rebuilt.
-  if @news.is_paused { return :paused }
-  if @news.table.turn() != @id { :out_of_turn } else { none }
 }
 
 // Handles a message, and returns the reply.
@@ -342,148 +210,4 @@ fn Device.step_down(edit self, edit screen: Screen) {
   if @role is not :collecting(_) | :dealing(_) { return }
   @role = :retired
   screen.push(:retired)
-}
-
-fn show_changes(before: News, after: News, edit screen: Screen) {
-  claim every at, notice in screen {
-    (at < (old screen).size and notice == (old screen)[at]) or is_change(before, after, notice)
-  }
-
-  plays = after.table.plays[before.table.plays.size..]
-  for play in plays { screen.push(:played(play)) }
-  for player in after.table.seats {
-    if not before.table.seats.has(player) { screen.push(:seated(player)) }
-  }
-
-  folds = after.table.seats.filter(player => {
-    after.table.folded.has(player) and not before.table.folded.has(player)
-  })
-
-  if not before.table.is_over() {
-    for player in folds { screen.push(:folded(player)) }
-  }
-
-  // A takeover may outlast the round, but then it has no play to pause or resume.
-  if after.table.is_over() {
-    if not before.table.is_over() { screen.push(standing(after.table)) }
-    return
-  }
-
-  is_handover = after.term != before.term or after.is_paused != before.is_paused
-  dealer = after.term.dealer
-  if is_handover {
-    screen.push(if after.is_paused { :paused(dealer) } else { :resumed(dealer) })
-  }
-
-  is_new_turn = plays.size > 0 or (folds.size > 0 and after.table.turn() != before.table.turn())
-  if (is_handover or is_new_turn) and not after.is_paused { screen.push(standing(after.table)) }
-}
-
-// A player repeats whatever seems to have been lost. This is also how the first hand is asked for.
-fn Device.remind(self, theirs: News) -> Message? {
-  :player(player) = @role else return none
-  if not @is_seated() { return none }
-  if player.is_waiting() and not @news.is_paused { return @message(:draw(player.wanted)) }
-  if theirs != @news { @message(:play) } else { none }
-}
-
-fn Device.deal(edit self, to: DeviceId, total: Int, edit screen: Screen) -> Message? {
-  proved require if @role is :dealing(stock) and not @news.table.folded.has(to) {
-    stock.can_supply(to, total)
-  }
-
-  :dealing(stock) = edit @role else return none
-
-  // A request may be overtaken by its player's fold.
-  if @news.table.folded.has(to) { return none }
-
-  dealt = stock.deal_up_to(to, total)
-  if not dealt.is_empty() { screen.push(:dealt(to, dealt)) }
-  cards = stock.dealt_to(to)
-  @message(:cards(to, cards))
-}
-
-fn Device.take_cards(edit self, cards: [Card], edit screen: Screen) {
-  if not @is_seated() { return }
-  :player(player) = edit @role else return
-  arrived = cards.filter(card => not player.received.has(card))
-  player.received.extend(cards)
-  if not arrived.is_empty() { screen.push(:received(arrived, player.hand(@news.table))) }
-}
-
-// A late message may only repeat cards that had arrived, and then nothing is lost.
-fn Device.drop_cards(self, from: DeviceId, cards: [Card], edit screen: Screen) {
-  :player(player) = @role else return
-  if cards.any(card => not player.received.has(card)) { screen.push(:dropped_cards(from)) }
-}
-
-// Begins a new term, and calls for the hands. src/takeover.stet says when.
-fn Device.take_over(edit self, edit screen: Screen) -> Message {
-  screen.push(:took_over(@news.term.dealer))
-  @news.term = Term { number: @news.term.number + 1, dealer: @id }
-  @news.is_paused = true
-  @role = :collecting(Records {})
-  @message(:call)
-}
-
-fn Device.hand_record(self) -> Message? {
-  :player(player) = @role else return none
-  if not @is_seated() { return none }
-  @message(:hand(player.received.keys(), player.wanted))
-}
-
-// Adds a player's record, if it's still needed.
-fn Device.collect(edit self, player: DeviceId, cards: [Card], wanted: Int, edit screen: Screen) {
-  claim @id == old @id and identical(@news, old @news)
-  claim is_discreet(self, old screen, screen)
-  claim reports_truly(old self, none, self, old screen, screen)
-  claim if old @role is :collecting(before) and before.needs(player, @news.table) {
-    @role is :collecting(records)
-      and records.heard == before.heard + [player]
-      and adds_record(before.holders, player, cards, records.holders)
-  } else {
-    identical(self, old self)
-  }
-
-  :collecting(records) = edit @role else return
-  if not records.needs(player, @news.table) { return }
-
-  records.heard.push(player)
-  add_hand(edit records.holders, player, cards)
-  hand = cards.filter(card => not @news.table.is_discarded(card))
-  screen.push(:record(player, hand, wanted - cards.size))
-
-  missing = records.missing(@news.table)
-  if not missing.is_empty() { screen.push(:waiting_for(missing)) }
-}
-
-// Resumes play if this device is collecting, and has every hand. A draw that never reached its
-// player is in no hand, so its card goes back in the pile, and a player who's still in asks again.
-fn Device.resume(edit self, edit screen: Screen) -> Message? {
-  claim @id == old @id and is_truthful(self, result)
-  claim is_discreet(self, old screen, screen)
-  claim reports_truly(old self, none, self, old screen, screen)
-  claim if old @role is :collecting(records)
-      and (every seat in (old @news).table.seats { not records.needs(seat, (old @news).table) }) {
-    identical(@news, News { ..old @news, is_paused: false })
-      and result?.body == :beat
-      and @role is :dealing(stock)
-      and every card: Card {
-        stock.holders.get(card) == (@news.sealed.get(card) else records.holders.get(card))
-      }
-  } else {
-    identical(self, old self) and result is none
-  }
-
-  :collecting(records) = @role else return none
-  if not records.missing(@news.table).is_empty() { return none }
-
-  var holders = records.holders
-  add_holders(edit holders, @news.sealed)
-  stock = Stock.shuffled(holders, edit @rng)
-  screen.push(:reshuffled(stock.pile.size))
-  if not @news.table.is_over() { screen.push(standing(@news.table)) }
-  @role = :dealing(stock)
-  @news.is_paused = false
-  @message(:beat)
 }

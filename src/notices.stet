@@ -1,6 +1,8 @@
 // What a device shows on its screen. A person sees nothing else.
 import ./cards { Card }
 import ./game { DeviceId, Play, Table }
+import ./messages { News }
+import ./reports { is_change }
 
 pub type Notice =
   | asked_to_draw
@@ -33,6 +35,42 @@ pub fn standing(table: Table) -> Notice {
   if table.cards_left() <= 0 { return :pile_ran_out }
   if table.survivor is some(survivor) { return :survived(survivor) }
   if table.turn() is some(player) { :turn(player) } else { :all_folded }
+}
+
+// Adds a line to the screen for each thing that has happened between one news and the next.
+pub fn show_changes(before: News, after: News, edit screen: Screen) {
+  claim every at, notice in screen {
+    (at < (old screen).size and notice == (old screen)[at]) or is_change(before, after, notice)
+  }
+
+  plays = after.table.plays[before.table.plays.size..]
+  for play in plays { screen.push(:played(play)) }
+  for player in after.table.seats {
+    if not before.table.seats.has(player) { screen.push(:seated(player)) }
+  }
+
+  folds = after.table.seats.filter(player => {
+    after.table.folded.has(player) and not before.table.folded.has(player)
+  })
+
+  if not before.table.is_over() {
+    for player in folds { screen.push(:folded(player)) }
+  }
+
+  // A takeover may outlast the round, but then it has no play to pause or resume.
+  if after.table.is_over() {
+    if not before.table.is_over() { screen.push(standing(after.table)) }
+    return
+  }
+
+  is_handover = after.term != before.term or after.is_paused != before.is_paused
+  dealer = after.term.dealer
+  if is_handover {
+    screen.push(if after.is_paused { :paused(dealer) } else { :resumed(dealer) })
+  }
+
+  is_new_turn = plays.size > 0 or (folds.size > 0 and after.table.turn() != before.table.turn())
+  if (is_handover or is_new_turn) and not after.is_paused { screen.push(standing(after.table)) }
 }
 
 // Why a device won't do what its owner asks.
