@@ -11,14 +11,14 @@ import ./game { DeviceId, Table, hand_size, is_winning, weakest_card }
 import ./messages { Body, Message, News, Term }
 import ./notices { Refusal, Screen, show_changes, standing }
 import ./player { Player }
-import ./relay { Relay }
+import ./relay { Relay, Voice }
 import ./reports { reports_truly }
 import ./steps {
   adds_record, can_serve, deals_no_more, is_discreet, is_fresh, is_late, is_step, is_truthful,
   keeps_count, keeps_knockout, learns, wanted_by,
 }
 import ./stock { Holders, Stock, add_hand, add_holders }
-import ./takeover { Watch, wait_in_line }
+import ./takeover { Watch }
 import ./timing { beat_ticks }
 
 pub type Role =
@@ -35,8 +35,7 @@ pub type Device {
   rng: random.Rng,
   relay: Relay,
   watch: Watch = Watch(),
-  age: Size = 0,                  // the ticks for which it has been awake
-  has_win_to_tell: Bool = false,  // It has won a knockout, and heard from someone who didn't know.
+  age: Size = 0,  // the ticks for which it has been awake
 }
 
 // The people at the table agree in person on who deals and who plays, so all begin with that news.
@@ -63,7 +62,7 @@ fn Device.has_folded(self) -> Bool { @news.table.folded.has(@id) }
 
 // Lets one tick pass.
 pub fn Device.tick(edit self, edit screen: Screen) -> Message? {
-  claim if old @has_win_to_tell { result?.body == :play }
+  claim if old @relay.is_urgent { result?.body == :play }
   claim is_step(old self, none, self) and is_truthful(self, result)
   claim keeps_count(old self, none, self) and keeps_knockout(old self, none, self)
   claim is_discreet(self, old screen, screen)
@@ -76,9 +75,9 @@ pub fn Device.tick(edit self, edit screen: Screen) -> Message? {
     screen.push(:silent(@news.term.dealer))
   }
 
-  if @has_win_to_tell { return @tell_win() }
   routine = if is_due { @routine_message() } else { none }
-  routine else @pass_on()
+  voice: Voice = if routine is none { @voice() } else { :routine }
+  if @relay.tick(voice) { @message(:play) } else { routine }
 }
 
 fn Device.routine_message(self) -> Message? {
@@ -91,15 +90,15 @@ fn Device.routine_message(self) -> Message? {
   }
 }
 
-// A dealer, a successor and a seated player have routine messages that carry their news. Any other
-// device has to pass it on.
-fn Device.pass_on(edit self) -> Message? {
-  if @is_seated() or @role is :collecting(_) | :dealing(_) { return none }
-
-  // A newcomer stops asking once there's no room, and then nobody could tell that it's behind. So
-  // it speaks unprompted, and soon enough to leave time for a reply.
-  if @role is :player(_) and not @news.table.has_room() { @relay.start_without_rest() }
-  if @relay.tick() { @message(:play) } else { none }
+// How this device's news gets out, at a tick when it has no routine message to send.
+fn Device.voice(self) -> Voice {
+  match @role {
+    :idle | :retired => :prompted
+    :collecting(_) | :dealing(_) => :routine
+    :player(_) if @is_seated() => :routine
+    // A newcomer stops asking for a seat once there's no room.
+    :player(_) => if @news.table.has_room() { :prompted } else { :unprompted }
+  }
 }
 
 // Handles a message, and returns the reply.
@@ -110,9 +109,9 @@ pub fn Device.receive(edit self, message: Message, edit screen: Screen) -> Messa
   claim keeps_count(old self, message, self) and keeps_knockout(old self, message, self)
   claim answers(old self, message, self, result)
   claim resumes_at_once(old self, message, self, result)
-  claim if old @has_win_to_tell
+  claim if old @relay.is_urgent
       or (@news.table.survivor == @id and message.news.table.survivor is none) {
-    result?.body == :play or @has_win_to_tell
+    result?.body == :play or @relay.is_urgent
   }
 
   claim is_discreet(self, old screen, screen)
@@ -120,7 +119,7 @@ pub fn Device.receive(edit self, message: Message, edit screen: Screen) -> Messa
 
   @learn(message, edit screen)
   @watch.hear(message, @news)
-  @listen_for_lag(message)
+  @relay.hear(@id, message, @news)
 
   // Only messages of the current term move cards. So once a player has answered a successor, no
   // earlier dealer can add to that hand. No dealer can add to a folded one.
@@ -150,29 +149,9 @@ pub fn Device.receive(edit self, message: Message, edit screen: Screen) -> Messa
     }
   }
 
-  if @news.table.survivor == @id and message.news.table.survivor is none { @has_win_to_tell = true }
-
-  // The last hand may be a folded one, which can come with any message.
-  reply else @resume(edit screen) else @tell_win()
-}
-
-// Notes whether the sender lacks any news, or else has just told everyone.
-fn Device.listen_for_lag(edit self, message: Message) {
-  if message.news.is_behind(@news) {
-    @relay.hear_someone_behind()
-  } else if message.body is :play and not @news.table.seats.has(message.from) {
-    @relay.finish()
-  } else if message.is_for_all() {
-    @relay.hear_routine_news(wait_in_line(@id, @news))
-  }
-}
-
-// The others can't work out a knockout's win for themselves. A request or a record would carry it
-// only to the dealer, so if the reply has to be one of those, this follows at the next tick.
-fn Device.tell_win(edit self) -> Message? {
-  if not @has_win_to_tell { return none }
-  @has_win_to_tell = false
-  @message(:play)
+  // The last hand may be a folded one, which can come with any message. Urgent news waits for the
+  // next tick if there's another reply, since that may go only to the dealer.
+  reply else @resume(edit screen) else if @relay.take_urgent() { @message(:play) } else { none }
 }
 
 // Merges a message's news into this device's own, and has the rest of the device keep up with it.

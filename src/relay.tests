@@ -5,7 +5,7 @@ fn first_to_speak(edit crowd: [Relay]) -> (Int, Int) {
     var speakers = 0
     for edit relay in crowd {
       relay.start()
-      speakers += Int(relay.tick())
+      speakers += Int(relay.tick(:prompted))
     }
 
     if speakers > 0 {
@@ -35,5 +35,16 @@ test "a wait ends in silence if everyone is told first" {
   var relay = Relay(0)
   relay.start()
   relay.finish()
-  for _ in 0..100 { expect not relay.tick() }
+  for _ in 0..100 { expect not relay.tick(:prompted) }
+}
+
+test "an unprompted voice speaks every 13 ticks or sooner, and a routine one leaves a wait alone" {
+  var relay = Relay(each(0..20)), silence = 0
+  for _ in 0..100 {
+    silence = if relay.tick(:unprompted) { 0 } else { silence + 1 }
+    expect silence < 13
+  }
+
+  relay.start()
+  for _ in 0..100 { expect not relay.tick(:routine) }
 }
