@@ -62,14 +62,14 @@ pub fn Table.is_over(self) -> Bool {
     or @seats.all(seat => @folded.has(seat))
 }
 
-// There has to be a card left to draw after a newcomer's hand is dealt.
-pub fn Table.has_room(self) -> Bool { not @is_over() and @cards_left() > hand_size }
+// There has to be a card left to draw after a newcomer's hand is dealt. Each turn that ends before
+// then uses up a card too.
+pub fn Table.has_room(self, after_turns: Size = 0) -> Bool {
+  not @is_over() and @cards_left() - after_turns > hand_size
+}
 
 // Counts the discards, the folds and a knockout's win. All else that changes follows from those.
 pub fn Table.events(self) -> Int { @plays.size + @folded.size + Int(@survivor is not none) }
-
-// A newcomer is seated by a discard, so this turn's card will have been used up by then.
-pub fn Table.has_room_after_turn(self) -> Bool { not @is_over() and @cards_left() - 1 > hand_size }
 
 pub fn Table.is_discarded(self, card: Card) -> Bool { @plays.any(play => play.card == card) }
 

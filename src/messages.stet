@@ -78,18 +78,23 @@ pub fn Message.kind(self) -> Kind {
   }
 }
 
+// The one device that the message is for, or none if it's for all.
+fn Message.addressee(self) -> DeviceId? {
+  match @body {
+    :beat | :play | :join | :alarm | :call => none
+    :draw(_) | :hand(_, _) => @news.term.dealer
+    :cards(to, _) => to
+  }
+}
+
 pub fn Message.is_for_all(self) -> Bool {
   claim every device: DeviceId {
     if result and device != @from { @is_for(device) }
   }
 
-  @body is :beat | :play | :join | :alarm | :call
+  @addressee() is none
 }
 
 pub fn Message.is_for(self, device: DeviceId) -> Bool {
-  device != @from and match @body {
-    :beat | :play | :join | :alarm | :call => true
-    :draw(_) | :hand(_, _) => device == @news.term.dealer
-    :cards(to, _) => device == to
-  }
+  device != @from and (@is_for_all() or @addressee() == device)
 }

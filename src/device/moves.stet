@@ -19,7 +19,9 @@ pub fn Device.join(edit self, edit screen: Screen) -> Message {
   }
 
   if @news.table.is_over() { fail Refusal.round_over }
-  if not @news.table.has_room_after_turn() { fail Refusal.no_room }
+
+  // A newcomer is seated by the discard that ends a turn.
+  if not @news.table.has_room(after_turns: 1) { fail Refusal.no_room }
 
   @role = :player(Player {})
   screen.push(:asked_to_join)
