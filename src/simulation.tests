@@ -1,10 +1,13 @@
 // These tests run generated nights, and judge them by what people see.
-import ./cards { Card, card_name, deck_size, full_deck, parse_card }
+import ./cards { Card, card_name, deck_size, full_deck }
 import ./device { Role }
 import ./messages { Kind, News }
 import ./network { Effect, Fault, Percent }
 import ./round { Place }
 import ./script { Step }
+import ./scripted {
+  bo_wins, cards_dealt, cards_in, knockout_of_two, run_script, table_of_three, table_of_two,
+}
 
 const everyone: List<Text> = [
   "Ann", "Bo", "Cy", "Dee", "Eve", "Flo", "Gus", "Hal", "Ida", "Jo", "Kit", "Lou", "Max", "Ned",
@@ -126,20 +129,6 @@ fn stormy_night(
   night.take_step(:autoplay(500))
   night.take_step(:look)
   night
-}
-
-// Cards are printed in capitals, so the word "as" isn't the ace of spades.
-fn cards_in(text: Str) -> List<Card> {
-  text.words()
-    .filter(word => word != "as")
-    .filter_map(word => parse_card(word.trim_chars(ascii_set(".,;"))))
-}
-
-// Reads from a transcript each card that's announced as dealt to this person.
-fn cards_dealt(text: Str, name: Str) -> List<Card> {
-  text.lines()
-    .filter(line => line.contains("[{name}] You draw") or line.contains("[{name}] You're dealt"))
-    .flat_map(line => cards_in(line.cut_text("and hold").0))
 }
 
 // Everyone but those who are gone knows how the round ended, and each turn had one new card.
@@ -362,8 +351,7 @@ const duel = """
 
 // Returns who took over, in order.
 fn successors(lines: Str) -> List<Text> {
-  text = "people Ann Bo Dee Eve Flo Gus\nDee deals to Ann Bo\n{lines}"
-  run(script.parse(text), viewer: none)
+  run_script("people Ann Bo Dee Eve Flo Gus\nDee deals to Ann Bo\n{lines}")
     .lines()
     .filter(line => line.contains("] You take over"))
     .filter_map(line => line.cut('[').1.map(rest => Text(rest.cut(']').0)))
@@ -543,7 +531,7 @@ test "messages are freed once they've been delivered" {
 }
 
 test "a successor deals the last card, and the round ends with no winner" {
-  text = """
+  night = """
     people A B C D E F G H I J K L Dee Eve Flo
     seed 2
     Dee deals to A B C D E F G H I J K L
@@ -553,7 +541,7 @@ test "a successor deals the last card, and the round ends with no winner" {
     Dee leaves
     autoplay 100
     """
-  seen = run(script.parse(text), viewer: none)
+  seen = run_script(night)
   expect seen.contains("[Flo] Can't join: there aren't enough cards left for another hand.")
   expect seen.contains("[B] Can't draw: it's someone else's turn.")
   expect seen.contains("[Eve] Every hand is in. You shuffle the 1 card that nobody has had.")
@@ -561,12 +549,8 @@ test "a successor deals the last card, and the round ends with no winner" {
   expect seen.contains("52 cards: 0 undealt, 48 in hands, 4 discarded, 0 unsettled")
 }
 
-fn run_night(lines: Str) -> Text {
-  run(script.parse("people Ann Bo Dee Eve\nDee deals to Ann Bo\n{lines}"), viewer: none)
-}
-
 test "a card that's held up in one round doesn't arrive in the next" {
-  seen = run_night("hold cards\nAnn draws\nDee deals to Bo\nmend\nwait 9")
+  seen = run_script(table_of_two + "hold cards\nAnn draws\nDee deals to Bo\nmend\nwait 9")
   (first, some(second)) = seen.cut_text("Round 2") else panic("a second round was dealt")
   expect first.contains("43 undealt, 8 in hands, 0 discarded, 1 unsettled")
   expect second.contains("48 undealt, 4 in hands, 0 discarded, 0 unsettled")
@@ -574,25 +558,25 @@ test "a card that's held up in one round doesn't arrive in the next" {
 }
 
 test "absences and faults carry over to the next round" {
-  seen = run_night("Eve leaves\nlose cards to Bo\nDee deals to Ann Bo")
+  seen = run_script(table_of_two + "Eve leaves\nlose cards to Bo\nDee deals to Ann Bo")
   (_, some(second)) = seen.cut_text("Round 2") else panic("a second round was dealt")
   expect second.contains("Eve (away) sits out")
   expect second.contains("Bo plays, and holds nothing, with a draw unsettled.")
 }
 
 test "a player who is away makes no move, and the turn waits" {
-  seen = run_night("Ann leaves\nautoplay 50")
+  seen = run_script(table_of_two + "Ann leaves\nautoplay 50")
   expect not seen.contains("You ask for a card")
   expect seen.ends_with("No discards. It's Ann's turn.\n")
 }
 
 test "play resumes though every beat is late" {
-  seen = run_night("delay beat by 20\nwait 20\nautoplay 1000")
+  seen = run_script(table_of_two + "delay beat by 20\nwait 20\nautoplay 1000")
   expect seen.ends_with("wins with four of a suit.\n")
 }
 
 test "only the first idle device takes over when the players come back to no dealer" {
-  text = """
+  night = """
     people Ann Dee Eve Flo Gus
     Dee deals to Ann
     Ann leaves
@@ -602,13 +586,13 @@ test "only the first idle device takes over when the players come back to no dea
     wait 40
     Flo joins
     """
-  seen = run(script.parse(text), viewer: none)
+  seen = run_script(night)
   expect seen.contains("[Eve] You take over from Dee") and seen.count("You take over") == 1
   expect seen.contains("[Flo] You ask for a seat.")
 }
 
 test "a takeover that outlasts the round doesn't pause or resume it" {
-  text = """
+  night = """
     people Ann Bo Dee Eve
     seed 30
     Dee deals to Ann Bo
@@ -620,18 +604,18 @@ test "a takeover that outlasts the round doesn't pause or resume it" {
     mend
     wait 10
     """
-  seen = run(script.parse(text), viewer: 0)
+  seen = run_script(night, viewer: "Ann")
   expect seen.count("[Ann] Ann wins") == 1 and not seen.contains("Play ")
 }
 
 test "a late copy of cards that had arrived isn't said to be dropped unseen" {
-  seen = run_night("repeat cards after 30\nAnn draws\nDee leaves\nwait 35")
+  seen = run_script(table_of_two + "repeat cards after 30\nAnn draws\nDee leaves\nwait 35")
   expect seen.contains("[Ann] You draw 2C") and seen.contains("[Eve] Ann holds 2C")
   expect not seen.contains("dropped unseen")
 }
 
 test "autoplay lets time pass in an empty room" {
-  seen = run_night("Ann leaves\nBo leaves\nDee leaves\nEve leaves\nautoplay 50")
+  seen = run_script(table_of_two + "Ann leaves\nBo leaves\nDee leaves\nEve leaves\nautoplay 50")
   expect seen.contains("At tick 53\n")
 }
 
@@ -649,40 +633,37 @@ test "autoplay stops early only if the round is over, whoever is away" {
   expect has_stopped_early == simulation.current_round().overview.table.is_over()
 }
 
-// Ann is dealt KD 4H 5H JH, and her first draw is 7H.
-fn run_table_of_three(lines: Str) -> Text {
-  run(script.parse("people Ann Bo Cy Dee Eve Flo\nDee deals to Ann Bo Cy\n{lines}"), viewer: none)
-}
-
 test "a successor learns of a fold from a record that it already has" {
-  seen = run_table_of_three("""
+  night = """
     lose from Ann to Eve
     Dee leaves
     wait 21
     Ann folds
     Ann leaves
     wait 5
-    """)
+    """
+  seen = run_script(table_of_three + night)
   expect seen.contains("[Eve] You're waiting for Ann.") and not seen.contains("Ann holds")
   expect seen.count("[Eve] Bo holds") == 1
   expect seen.contains("Eve deals from a pile of 40. Ann has folded KD 4H 5H JH;")
 }
 
 test "a folded player's own record tells a successor of the fold, and isn't shown" {
-  seen = run_table_of_three("""
+  night = """
     lose from Ann
     Ann folds
     Dee leaves
     wait 21
     repeat hand from Ann after 1
     wait 6
-    """)
+    """
+  seen = run_script(table_of_three + night)
   expect seen.contains("[Eve] Ann folds.") and not seen.contains("Ann holds")
   expect seen.count("Every hand is in. You shuffle the 40 cards") == 1
 }
 
 test "a folded hand stays out of the pile through one takeover after another" {
-  seen = run_table_of_three("""
+  night = """
     Ann draws
     lose from Ann
     delay from Ann to Cy by 1
@@ -692,27 +673,30 @@ test "a folded hand stays out of the pile through one takeover after another" {
     wait 30
     Eve leaves
     wait 40
-    """)
+    """
+  seen = run_script(table_of_three + night)
   expect seen.contains("[Eve] Every hand is in. You shuffle the 39 cards")
   expect seen.contains("[Flo] Every hand is in. You shuffle the 39 cards")
   expect seen.contains("Flo deals from a pile of 39. Ann has folded KD 4H 5H 7H JH;")
 }
 
 test "the last fold ends a round that's paused, and play doesn't resume" {
-  seen = run_table_of_three("lose hand\nDee leaves\nwait 21\nCy folds\nAnn folds\nBo folds\nwait 3")
+  night = "lose hand\nDee leaves\nwait 21\nCy folds\nAnn folds\nBo folds\nwait 3"
+  seen = run_script(table_of_three + night)
   expect seen.contains("[Eve] Every hand is in. You shuffle the 40 cards")
   expect not seen.contains("Play resumes") and not seen.contains("] It's")
   expect seen.ends_with("Folded: Ann, Bo, Cy. Everyone has folded, and nobody wins.\n")
 }
 
 test "a request that's overtaken by its player's fold is ignored" {
-  seen = run_table_of_three("hold draw\nAnn draws\nAnn folds\nmend\nwait 6")
+  seen = run_script(table_of_three + "hold draw\nAnn draws\nAnn folds\nmend\nwait 6")
   expect not seen.contains("You deal 7H") and not seen.contains("Late cards")
   expect seen.contains("40 undealt, 8 in hands, 0 discarded, 0 unsettled, 4 folded")
 }
 
 test "a card on its way is unsettled until the dealer hears of the fold" {
-  seen = run_table_of_three("lose cards\nAnn draws\nlose to Dee\nAnn folds\nlook\nmend\nwait 6")
+  night = "lose cards\nAnn draws\nlose to Dee\nAnn folds\nlook\nmend\nwait 6"
+  seen = run_script(table_of_three + night)
   (before, some(after)) = seen.cut_text("> mend") else panic("the script mends the network")
   expect before.contains("39 undealt, 8 in hands, 0 discarded, 1 unsettled, 4 folded")
   expect before.contains("Ann has folded KD 4H 5H JH.\n")
@@ -720,7 +704,7 @@ test "a card on its way is unsettled until the dealer hears of the fold" {
 }
 
 test "a fold that crosses with a win stands, and those who knew of the win aren't told" {
-  text = """
+  night = """
     people Ann Bo Dee
     seed 30
     Dee deals to Ann Bo
@@ -733,7 +717,7 @@ test "a fold that crosses with a win stands, and those who knew of the win aren'
     Bo draws
     Ann folds
     """
-  seen = run(script.parse(text), viewer: none)
+  seen = run_script(night)
   expect seen.contains("[Bo] Bo folds.") and seen.count("] Bo folds.") == 1
   expect seen.count("Folded: Bo. Ann wins with four of a suit.") == 3
   expect seen.contains("[Bo] Can't draw: this hand has been folded.")
@@ -741,57 +725,53 @@ test "a fold that crosses with a win stands, and those who knew of the win aren'
 }
 
 test "if the last to fold takes the last card, it's the pile's end that's announced" {
-  var text = """
+  var night = """
     people A B C D E F G H I J K L Dee
     seed 2
     Dee deals to A B C D E F G H I J K L
     autoplay 9
 
     """
-  for name in "L K J I H G F E A B C".words() { text.add("{name} folds\n") }
-  seen = run(script.parse("{text}D draws\nD folds"), viewer: none)
+  for name in "L K J I H G F E A B C".words() { night.add("{name} folds\n") }
+  seen = run_script("{night}D draws\nD folds")
   expect seen.contains("0 undealt, 0 in hands, 3 discarded, 0 unsettled, 49 folded")
   expect seen.ends_with("K, L. The pile has run out, and nobody wins.\n")
   expect not seen.contains("Everyone has folded")
 }
 
 test "a newcomer can't fold before a seat" {
-  seen = run_table_of_three("Eve joins\nEve folds")
+  seen = run_script(table_of_three + "Eve joins\nEve folds")
   expect seen.contains("[Eve] Can't fold: only a seated player can.")
 }
-
-fn run_knockout(lines: Str, viewer: DeviceId? = none) -> Text {
-  run(script.parse("people Ann Bo Dee Eve\nDee deals a knockout to Ann Bo\n{lines}"), viewer)
-}
-
-const bo_wins = "Bo wins, as everyone else has folded."
 
 test "every screen has a knockout's win within the last fold's three ticks" {
   // Bo may be out of turn, in turn or holding five, with a dealer, without one, or in a pause.
   turn = each("", "Ann draws\nAnn discards", "Ann draws\nAnn discards\nBo draws")
   dealer = each("", "Dee leaves", "Dee leaves\nwait 15", "lose hand\nDee leaves\nwait 24")
   night = "{turn}\n{dealer}\nwait {each(0..3)}\nAnn folds"
-  viewer: DeviceId = each(0..4)
-  is_away = viewer == 2 and dealer != ""
-  expect run_knockout(night, viewer).count("] {bo_wins}") == Int(not is_away)
-  expect run_knockout(night, viewer).ends_with("Folded: Ann. {bo_wins}\n") == not is_away
+  viewer = each("Ann", "Bo", "Dee", "Eve")
+  is_away = viewer == "Dee" and dealer != ""
+  seen = run_script(knockout_of_two + night, viewer)
+  expect seen.count("] {bo_wins}") == Int(not is_away)
+  expect seen.ends_with("Folded: Ann. {bo_wins}\n") == not is_away
 }
 
 test "a knockout waits for a last player who is away" {
-  seen = run_knockout("Bo leaves\nAnn folds\nwait 30\nlook\nBo returns\nwait 4")
+  seen = run_script(knockout_of_two + "Bo leaves\nAnn folds\nwait 30\nlook\nBo returns\nwait 4")
   (before, some(after)) = seen.cut_text("> Bo returns") else panic("Bo returns")
   expect not before.contains("wins") and before.count("Folded: Ann. It's Bo's turn.") == 3
   expect after.count("Folded: Ann. {bo_wins}") == 4
 }
 
 test "no screen names a winner if a knockout's last two folds cross" {
-  seen = run_knockout("hold to Bo\nAnn folds\nhold from Bo\nBo folds\nwait 6\nmend\nwait 3")
+  night = "hold to Bo\nAnn folds\nhold from Bo\nBo folds\nwait 6\nmend\nwait 3"
+  seen = run_script(knockout_of_two + night)
   expect not seen.contains("as everyone else")
   expect seen.count("Folded: Ann, Bo. Everyone has folded, and nobody wins.") == 4
 }
 
 test "a winning discard that crosses with a knockout's last fold is the result" {
-  text = """
+  night = """
     people Ann Bo Dee
     seed 30
     Dee deals a knockout to Ann Bo
@@ -802,13 +782,13 @@ test "a winning discard that crosses with a knockout's last fold is the result" 
     mend
     wait 6
     """
-  seen = run(script.parse(text), viewer: none)
+  seen = run_script(night)
   expect not seen.contains("as everyone else")
   expect seen.count("Folded: Bo. Ann wins with four of a suit.") == 3
 }
 
 test "a knockout goes on if its last fold crosses with a discard that seats a newcomer" {
-  seen = run_knockout("""
+  night = """
     Ann draws
     Ann discards
     Eve joins
@@ -818,7 +798,8 @@ test "a knockout goes on if its last fold crosses with a discard that seats a ne
     Bo discards
     mend
     wait 6
-    """)
+    """
+  seen = run_script(knockout_of_two + night)
   expect not seen.contains("wins") and seen.count("Folded: Ann. It's Eve's turn.") == 4
 }
 
@@ -830,16 +811,16 @@ test "a knockout's win gets out though the winner's replies to the dealer never 
   loss = each("", "lose play from Bo")
   night =
     "{trouble}\nlose from Ann to Bo\n{loss}\nAnn folds\nwait 6\ndelay play from Bo by 0\nwait 6"
-  expect run_knockout(night, viewer: 0).count("] {bo_wins}") == 1
+  expect run_script(knockout_of_two + night, viewer: "Ann").count("] {bo_wins}") == 1
 }
 
 test "a knockout's win gets out with no dealer, though the first word of it is lost" {
   night = "Dee leaves\nEve leaves\nlose from Bo\nAnn folds\nmend\nwait 12"
-  expect run_knockout(night, viewer: 0).count("] {bo_wins}") == 1
+  expect run_script(knockout_of_two + night, viewer: "Ann").count("] {bo_wins}") == 1
 }
 
 test "a newcomer who missed being seated is dealt in by the device that tells her" {
-  text = """
+  night = """
     people Ann Bo Dee Eve Flo
     Dee deals to Ann Bo
     Eve joins
@@ -854,7 +835,7 @@ test "a newcomer who missed being seated is dealt in by the device that tells he
     Eve returns
     wait 1000
     """
-  seen = run(script.parse(text), viewer: none)
+  seen = run_script(night)
   expect seen.contains("[Flo] You take over from Dee") and cards_dealt(seen, "Eve").size == 4
 }
 
@@ -862,7 +843,7 @@ test "a newcomer who has stopped asking for a seat still hears the result, or pa
   // Gus takes the last seat. One person misses the folds, and only one other is left to tell them.
   (knows, missed) = each(("Eve", "Flo"), ("Flo", "A"))
   players = "A B C D E F G H I J K"
-  var text = """
+  var night = """
     people {players} Dee Eve Flo Gus
     Dee deals a knockout to {players}
     Gus joins
@@ -874,18 +855,18 @@ test "a newcomer who has stopped asking for a seat still hears the result, or pa
     {missed} leaves
 
     """
-  for name in "B C D E F G H I J K".words() { text.add("{name} folds\n") }
+  for name in "B C D E F G H I J K".words() { night.add("{name} folds\n") }
   for name in "{players} Dee Eve Flo Gus".words() {
-    if name != knows and name != missed { text.add("{name} leaves\n") }
+    if name != knows and name != missed { night.add("{name} leaves\n") }
   }
 
-  seen = run(script.parse("{text}wait 3\n{missed} returns\nwait 30"), viewer: none)
+  seen = run_script("{night}wait 3\n{missed} returns\nwait 30")
   expect seen.contains("[{missed}] Gus wins, as everyone else has folded.")
 }
 
 test "an onlooker tells a player who can't hear the dealer or the winner" {
   night = "lose from Dee to Ann\nlose from Bo to Ann\nAnn folds\nwait 60"
-  expect run_knockout(night, viewer: 0).count("] {bo_wins}") == 1
+  expect run_script(knockout_of_two + night, viewer: "Ann").count("] {bo_wins}") == 1
 }
 
 // Whether the news has something that the other needs in order to play, or to stop waiting.

@@ -1,12 +1,5 @@
 // These tests compare all that's printed for a night.
-import ./script
-import ./simulation
-
-fn seen(night: Str, viewer: Str? = none) -> Text {
-  parsed = script.parse(night)
-  name = viewer else return simulation.run(parsed, none)
-  simulation.run(parsed, parsed.names.find(name) else panic("the viewer is in the script"))
-}
+import ./scripted { run_script }
 
 test "turns skip a player who has folded and gone" {
   night = """
@@ -19,7 +12,7 @@ test "turns skip a player who has folded and gone" {
     Cy draws
     Cy discards 8D
     """
-  expect seen(night) == """
+  expect run_script(night) == """
     Round 1: Dee deals to Ann, Bo, Cy
         2  [Dee] You deal KD 4H 5H JH to Ann.
         2  [Dee] You deal 6C KC 4S KS to Bo.
@@ -79,7 +72,7 @@ test "a folded player's moves are refused, and the public lines go on" {
     Bo folds
     Ann folds
     """
-  expect seen(night, viewer: "Bo") == """
+  expect run_script(night, viewer: "Bo") == """
     Round 1: Dee deals to Ann, Bo, Cy
         3  [Bo] You're dealt 6C KC 4S KS.
         3  [Bo] Bo folds.
@@ -108,7 +101,7 @@ test "a card on its way to a folded player is dropped, and goes back in the pile
     mend
     Bo draws
     """
-  expect seen(night) == """
+  expect run_script(night) == """
     Round 1: Dee deals to Ann, Bo
         2  [Dee] You deal 4D 7D 3H 10H to Ann.
         2  [Dee] You deal 4C 7H 3S 8S to Bo.
@@ -153,7 +146,7 @@ test "a fold needs a seat and four cards, and the last one ends the round" {
     Bo folds
     Ann folds
     """
-  expect seen(night) == """
+  expect run_script(night) == """
         0  > hold cards to Bo
 
     Round 1: Dee deals to Ann, Bo
@@ -200,7 +193,7 @@ test "an idle device that carries a folded hand may join, and is shown none of i
     Bo discards 2C
     wait 3
     """
-  expect seen(night, viewer: "Eve") == """
+  expect run_script(night, viewer: "Eve") == """
     Round 1: Dee deals to Ann, Bo
         7  [Eve] Ann folds.
         7  [Eve] It's Bo's turn.
@@ -231,7 +224,7 @@ test "a folded fifth card may be the last of the pile" {
     Eve folds
     Flo folds
     """
-  expect seen(night, viewer: "Flo") == """
+  expect run_script(night, viewer: "Flo") == """
     Round 1: Dee deals to Ann, Bo, Cy, Eve, Flo, Gus, Hal, Ida, Jo, Kit, Lou, Max
         3  [Flo] You're dealt 6C QD KD QH.
         7  [Flo] Ann discards 9C.
@@ -262,7 +255,7 @@ test "a folded fifth card outlasts both the player and the dealer" {
     wait 21
     Bo draws
     """
-  expect seen(night) == """
+  expect run_script(night) == """
     Round 1: Dee deals to Ann, Bo, Cy
         2  [Dee] You deal KD 4H 5H JH to Ann.
         2  [Dee] You deal 6C KC 4S KS to Bo.
@@ -327,7 +320,7 @@ test "a successor who is waiting for one player resumes on hearing of their fold
     Ann folds
     Bo draws
     """
-  expect seen(night) == """
+  expect run_script(night) == """
     Round 1: Dee deals to Ann, Bo, Cy
         2  [Dee] You deal KD 4H 5H JH to Ann.
         2  [Dee] You deal 6C KC 4S KS to Bo.
@@ -390,7 +383,7 @@ test "the last player left wins a knockout, and the next round is an ordinary on
     Ann folds
     Bo draws
     """
-  expect seen(night, viewer: "Bo") == """
+  expect run_script(night, viewer: "Bo") == """
     Round 1: Dee deals a knockout to Ann, Bo
         3  [Bo] You're dealt 4C 7H 3S 8S.
         4  [Bo] Ann folds.
@@ -424,7 +417,7 @@ test "a knockout goes on while two players are in" {
     Bo draws
     Bo discards 7H
     """
-  expect seen(night) == """
+  expect run_script(night) == """
     Round 1: Dee deals a knockout to Ann, Bo, Cy
         2  [Dee] You deal KD 4H 5H JH to Ann.
         2  [Dee] You deal 6C KC 4S KS to Bo.
@@ -475,7 +468,7 @@ test "a knockout's winner still gets their card, and an unseated newcomer doesn'
     mend
     wait 2
     """
-  expect seen(night, viewer: "Cy") == """
+  expect run_script(night, viewer: "Cy") == """
     Round 1: Dee deals a knockout to Ann, Bo, Cy
         3  [Cy] You're dealt 2C 4C 8D 7S.
         4  [Cy] Ann folds.
@@ -505,7 +498,7 @@ test "someone who was away hears of a knockout's win on returning" {
     wait 3
     Eve joins
     """
-  expect seen(night, viewer: "Eve") == """
+  expect run_script(night, viewer: "Eve") == """
     Round 1: Dee deals a knockout to Ann, Bo
        10  [Eve] Bo folds.
        10  [Eve] Ann wins, as everyone else has folded.
@@ -528,7 +521,7 @@ test "a knockout is won during a pause" {
     Ann folds
     wait 6
     """
-  expect seen(night, viewer: "Bo") == """
+  expect run_script(night, viewer: "Bo") == """
     Round 1: Dee deals a knockout to Ann, Bo
         3  [Bo] You're dealt 4C 7H 3S 8S.
        15  [Bo] Dee has gone quiet.
@@ -554,7 +547,7 @@ test "a newcomer who has been seated counts, and may win a knockout" {
     Ann folds
     Bo folds
     """
-  expect seen(night, viewer: "Eve") == """
+  expect run_script(night, viewer: "Eve") == """
     Round 1: Dee deals a knockout to Ann, Bo
         3  [Eve] You ask for a seat.
        10  [Eve] Ann discards 2C.
@@ -595,7 +588,7 @@ test "if a knockout's last fold takes the last card, it's the pile's end that's 
     Max folds
     Eve folds
     """
-  expect seen(night, viewer: "Flo") == """
+  expect run_script(night, viewer: "Flo") == """
     Round 1: Dee deals a knockout to Ann, Bo, Cy, Eve, Flo, Gus, Hal, Ida, Jo, Kit, Lou, Max
         3  [Flo] You're dealt 6C QD KD QH.
         7  [Flo] Ann discards 9C.
@@ -640,7 +633,7 @@ test "an idle device tells a player who comes back of the discard that won" {
     mend
     wait 1
     """
-  expect seen(night, viewer: "Bo") == """
+  expect run_script(night, viewer: "Bo") == """
     Round 1: Dee deals to Ann, Bo
         3  [Bo] You're dealt 2D 4D 8H 10H.
        18  [Bo] Dee has gone quiet.
@@ -670,7 +663,7 @@ test "an idle device tells a folded player who comes back of a knockout's win" {
     mend
     wait 1
     """
-  expect seen(night, viewer: "Ann") == """
+  expect run_script(night, viewer: "Ann") == """
     Round 1: Dee deals a knockout to Ann, Bo, Cy
         3  [Ann] You're dealt KD 4H 5H JH.
         3  [Ann] Ann folds.
@@ -701,7 +694,7 @@ test "the last player left wins on hearing of the fold from an idle device" {
     mend
     wait 1
     """
-  expect seen(night, viewer: "Bo") == """
+  expect run_script(night, viewer: "Bo") == """
     Round 1: Dee deals a knockout to Ann, Bo
         3  [Bo] You're dealt 4C 7H 3S 8S.
        37  [Bo] Ann folds.
@@ -733,7 +726,7 @@ test "a newcomer who missed being seated hears of it from an idle device" {
     mend
     wait 1
     """
-  expect seen(night, viewer: "Eve") == """
+  expect run_script(night, viewer: "Eve") == """
     Round 1: Dee deals to Ann, Bo
         3  [Eve] You ask for a seat.
        49  [Eve] Ann discards 2C.
@@ -768,7 +761,7 @@ test "a newcomer who missed being seated wins a knockout on hearing of it" {
     mend
     wait 1
     """
-  expect seen(night, viewer: "Eve") == """
+  expect run_script(night, viewer: "Eve") == """
     Round 1: Dee deals a knockout to Ann, Bo
         3  [Eve] You ask for a seat.
        49  [Eve] Ann discards 2C.
@@ -802,7 +795,7 @@ test "the one device that everyone hears gets to deal, though two others keep ta
     mend
     wait 1
     """
-  expect seen(night, viewer: "Gus") == """
+  expect run_script(night, viewer: "Gus") == """
     Round 1: Dee deals to Ann, Bo
       310  [Gus] Flo is the dealer now. Play resumes.
       310  [Gus] It's Ann's turn.
@@ -828,7 +821,7 @@ test "with five cards left a join is refused, and that device can still take ove
     Dee leaves
     wait 21
     """
-  expect seen(night, viewer: "Eve") == """
+  expect run_script(night, viewer: "Eve") == """
     Round 1: Dee deals to A, B, C, D, E, F, G, H, I, J, K
         7  [Eve] A discards 8C.
         7  [Eve] It's B's turn.
@@ -882,7 +875,7 @@ test "with six cards left, counting one that's drawn, a newcomer is seated" {
     C discards
     wait 6
     """
-  expect seen(night, viewer: "Eve") == """
+  expect run_script(night, viewer: "Eve") == """
     Round 1: Dee deals to A, B, C, D, E, F, G, H, I, J, K
         7  [Eve] A discards 8C.
         7  [Eve] It's B's turn.
@@ -914,7 +907,7 @@ test "a player gets one card, though the request comes twice and the reply is la
     wait 3
     Ann discards 3H
     """
-  expect seen(night) == """
+  expect run_script(night) == """
     Round 1: Dee deals to Ann, Bo
         2  [Dee] You deal 4D 7D 3H 10H to Ann.
         2  [Dee] You deal 4C 7H 3S 8S to Bo.
@@ -969,7 +962,7 @@ test "a dealer who comes back can't join that round, and may play in the next" {
     Eve deals to Dee Ann
     Dee draws
     """
-  expect seen(night, viewer: "Dee") == """
+  expect run_script(night, viewer: "Dee") == """
     Round 1: Dee deals to Ann, Bo
         2  [Dee] You deal 4D 7D 3H 10H to Ann.
         2  [Dee] You deal 4C 7H 3S 8S to Bo.
@@ -1002,7 +995,7 @@ test "the second in line takes over six ticks later if the first is away" {
     Eve leaves
     wait 30
     """
-  expect seen(night) == """
+  expect run_script(night) == """
     Round 1: Dee deals to Ann, Bo
         2  [Dee] You deal 4D 7D 3H 10H to Ann.
         2  [Dee] You deal 4C 7H 3S 8S to Bo.
@@ -1050,7 +1043,7 @@ test "a device that's passed over takes over from a dealer whom it hears" {
     lose from Eve to Dee
     wait 120
     """
-  expect seen(night, viewer: "Flo") == """
+  expect run_script(night, viewer: "Flo") == """
     Round 1: Dee deals to Ann, Bo
        18  [Flo] Eve is taking over. Play is paused.
        33  [Flo] Dee is taking over. Play is paused.
@@ -1082,7 +1075,7 @@ test "an idle device tells a player who comes back of the win, within 30 ticks" 
     Bo returns
     wait 30
     """
-  expect seen(night, viewer: "Bo") == """
+  expect run_script(night, viewer: "Bo") == """
     Round 1: Dee deals to Ann, Bo
         3  [Bo] You're dealt 2D 4D 8H 10H.
        18  [Bo] Dee has gone quiet.
@@ -1105,7 +1098,7 @@ test "a round is played out through noise, though its dealer leaves at once" {
     Dee leaves
     autoplay 60
     """
-  expect seen(night, viewer: "Ann") == """
+  expect run_script(night, viewer: "Ann") == """
     Round 1: Dee deals to Ann, Bo
         3  [Ann] You're dealt AD 5D JD 2H.
         3  [Ann] You ask for a card.
