@@ -3,26 +3,79 @@ import ./cards { Card, card_name, deck_size, full_deck }
 import ./device { Role }
 import ./messages { Kind, News }
 import ./network { Effect, Fault, Percent }
+import ./people { ann, bo, cy, dee, eve, everyone, flo, gus, hal }
 import ./round { Place }
 import ./script { Step }
 import ./scripted {
   bo_wins, cards_dealt, cards_in, knockout_of_two, run_script, table_of_three, table_of_two,
 }
 
-const everyone: List<Text> = [
-  "Ann", "Bo", "Cy", "Dee", "Eve", "Flo", "Gus", "Hal", "Ida", "Jo", "Kit", "Lou", "Max", "Ned",
-]
-
 // Everyone after Flo begins as a player. With all fourteen, the pile usually runs out, and there
 // may be no room for a newcomer.
-type People = Int where 6 <= it <= 14
+pub type People = Int where 6 <= it <= 14
+
+// Short enough that the round usually isn't over.
+pub type StormLength = Int where 0 <= it <= 15
 
 // Cy and Flo may join. Dee and Eve never do, so some device can always deal.
-const joiners: List<DeviceId> = [2, 5]
+const joiners: List<DeviceId> = [cy, flo]
 
-fn Simulation.take_step(edit self, take step: Step) { @follow(Line { text: "", step }) }
+// A script that's run as it's written, so that each line can suit what has happened.
+pub type Night {
+  pub readonly script: Script,
+  simulation: Simulation,
+  pub rng: random.Rng,
+  has_folds: Bool = false,
+}
 
-fn random_fault(people: Int, edit rng: random.Rng) -> Fault {
+pub fn Night.before_dealing(seed: u64, people: Size, viewer: DeviceId? = none) -> Night {
+  script = Script { names: copy everyone[..people], seed }
+  Night { script, simulation: Simulation(script, viewer), rng: random.new(seed) }
+}
+
+// Dee deals to Ann, Bo and everyone after Flo.
+pub fn Night.new(
+  seed: u64,
+  people: People,
+  has_folds: Bool = false,
+  is_knockout: Bool = false,
+) -> Night {
+  var night = Night { ..Night.before_dealing(seed, people), has_folds }
+  var players: List<DeviceId> = [ann, bo]
+  for person in gus..people { players.push(person) }
+  night.take_step(:deal(dee, players, is_knockout))
+  night
+}
+
+pub fn Night.follow(edit self, take line: Line) {
+  @simulation.follow(line)
+  @script.lines.push(line)
+}
+
+pub fn Night.take_step(edit self, take step: Step) { @follow(Line { text: "", step }) }
+
+// Mends the network, and brings everyone back.
+pub fn Night.mend_and_gather(edit self, except: [DeviceId] = []) {
+  @take_step(:mend)
+  for person in 0..@simulation.people {
+    if not except.has(person) { @take_step(:come_back(person)) }
+  }
+}
+
+pub fn Night.round(self) -> read Round { @simulation.current_round() }
+
+pub fn Night.role(self, person: DeviceId) -> Role { @round().devices[person].role }
+
+// Everyone who neither plays nor has asked to.
+pub fn Night.possible_dealers(self) -> List<DeviceId> {
+  @round().devices.filter(device => device.role is not :player(_)).map(device => device.id)
+}
+
+pub fn Night.away(self) -> List<DeviceId> { @simulation.away.keys() }
+
+pub fn Night.printed(self) -> Str { @simulation.transcript.text }
+
+pub fn random_fault(people: Int, edit rng: random.Rng) -> Fault {
   ticks = Ticks(rng.below(60))
   Fault {
     effect: rng.choice([Effect.lose, :hold, :delay(ticks), :repeat(ticks)]) else :lose,
@@ -68,40 +121,21 @@ fn Simulation.random_attempt(self, edit rng: random.Rng) -> Line {
   }
 }
 
-// A script that's run as it's written, so that each line can suit what has happened.
-type Night { script: Script, simulation: Simulation, rng: random.Rng, has_folds: Bool = false }
-
-fn Night.new(seed: u64, people: People, is_knockout: Bool = false) -> Night {
-  script = Script { names: copy everyone[..people], seed }
-  var night = Night { script, simulation: Simulation(script, viewer: none), rng: random.new(seed) }
-  var players: List<DeviceId> = [0, 1]
-  for person in 6..people { players.push(person) }
-  night.take_step(:deal(3, players, is_knockout))
-  night
-}
-
-fn Night.follow(edit self, take line: Line) {
-  @simulation.follow(line)
-  @script.lines.push(line)
-}
-
-fn Night.take_step(edit self, take step: Step) { @follow(Line { text: "", step }) }
-
 // Someone tries to fold. It's often the player on turn, who may be in the middle of a draw.
 fn Night.try_folding(edit self) {
   anyone = @rng.below(@simulation.people)
-  on_turn = @simulation.current_round().overview.table.turn()
+  on_turn = @round().overview.table.turn()
   person = (if @rng.chance(0.6) { on_turn } else { none }) else anyone
   if @simulation.away.has(person) { return }
   if @rng.chance(0.5) { @take_step(:move(person, :draw)) }
   @take_step(:move(person, :fold))
 }
 
-fn Night.make_trouble(edit self) {
+pub fn Night.make_trouble(edit self) {
   if @has_folds and @rng.chance(0.15) { @try_folding() }
 
   // Folds come in bursts in a knockout, so that the last ones often cross.
-  if @simulation.current_round().overview.table.is_knockout and @rng.chance(0.3) {
+  if @round().overview.table.is_knockout and @rng.chance(0.3) {
     for _ in 0..@simulation.people { @try_folding() }
   }
 
@@ -111,37 +145,36 @@ fn Night.make_trouble(edit self) {
 }
 
 // Plays a round through every kind of trouble, and then lets it finish in peace.
-fn stormy_night(
+pub fn stormy_night(
   seed: u64,
   people: People,
   has_folds: Bool = false,
   is_knockout: Bool = false,
 ) -> Night {
-  var night = Night { ..Night(seed, people, is_knockout), has_folds }
+  var night = Night(seed, people, has_folds, is_knockout)
   for _ in 0..40 {
     night.make_trouble()
-    round = night.simulation.current_round()
+    round = night.round()
     expect full_deck().all(card => round.places(card).size == 1)
   }
 
-  night.take_step(:mend)
-  for person in 0..people { night.take_step(:come_back(person)) }
+  night.mend_and_gather()
   night.take_step(:autoplay(500))
   night.take_step(:look)
   night
 }
 
 // Everyone but those who are gone knows how the round ended, and each turn had one new card.
-fn Simulation.expect_played_out(self, gone: [DeviceId]) {
-  round = @current_round()
+pub fn Night.expect_played_out(self, gone: [DeviceId]) {
+  round = @round()
   expect round.overview.table.is_over()
   expect round.devices.all(
     device => gone.has(device.id) or device.news.table == round.overview.table
   )
 
   var seen = List<Card>()
-  for person, name in everyone[..@people] {
-    dealt = cards_dealt(@transcript.text, name)
+  for person, name in @script.names {
+    dealt = cards_dealt(@printed(), name)
     seen.extend(dealt)
 
     // A knockout may be won in the middle of a draw. The card still comes, unless the dealer has
@@ -167,23 +200,18 @@ test "after any trouble, the round is played out and no card is dealt twice" (
   people: People,
 ) {
   set_time_limit(120s)
-  stormy_night(seed, people).simulation.expect_played_out(gone: [])
+  stormy_night(seed, people).expect_played_out(gone: [])
 }
-
-fn Night.role(self, person: DeviceId) -> Role { @simulation.current_round().devices[person].role }
 
 // The person leaves the room, or else stays with a device that can neither send nor receive.
-fn Night.vanish(edit self, person: DeviceId) {
-  if @rng.chance(0.7) {
-    @take_step(:leave(person))
+fn vanish(edit night: Night, person: DeviceId) {
+  if night.rng.chance(0.7) {
+    night.take_step(:leave(person))
   } else {
-    @take_step(:fault(Fault { effect: :lose, from: person }))
-    @take_step(:fault(Fault { effect: :lose, to: person }))
+    night.take_step(:fault(Fault { effect: :lose, from: person }))
+    night.take_step(:fault(Fault { effect: :lose, to: person }))
   }
 }
-
-// Short enough that the round usually isn't over.
-type StormLength = Int where 0 <= it <= 15
 
 test "the round is played out though all but one of its dealers vanish for good" (
   seed: u64,
@@ -195,21 +223,17 @@ test "the round is played out though all but one of its dealers vanish for good"
   for _ in 0..storm { night.make_trouble() }
 
   // Only the players, and one device that isn't playing, are sure to be there from now on.
-  ids = List.filled_by(people, id => DeviceId(id))
-  var others = ids.filter(id => night.role(id) is not :player(_))
+  var others = night.possible_dealers()
   others.swap_remove(night.rng.below(others.size))
-  night.take_step(:mend)
-  for id in ids {
-    if not others.has(id) { night.take_step(:come_back(id)) }
-  }
+  night.mend_and_gather(except: others)
 
   // Any of the others who deals or takes over soon vanishes, most often while collecting.
-  var gone = night.simulation.away.keys()
+  var gone = night.away()
   for _ in 0..200 {
     for id in others {
       is_in_charge = night.role(id) is :collecting(_) | :dealing(_)
       if is_in_charge and not gone.has(id) and night.rng.chance(0.5) {
-        night.vanish(id)
+        vanish(edit night, id)
         gone.push(id)
       }
     }
@@ -218,7 +242,7 @@ test "the round is played out though all but one of its dealers vanish for good"
   }
 
   night.take_step(:autoplay(500))
-  night.simulation.expect_played_out(gone)
+  night.expect_played_out(gone)
 }
 
 test "the round is played out on a network that stays slow, but loses nothing" (
@@ -229,8 +253,7 @@ test "the round is played out on a network that stays slow, but loses nothing" (
   set_time_limit(120s)
   var night = Night(seed, people)
   for _ in 0..storm { night.make_trouble() }
-  night.take_step(:mend)
-  for person in 0..people { night.take_step(:come_back(person)) }
+  night.mend_and_gather()
 
   // Some kinds of message, and some links, are slow from now on. Then the dealer goes.
   for kind in Kind.all {
@@ -243,24 +266,23 @@ test "the round is played out on a network that stays slow, but loses nothing" (
     if fault.effect is :delay(_) | :repeat(_) { night.take_step(:fault(fault)) }
   }
 
-  dealer = night.simulation.current_round().overview.term.dealer
+  dealer = night.round().overview.term.dealer
   night.take_step(:leave(dealer))
   night.take_step(:autoplay(20_000))
-  night.simulation.expect_played_out(gone: [dealer])
+  night.expect_played_out(gone: [dealer])
 }
 
 // Lets time pass until the device is collecting hands, and returns how long that took.
-fn Night.wait_for_takeover(edit self, person: DeviceId) -> Int {
+fn wait_for_takeover(edit night: Night, person: DeviceId) -> Int {
   for ticks in 0..100 {
-    if @role(person) is :collecting(_) { return ticks }
-    @take_step(:autoplay(1))
+    if night.role(person) is :collecting(_) { return ticks }
+    night.take_step(:autoplay(1))
   }
 
   panic("{everyone[person]} never took over")
 }
 
 test "a successor who leaves for good while collecting is replaced in turn" {
-  (bo, cy, dee, eve) = (1, 2, 3, 4)
   var night = Night(seed: 1, people: 6)
 
   // Dee leaves at each moment of the first turns. Cy leaves with no hand record, or with just
@@ -270,29 +292,28 @@ test "a successor who leaves for good while collecting is replaced in turn" {
   lost_call = Fault { effect: :lose, kind: :call, to: bo }
   held_record = Fault { effect: :hold, kind: :hand, from: bo }
   night.take_step(:fault(each(lost_call, held_record)))
-  expect night.wait_for_takeover(cy) <= 12 + 4
+  expect wait_for_takeover(edit night, cy) <= 12 + 4
   night.take_step(:autoplay(Ticks(each(0..4))))
   expect night.role(cy) is :collecting(_)
   night.take_step(:leave(cy))
   night.take_step(:mend)
 
   // Dee's place in line is kept, so Eve waits six ticks more than Cy did.
-  expect night.wait_for_takeover(eve) <= 12 + 6 + 4
+  expect wait_for_takeover(edit night, eve) <= 12 + 6 + 4
   night.take_step(:autoplay(2))
   expect night.role(eve) is :dealing(_)
   night.take_step(:autoplay(500))
-  night.simulation.expect_played_out(gone: [cy, dee])
+  night.expect_played_out(gone: [cy, dee])
 }
 
 test "only the first in line takes over, however the alarms come and go" (seed: u64) {
   set_time_limit(120s)
-  players: List<DeviceId> = [0, 1]
-  dee = 3
+  players: List<DeviceId> = [ann, bo]
   var night = Night(seed, people: 8)
   night.take_step(:deal(dee, players, is_knockout: false))
 
   // Some of those at the head of the line are out of the room throughout.
-  var line: List<DeviceId> = [2, 4, 5, 6, 7]
+  var line: List<DeviceId> = [cy, eve, flo, gus, hal]
   for _ in 0..night.rng.below(4) { night.take_step(:leave(line.remove(0))) }
   night.take_step(:leave(dee))
 
@@ -318,27 +339,26 @@ test "only the first in line takes over, however the alarms come and go" (seed: 
 
 // The dealer leaves, and the other device is there in their place. Returns how much longer than a
 // first successor it waits, to the nearest 12 ticks.
-fn Night.swap_dealers(edit self, dealer: DeviceId, other: DeviceId) -> Int {
-  @take_step(:come_back(other))
-  @take_step(:wait(6))
-  @take_step(:leave(dealer))
-  (@wait_for_takeover(other) - 12 + 6) / 12 * 12
+fn swap_dealers(edit night: Night, dealer: DeviceId, other: DeviceId) -> Int {
+  night.take_step(:come_back(other))
+  night.take_step(:wait(6))
+  night.take_step(:leave(dealer))
+  (wait_for_takeover(edit night, other) - 12 + 6) / 12 * 12
 }
 
 test "takeovers come more slowly until someone plays" {
-  (ann, cy, dee, eve, flo) = (0, 2, 3, 4, 5)
   var night = Night(seed: 2, people: 6)
 
   // It's Ann's turn, so nobody plays while she's away.
   for person in [ann, eve, flo] { night.take_step(:leave(person)) }
-  expect night.swap_dealers(dee, cy) == 0
-  expect night.swap_dealers(cy, dee) == 0
-  expect night.swap_dealers(dee, cy) == 12
-  expect night.swap_dealers(cy, dee) == 24
+  expect swap_dealers(edit night, dee, cy) == 0
+  expect swap_dealers(edit night, cy, dee) == 0
+  expect swap_dealers(edit night, dee, cy) == 12
+  expect swap_dealers(edit night, cy, dee) == 24
 
   night.take_step(:come_back(ann))
   night.take_step(:autoplay(10))
-  expect night.swap_dealers(dee, cy) == 0
+  expect swap_dealers(edit night, dee, cy) == 0
 }
 
 // Dee and Eve can't hear each other, and Bo hears neither.
@@ -380,12 +400,12 @@ test "a slow device that loses a tie for its try gets another" {
 
 // Follows a line, and judges each card that it shows by where the card lies just then. The line
 // mustn't let time pass before a discard.
-fn Simulation.follow_discreetly(edit self, line: Line, viewer: DeviceId) {
-  start = @transcript.text.size
-  @follow(line)
-  round = @current_round()
+fn follow_discreetly(edit night: Night, line: Line, viewer: DeviceId) {
+  start = night.printed().size
+  night.follow(line)
+  round = night.round()
   if round.devices[viewer].role is :player(_) | :idle {
-    for card in cards_in(@transcript.text[start..]) {
+    for card in cards_in(night.printed()[start..]) {
       own: List<Place> = [:discards, :hand(viewer), :folded(viewer)]
       expect round.places(card) is [place] and own.has(place)
     }
@@ -397,21 +417,21 @@ test "a player sees a card only once it's theirs or has been discarded" (
   people: People,
 ) {
   set_time_limit(120s)
-  viewer: DeviceId = each(0, 2)
+  viewer: DeviceId = each(ann, cy)
   (has_folds, is_knockout) = each((false, false), (true, false), (true, true))
   night = stormy_night(seed, people, has_folds, is_knockout)
-  var simulation = Simulation(night.script, viewer)
+  var replay = Night.before_dealing(seed, people, viewer)
   for line in night.script.lines {
     if line.step is :autoplay(ticks) {
       for _ in 0..ticks {
-        simulation.follow_discreetly(Line { ..line, step: :autoplay(1) }, viewer)
+        follow_discreetly(edit replay, Line { ..line, step: :autoplay(1) }, viewer)
       }
     } else {
-      simulation.follow_discreetly(line, viewer)
+      follow_discreetly(edit replay, line, viewer)
     }
   }
 
-  expect simulation.current_round().overview.table.is_over()
+  expect replay.round().overview.table.is_over()
 }
 
 // Picks one person's lines out of the whole transcript: the headings, the lines with their name in
@@ -438,11 +458,11 @@ test "a viewer gets all of their own lines, and no others" (seed: u64, people: P
   var night = stormy_night(seed, people)
 
   // The roles change hands, and a round's summary is printed without a `look`.
-  night.take_step(:deal(0, [3, 4, 2], is_knockout: false))
+  night.take_step(:deal(ann, [dee, eve, cy], is_knockout: false))
   for _ in 0..5 { night.make_trouble() }
 
   whole = run(night.script, viewer: none)
-  for viewer, name in everyone[..6] {
+  for viewer, name in everyone[..=flo] {
     seen = run(night.script, viewer)
     expect seen.lines().filter(line => line != "").join("\n")
       == lines_seen_by(whole, name).join("\n")
@@ -451,12 +471,12 @@ test "a viewer gets all of their own lines, and no others" (seed: u64, people: P
 
 test "everyone is shown each discard once, in the order of play" (seed: u64, people: People) {
   set_time_limit(120s)
-  simulation = stormy_night(seed, people, has_folds: each(false, true)).simulation
-  discards = simulation.current_round().overview.table.plays
+  night = stormy_night(seed, people, has_folds: each(false, true))
+  discards = night.round().overview.table.plays
     .map(play => "{everyone[play.player]} discards {card_name(play.card)}.")
 
-  for name in everyone[..6] {
-    lines = lines_seen_by(simulation.transcript.text, name)
+  for name in everyone[..=flo] {
+    lines = lines_seen_by(night.printed(), name)
     shown = lines.filter(line => line.contains(" discards "))
     expect shown.size == discards.size
     for at, line in shown { expect line.ends_with("] {discards[at]}") }
@@ -472,11 +492,11 @@ test "everyone is told of a fold at most once, and last of all of the same resul
 
   // A fold that crossed with the round's end may not have reached everyone yet.
   night.take_step(:wait(10))
-  night.simulation.expect_played_out(gone: [])
+  night.expect_played_out(gone: [])
 
   var results = Set<Text>()
   for name in everyone[..people] {
-    lines = lines_seen_by(night.simulation.transcript.text, name)
+    lines = lines_seen_by(night.printed(), name)
       .filter_map(line => line.cut_text("] ").1.map(words => Text(words)))
     folds = lines.filter(line => line.ends_with(" folds."))
     expect Set.of(folds).size == folds.size
@@ -497,7 +517,6 @@ test "once one player has heard of a fold, the round is played out without its p
   storm: StormLength,
 ) {
   set_time_limit(120s)
-  (ann, bo) = (0, 1)
   var night = Night(seed, people, is_knockout: each(false, true))
   for _ in 0..storm { night.make_trouble() }
   for person in [ann, bo] { night.take_step(:come_back(person)) }
@@ -506,28 +525,25 @@ test "once one player has heard of a fold, the round is played out without its p
   night.take_step(:fault(Fault { effect: :lose, from: ann }))
   night.take_step(:fault(Fault { effect: :delay(0), from: ann, to: bo }))
   night.take_step(:move(ann, :fold))
-  has_folded = night.simulation.current_round().devices[bo].news.table.folded.has(ann)
-  dealer = night.simulation.current_round().overview.term.dealer
+  has_folded = night.round().devices[bo].news.table.folded.has(ann)
+  dealer = night.round().overview.term.dealer
   gone: List<DeviceId> = if has_folded { [ann, dealer] } else { [dealer] }
 
-  night.take_step(:mend)
-  for person in 0..people {
-    night.take_step(if gone.has(person) { :leave(person) } else { :come_back(person) })
-  }
-
+  for person in gone { night.take_step(:leave(person)) }
+  night.mend_and_gather(except: gone)
   night.take_step(:autoplay(1000))
   night.take_step(:wait(10))
-  night.simulation.expect_played_out(gone)
+  night.expect_played_out(gone)
 }
 
 test "messages are freed once they've been delivered" {
-  var simulation = Simulation(Script { names: everyone }, viewer: none)
-  simulation.take_step(:noise(50))
-  simulation.take_step(:deal(3, [0, 1], is_knockout: false))
-  simulation.take_step(:wait(1000))
-  simulation.take_step(:mend)
-  simulation.take_step(:wait(100))
-  expect simulation.current_round().mail.size <= 1
+  var night = Night.before_dealing(seed: 1, people: everyone.size)
+  night.take_step(:noise(50))
+  night.take_step(:deal(dee, [ann, bo], is_knockout: false))
+  night.take_step(:wait(1000))
+  night.take_step(:mend)
+  night.take_step(:wait(100))
+  expect night.round().mail.size <= 1
 }
 
 test "a successor deals the last card, and the round ends with no winner" {
@@ -621,16 +637,16 @@ test "autoplay lets time pass in an empty room" {
 
 test "autoplay stops early only if the round is over, whoever is away" {
   ticks: Ticks = each(0, 1, 10, 100)
-  var simulation = Simulation(Script { names: copy everyone[..4] }, viewer: none)
-  simulation.take_step(:deal(2, [0, 1], is_knockout: false))
-  for person in 0..4 {
-    if each(false, true) { simulation.take_step(:leave(person)) }
+  var night = Night.before_dealing(seed: 1, people: 4)
+  night.take_step(:deal(cy, [ann, bo], is_knockout: false))
+  for person in [ann, bo, cy, dee] {
+    if each(false, true) { night.take_step(:leave(person)) }
   }
 
-  start = simulation.network.now
-  simulation.take_step(:autoplay(ticks))
-  has_stopped_early = simulation.network.now < start + ticks
-  expect has_stopped_early == simulation.current_round().overview.table.is_over()
+  start = night.simulation.network.now
+  night.take_step(:autoplay(ticks))
+  has_stopped_early = night.simulation.network.now < start + ticks
+  expect has_stopped_early == night.round().overview.table.is_over()
 }
 
 test "a successor learns of a fold from a record that it already has" {
@@ -880,12 +896,12 @@ test "within 30 ticks of a mend, nobody in the game lacks news that's in the roo
   people: People,
 ) {
   set_time_limit(120s)
-  var night = Night { ..Night(seed, people, is_knockout: each(false, true)), has_folds: true }
+  var night = Night(seed, people, has_folds: true, is_knockout: each(false, true))
   for _ in 0..12 {
     for _ in 0..night.rng.below(4) { night.make_trouble() }
 
     // Whatever is still in flight arrives in an empty room. Then a few people come back.
-    var after = copy night.simulation
+    var after = copy night
     after.take_step(:mend)
     for person in 0..people { after.take_step(:leave(person)) }
     after.take_step(:wait(60))
@@ -895,10 +911,10 @@ test "within 30 ticks of a mend, nobody in the game lacks news that's in the roo
       for person in present { room.take_step(:come_back(person)) }
       room.take_step(:wait(30))
       for person in present {
-        device = room.current_round().devices[person]
+        device = room.round().devices[person]
         if device.role is :idle | :retired { continue }
         for other in present {
-          expect not has_news_for(after.current_round().devices[other].news, device.news)
+          expect not has_news_for(after.round().devices[other].news, device.news)
         }
       }
     }
@@ -911,16 +927,13 @@ test "the round is played out if one device that may deal is sound, however the 
   storm: StormLength,
 ) {
   set_time_limit(120s)
-  (ann, bo, dee) = (0, 1, 3)
   var night = Night(seed, people)
   night.take_step(:deal(dee, [ann, bo], is_knockout: false))
   for _ in 0..storm { night.make_trouble() }
-  night.take_step(:mend)
-  for person in 0..people { night.take_step(:come_back(person)) }
+  night.mend_and_gather()
 
   // The sound device may be anywhere in line, may have dealt, and may be slow to be heard.
-  ids = List.filled_by(people, id => DeviceId(id))
-  var others = ids.filter(id => night.role(id) is not :player(_))
+  var others = night.possible_dealers()
   night.rng.shuffle(edit others)
   sound = others.remove(0)
   if night.rng.chance(0.5) {
@@ -934,7 +947,7 @@ test "the round is played out if one device that may deal is sound, however the 
   chance = each(0.0, 0.6)
   for at, from in rivals {
     next = if rivals.size > 1 { rivals[(at + 1) % rivals.size] } else { sound }
-    for to in ids {
+    for to in 0..people {
       if to == bo or to == next or (to != ann and night.rng.chance(chance)) {
         night.take_step(:fault(Fault { effect: :lose, from, to }))
       }
@@ -942,6 +955,6 @@ test "the round is played out if one device that may deal is sound, however the 
   }
 
   night.take_step(:autoplay(10_000))
-  devices = night.simulation.current_round().devices
+  devices = night.round().devices
   expect [ann, bo, sound].all(id => devices[id].news.table.is_over())
 }
