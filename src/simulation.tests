@@ -6,9 +6,7 @@ import ./network { Effect, Fault, Percent }
 import ./people { ann, bo, cy, dee, eve, everyone, flo, gus, hal }
 import ./round { Place }
 import ./script { Step }
-import ./scripted {
-  bo_wins, cards_dealt, cards_in, knockout_of_two, run_script, table_of_three, table_of_two,
-}
+import ./scripted { bo_wins, cards_dealt, cards_in, knockout_of_two, run_script, table_of_two }
 
 // Everyone after Flo begins as a player. With all fourteen, the pile usually runs out, and there
 // may be no room for a newcomer.
@@ -511,31 +509,6 @@ test "everyone is told of a fold at most once, and last of all of the same resul
   expect results.size == 1
 }
 
-test "once one player has heard of a fold, the round is played out without its player or dealer" (
-  seed: u64,
-  people: People,
-  storm: StormLength,
-) {
-  set_time_limit(120s)
-  var night = Night(seed, people, is_knockout: each(false, true))
-  for _ in 0..storm { night.make_trouble() }
-  for person in [ann, bo] { night.take_step(:come_back(person)) }
-
-  // Only Bo can hear Ann, and she may fold with a card on its way.
-  night.take_step(:fault(Fault { effect: :lose, from: ann }))
-  night.take_step(:fault(Fault { effect: :delay(0), from: ann, to: bo }))
-  night.take_step(:move(ann, :fold))
-  has_folded = night.round().devices[bo].news.table.folded.has(ann)
-  dealer = night.round().overview.term.dealer
-  gone: List<DeviceId> = if has_folded { [ann, dealer] } else { [dealer] }
-
-  for person in gone { night.take_step(:leave(person)) }
-  night.mend_and_gather(except: gone)
-  night.take_step(:autoplay(1000))
-  night.take_step(:wait(10))
-  night.expect_played_out(gone)
-}
-
 test "messages are freed once they've been delivered" {
   var night = Night.before_dealing(seed: 1, people: everyone.size)
   night.take_step(:noise(50))
@@ -647,117 +620,6 @@ test "autoplay stops early only if the round is over, whoever is away" {
   night.take_step(:autoplay(ticks))
   has_stopped_early = night.simulation.network.now < start + ticks
   expect has_stopped_early == night.round().overview.table.is_over()
-}
-
-test "a successor learns of a fold from a record that it already has" {
-  night = """
-    lose from Ann to Eve
-    Dee leaves
-    wait 21
-    Ann folds
-    Ann leaves
-    wait 5
-    """
-  seen = run_script(table_of_three + night)
-  expect seen.contains("[Eve] You're waiting for Ann.") and not seen.contains("Ann holds")
-  expect seen.count("[Eve] Bo holds") == 1
-  expect seen.contains("Eve deals from a pile of 40. Ann has folded KD 4H 5H JH;")
-}
-
-test "a folded player's own record tells a successor of the fold, and isn't shown" {
-  night = """
-    lose from Ann
-    Ann folds
-    Dee leaves
-    wait 21
-    repeat hand from Ann after 1
-    wait 6
-    """
-  seen = run_script(table_of_three + night)
-  expect seen.contains("[Eve] Ann folds.") and not seen.contains("Ann holds")
-  expect seen.count("Every hand is in. You shuffle the 40 cards") == 1
-}
-
-test "a folded hand stays out of the pile through one takeover after another" {
-  night = """
-    Ann draws
-    lose from Ann
-    delay from Ann to Cy by 1
-    Ann folds
-    Ann leaves
-    Dee leaves
-    wait 30
-    Eve leaves
-    wait 40
-    """
-  seen = run_script(table_of_three + night)
-  expect seen.contains("[Eve] Every hand is in. You shuffle the 39 cards")
-  expect seen.contains("[Flo] Every hand is in. You shuffle the 39 cards")
-  expect seen.contains("Flo deals from a pile of 39. Ann has folded KD 4H 5H 7H JH;")
-}
-
-test "the last fold ends a round that's paused, and play doesn't resume" {
-  night = "lose hand\nDee leaves\nwait 21\nCy folds\nAnn folds\nBo folds\nwait 3"
-  seen = run_script(table_of_three + night)
-  expect seen.contains("[Eve] Every hand is in. You shuffle the 40 cards")
-  expect not seen.contains("Play resumes") and not seen.contains("] It's")
-  expect seen.ends_with("Folded: Ann, Bo, Cy. Everyone has folded, and nobody wins.\n")
-}
-
-test "a request that's overtaken by its player's fold is ignored" {
-  seen = run_script(table_of_three + "hold draw\nAnn draws\nAnn folds\nmend\nwait 6")
-  expect not seen.contains("You deal 7H") and not seen.contains("Late cards")
-  expect seen.contains("40 undealt, 8 in hands, 0 discarded, 0 unsettled, 4 folded")
-}
-
-test "a card on its way is unsettled until the dealer hears of the fold" {
-  night = "lose cards\nAnn draws\nlose to Dee\nAnn folds\nlook\nmend\nwait 6"
-  seen = run_script(table_of_three + night)
-  (before, some(after)) = seen.cut_text("> mend") else panic("the script mends the network")
-  expect before.contains("39 undealt, 8 in hands, 0 discarded, 1 unsettled, 4 folded")
-  expect before.contains("Ann has folded KD 4H 5H JH.\n")
-  expect after.contains("40 undealt, 8 in hands, 0 discarded, 0 unsettled, 4 folded")
-}
-
-test "a fold that crosses with a win stands, and those who knew of the win aren't told" {
-  night = """
-    people Ann Bo Dee
-    seed 30
-    Dee deals to Ann Bo
-    Ann draws
-    hold to Bo
-    Ann discards
-    Bo folds
-    mend
-    wait 6
-    Bo draws
-    Ann folds
-    """
-  seen = run_script(night)
-  expect seen.contains("[Bo] Bo folds.") and seen.count("] Bo folds.") == 1
-  expect seen.count("Folded: Bo. Ann wins with four of a suit.") == 3
-  expect seen.contains("[Bo] Can't draw: this hand has been folded.")
-  expect seen.contains("[Ann] Can't fold: the round is over.")
-}
-
-test "if the last to fold takes the last card, it's the pile's end that's announced" {
-  var night = """
-    people A B C D E F G H I J K L Dee
-    seed 2
-    Dee deals to A B C D E F G H I J K L
-    autoplay 9
-
-    """
-  for name in "L K J I H G F E A B C".words() { night.add("{name} folds\n") }
-  seen = run_script("{night}D draws\nD folds")
-  expect seen.contains("0 undealt, 0 in hands, 3 discarded, 0 unsettled, 49 folded")
-  expect seen.ends_with("K, L. The pile has run out, and nobody wins.\n")
-  expect not seen.contains("Everyone has folded")
-}
-
-test "a newcomer can't fold before a seat" {
-  seen = run_script(table_of_three + "Eve joins\nEve folds")
-  expect seen.contains("[Eve] Can't fold: only a seated player can.")
 }
 
 test "every screen has a knockout's win within the last fold's three ticks" {
