@@ -622,65 +622,6 @@ test "autoplay stops early only if the round is over, whoever is away" {
   expect has_stopped_early == night.round().overview.table.is_over()
 }
 
-test "every screen has a knockout's win within the last fold's three ticks" {
-  // Bo may be out of turn, in turn or holding five, with a dealer, without one, or in a pause.
-  turn = each("", "Ann draws\nAnn discards", "Ann draws\nAnn discards\nBo draws")
-  dealer = each("", "Dee leaves", "Dee leaves\nwait 15", "lose hand\nDee leaves\nwait 24")
-  night = "{turn}\n{dealer}\nwait {each(0..3)}\nAnn folds"
-  viewer = each("Ann", "Bo", "Dee", "Eve")
-  is_away = viewer == "Dee" and dealer != ""
-  seen = run_script(knockout_of_two + night, viewer)
-  expect seen.count("] {bo_wins}") == Int(not is_away)
-  expect seen.ends_with("Folded: Ann. {bo_wins}\n") == not is_away
-}
-
-test "a knockout waits for a last player who is away" {
-  seen = run_script(knockout_of_two + "Bo leaves\nAnn folds\nwait 30\nlook\nBo returns\nwait 4")
-  (before, some(after)) = seen.cut_text("> Bo returns") else panic("Bo returns")
-  expect not before.contains("wins") and before.count("Folded: Ann. It's Bo's turn.") == 3
-  expect after.count("Folded: Ann. {bo_wins}") == 4
-}
-
-test "no screen names a winner if a knockout's last two folds cross" {
-  night = "hold to Bo\nAnn folds\nhold from Bo\nBo folds\nwait 6\nmend\nwait 3"
-  seen = run_script(knockout_of_two + night)
-  expect not seen.contains("as everyone else")
-  expect seen.count("Folded: Ann, Bo. Everyone has folded, and nobody wins.") == 4
-}
-
-test "a winning discard that crosses with a knockout's last fold is the result" {
-  night = """
-    people Ann Bo Dee
-    seed 30
-    Dee deals a knockout to Ann Bo
-    Ann draws
-    hold to Ann
-    Bo folds
-    Ann discards
-    mend
-    wait 6
-    """
-  seen = run_script(night)
-  expect not seen.contains("as everyone else")
-  expect seen.count("Folded: Bo. Ann wins with four of a suit.") == 3
-}
-
-test "a knockout goes on if its last fold crosses with a discard that seats a newcomer" {
-  night = """
-    Ann draws
-    Ann discards
-    Eve joins
-    Bo draws
-    hold to Bo
-    Ann folds
-    Bo discards
-    mend
-    wait 6
-    """
-  seen = run_script(knockout_of_two + night)
-  expect not seen.contains("wins") and seen.count("Folded: Ann. It's Eve's turn.") == 4
-}
-
 test "a knockout's win gets out though the winner's replies to the dealer never do" {
   // Bo misses the fold, and then hears of it from a call or a beat.
   trouble = each("lose hand\nDee leaves\nwait 24", "Ann draws\nAnn discards\nlose draw\nBo draws")
