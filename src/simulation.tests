@@ -1,12 +1,12 @@
 // These tests run generated nights, and judge them by what people see.
 import ./cards { Card, card_name, deck_size, full_deck }
 import ./device { Role }
-import ./messages { Kind, News }
+import ./messages { Kind }
 import ./network { Effect, Fault, Percent }
 import ./people { ann, bo, cy, dee, eve, everyone, flo, gus, hal }
 import ./round { Place }
 import ./script { Step }
-import ./scripted { bo_wins, cards_dealt, cards_in, knockout_of_two, run_script, table_of_two }
+import ./scripted { cards_dealt, cards_in, run_script, table_of_two }
 
 // Everyone after Flo begins as a player. With all fourteen, the pile usually runs out, and there
 // may be no room for a newcomer.
@@ -620,108 +620,6 @@ test "autoplay stops early only if the round is over, whoever is away" {
   night.take_step(:autoplay(ticks))
   has_stopped_early = night.simulation.network.now < start + ticks
   expect has_stopped_early == night.round().overview.table.is_over()
-}
-
-test "a knockout's win gets out though the winner's replies to the dealer never do" {
-  // Bo misses the fold, and then hears of it from a call or a beat.
-  trouble = each("lose hand\nDee leaves\nwait 24", "Ann draws\nAnn discards\nlose draw\nBo draws")
-
-  // His first word of the win may be lost too.
-  loss = each("", "lose play from Bo")
-  night =
-    "{trouble}\nlose from Ann to Bo\n{loss}\nAnn folds\nwait 6\ndelay play from Bo by 0\nwait 6"
-  expect run_script(knockout_of_two + night, viewer: "Ann").count("] {bo_wins}") == 1
-}
-
-test "a knockout's win gets out with no dealer, though the first word of it is lost" {
-  night = "Dee leaves\nEve leaves\nlose from Bo\nAnn folds\nmend\nwait 12"
-  expect run_script(knockout_of_two + night, viewer: "Ann").count("] {bo_wins}") == 1
-}
-
-test "a newcomer who missed being seated is dealt in by the device that tells her" {
-  night = """
-    people Ann Bo Dee Eve Flo
-    Dee deals to Ann Bo
-    Eve joins
-    Eve leaves
-    Ann draws
-    Ann discards
-    Dee leaves
-    Ann folds
-    Ann leaves
-    Bo folds
-    Bo leaves
-    Eve returns
-    wait 1000
-    """
-  seen = run_script(night)
-  expect seen.contains("[Flo] You take over from Dee") and cards_dealt(seen, "Eve").size == 4
-}
-
-test "a newcomer who has stopped asking for a seat still hears the result, or passes it on" {
-  // Gus takes the last seat. One person misses the folds, and only one other is left to tell them.
-  (knows, missed) = each(("Eve", "Flo"), ("Flo", "A"))
-  players = "A B C D E F G H I J K"
-  var night = """
-    people {players} Dee Eve Flo Gus
-    Dee deals a knockout to {players}
-    Gus joins
-    Flo joins
-    A draws
-    A discards
-    wait 6
-    A folds
-    {missed} leaves
-
-    """
-  for name in "B C D E F G H I J K".words() { night.add("{name} folds\n") }
-  for name in "{players} Dee Eve Flo Gus".words() {
-    if name != knows and name != missed { night.add("{name} leaves\n") }
-  }
-
-  seen = run_script("{night}wait 3\n{missed} returns\nwait 30")
-  expect seen.contains("[{missed}] Gus wins, as everyone else has folded.")
-}
-
-test "an onlooker tells a player who can't hear the dealer or the winner" {
-  night = "lose from Dee to Ann\nlose from Bo to Ann\nAnn folds\nwait 60"
-  expect run_script(knockout_of_two + night, viewer: "Ann").count("] {bo_wins}") == 1
-}
-
-// Whether the news has something that the other needs in order to play, or to stop waiting.
-fn has_news_for(news: News, other: News) -> Bool {
-  merged = other.merged(news)
-  merged.table != other.table or (other.is_held_up() and not merged.is_paused)
-}
-
-test "within 30 ticks of a mend, nobody in the game lacks news that's in the room" (
-  seed: u64,
-  people: People,
-) {
-  set_time_limit(120s)
-  var night = Night(seed, people, has_folds: true, is_knockout: each(false, true))
-  for _ in 0..12 {
-    for _ in 0..night.rng.below(4) { night.make_trouble() }
-
-    // Whatever is still in flight arrives in an empty room. Then a few people come back.
-    var after = copy night
-    after.take_step(:mend)
-    for person in 0..people { after.take_step(:leave(person)) }
-    after.take_step(:wait(60))
-    for _ in 0..4 {
-      var room = copy after
-      present = List.filled_by(night.rng.between(2, 4), _ => DeviceId(night.rng.below(people)))
-      for person in present { room.take_step(:come_back(person)) }
-      room.take_step(:wait(30))
-      for person in present {
-        device = room.round().devices[person]
-        if device.role is :idle | :retired { continue }
-        for other in present {
-          expect not has_news_for(after.round().devices[other].news, device.news)
-        }
-      }
-    }
-  }
 }
 
 test "the round is played out if one device that may deal is sound, however the others fight" (

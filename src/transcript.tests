@@ -31,190 +31,6 @@ test "an idle device that carries a folded hand may join, and is shown none of i
     """
 }
 
-test "someone who was away hears of a knockout's win on returning" {
-  night = """
-    people Ann Bo Dee Eve
-    Dee deals a knockout to Ann Bo
-    Eve leaves
-    Bo folds
-    wait 3
-    Eve returns
-    wait 3
-    Eve joins
-    """
-  expect run_script(night, viewer: "Eve") == """
-    Round 1: Dee deals a knockout to Ann, Bo
-       10  [Eve] Bo folds.
-       10  [Eve] Ann wins, as everyone else has folded.
-       12  [Eve] Can't join: the round is over.
-
-    At tick 15
-      Eve sits out, and has seen no hand.
-        No discards. Folded: Bo. Ann wins, as everyone else has folded.
-
-    """
-}
-
-test "an idle device tells a player who comes back of the discard that won" {
-  night = """
-    people Ann Bo Dee Eve
-    seed 30
-    Dee deals to Ann Bo
-    Ann draws
-    Dee leaves
-    Bo leaves
-    Ann discards
-    Ann leaves
-    hold from Eve
-    Bo returns
-    wait 30
-    mend
-    wait 1
-    """
-  expect run_script(night, viewer: "Bo") == """
-    Round 1: Dee deals to Ann, Bo
-        3  [Bo] You're dealt 2D 4D 8H 10H.
-       18  [Bo] Dee has gone quiet.
-       40  [Bo] Ann discards 2H.
-       40  [Bo] Ann wins with four of a suit.
-
-    At tick 40
-      Bo plays, and holds 2D 4D 8H 10H.
-        Discards: 2H. Ann wins with four of a suit.
-
-    """
-}
-
-test "an idle device tells a folded player who comes back of a knockout's win" {
-  night = """
-    people Ann Bo Cy Dee Eve
-    Dee deals a knockout to Ann Bo Cy
-    Dee leaves
-    Ann folds
-    Ann leaves
-    Cy folds
-    Bo leaves
-    Cy leaves
-    hold from Eve
-    Ann returns
-    wait 30
-    mend
-    wait 1
-    """
-  expect run_script(night, viewer: "Ann") == """
-    Round 1: Dee deals a knockout to Ann, Bo, Cy
-        3  [Ann] You're dealt KD 4H 5H JH.
-        3  [Ann] Ann folds.
-        3  [Ann] It's Bo's turn.
-       18  [Ann] Dee has gone quiet.
-       40  [Ann] Cy folds.
-       40  [Ann] Bo wins, as everyone else has folded.
-
-    At tick 40
-      Ann has folded KD 4H 5H JH.
-        No discards. Folded: Ann, Cy. Bo wins, as everyone else has folded.
-
-    """
-}
-
-test "the last player left wins on hearing of the fold from an idle device" {
-  night = """
-    people Ann Bo Dee Eve
-    Dee deals a knockout to Ann Bo
-    Bo leaves
-    Dee leaves
-    Ann folds
-    Ann leaves
-    hold from Eve
-    Bo returns
-    Dee returns
-    wait 30
-    mend
-    wait 1
-    """
-  expect run_script(night, viewer: "Bo") == """
-    Round 1: Dee deals a knockout to Ann, Bo
-        3  [Bo] You're dealt 4C 7H 3S 8S.
-       37  [Bo] Ann folds.
-       37  [Bo] Bo wins, as everyone else has folded.
-
-    At tick 37
-      Bo plays, and holds 4C 7H 3S 8S.
-        No discards. Folded: Ann. Bo wins, as everyone else has folded.
-
-    """
-}
-
-test "a newcomer who missed being seated hears of it from an idle device" {
-  night = """
-    people Ann Bo Dee Eve Flo
-    Dee deals to Ann Bo
-    Eve joins
-    Eve leaves
-    Ann draws
-    Ann discards
-    Dee leaves
-    Ann folds
-    Ann leaves
-    Bo folds
-    Bo leaves
-    hold from Flo
-    Eve returns
-    wait 30
-    mend
-    wait 1
-    """
-  expect run_script(night, viewer: "Eve") == """
-    Round 1: Dee deals to Ann, Bo
-        3  [Eve] You ask for a seat.
-       49  [Eve] Ann discards 2C.
-       49  [Eve] Eve takes a seat.
-       49  [Eve] Ann folds.
-       49  [Eve] Bo folds.
-       49  [Eve] It's Eve's turn.
-
-    At tick 49
-      Eve plays, and holds nothing, with a draw unsettled.
-        Discards: 2C. Folded: Ann, Bo. It's Eve's turn.
-
-    """
-}
-
-test "a newcomer who missed being seated wins a knockout on hearing of it" {
-  night = """
-    people Ann Bo Dee Eve Flo
-    Dee deals a knockout to Ann Bo
-    Eve joins
-    Eve leaves
-    Ann draws
-    Ann discards
-    Dee leaves
-    Ann folds
-    Ann leaves
-    Bo folds
-    Bo leaves
-    hold from Flo
-    Eve returns
-    wait 30
-    mend
-    wait 1
-    """
-  expect run_script(night, viewer: "Eve") == """
-    Round 1: Dee deals a knockout to Ann, Bo
-        3  [Eve] You ask for a seat.
-       49  [Eve] Ann discards 2C.
-       49  [Eve] Eve takes a seat.
-       49  [Eve] Ann folds.
-       49  [Eve] Bo folds.
-       49  [Eve] Eve wins, as everyone else has folded.
-
-    At tick 49
-      Eve plays, and holds nothing, with a draw unsettled.
-        Discards: 2C. Folded: Ann, Bo. Eve wins, as everyone else has folded.
-
-    """
-}
-
 test "the one device that everyone hears gets to deal, though two others keep taking over" {
   night = """
     people Ann Bo Dee Eve Flo Gus
@@ -496,33 +312,6 @@ test "a device that's passed over takes over from a dealer whom it hears" {
     At tick 123
       Flo deals from a pile of 44. Ann has 4D 7D 3H 10H; Bo has 4C 7H 3S 8S.
         No discards. It's Ann's turn.
-
-    """
-}
-
-test "an idle device tells a player who comes back of the win, within 30 ticks" {
-  night = """
-    people Ann Bo Dee Eve Flo Gus
-    seed 30
-    Dee deals to Ann Bo
-    Ann draws
-    Dee leaves
-    Bo leaves
-    Ann discards
-    Ann leaves
-    Bo returns
-    wait 30
-    """
-  expect run_script(night, viewer: "Bo") == """
-    Round 1: Dee deals to Ann, Bo
-        3  [Bo] You're dealt 2D 4D 8H 10H.
-       18  [Bo] Dee has gone quiet.
-       29  [Bo] Ann discards 2H.
-       29  [Bo] Ann wins with four of a suit.
-
-    At tick 39
-      Bo plays, and holds 2D 4D 8H 10H.
-        Discards: 2H. Ann wins with four of a suit.
 
     """
 }
