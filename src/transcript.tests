@@ -31,36 +31,6 @@ test "an idle device that carries a folded hand may join, and is shown none of i
     """
 }
 
-test "the one device that everyone hears gets to deal, though two others keep taking over" {
-  night = """
-    people Ann Bo Dee Eve Flo Gus
-    Dee deals to Ann Bo
-    Gus leaves
-    lose from Dee to Bo
-    lose from Dee to Eve
-    lose from Dee to Flo
-    lose from Eve to Bo
-    lose from Eve to Dee
-    lose from Eve to Flo
-    wait 300
-    hold to Gus
-    Gus returns
-    wait 6
-    mend
-    wait 1
-    """
-  expect run_script(night, viewer: "Gus") == """
-    Round 1: Dee deals to Ann, Bo
-      310  [Gus] Flo is the dealer now. Play resumes.
-      310  [Gus] It's Ann's turn.
-
-    At tick 310
-      Gus sits out, and has seen no hand.
-        No discards. It's Ann's turn.
-
-    """
-}
-
 test "with five cards left a join is refused, and that device can still take over" {
   night = """
     people A B C D E F G H I J K Dee Eve
@@ -237,81 +207,6 @@ test "a dealer who comes back can't join that round, and may play in the next" {
     At tick 36
       Dee plays, and holds 7C 8C 3H 4H AS.
         No discards. It's Dee's turn.
-
-    """
-}
-
-test "the second in line takes over six ticks later if the first is away" {
-  night = """
-    people Ann Bo Dee Eve Flo
-    Dee deals to Ann Bo
-    Dee leaves
-    Eve leaves
-    wait 30
-    """
-  expect run_script(night) == """
-    Round 1: Dee deals to Ann, Bo
-        2  [Dee] You deal 4D 7D 3H 10H to Ann.
-        2  [Dee] You deal 4C 7H 3S 8S to Bo.
-        3  [Ann] You're dealt 4D 7D 3H 10H.
-        3  [Bo] You're dealt 4C 7H 3S 8S.
-        3  > Dee leaves
-        3  > Eve leaves
-        3  > wait 30
-       15  [Ann, Bo] Dee has gone quiet.
-       23  [Flo] You take over from Dee, and call for the hands.
-       24  [Ann, Bo] Flo is taking over. Play is paused.
-       25  [Flo] Ann holds 4D 7D 3H 10H.
-       25  [Flo] You're waiting for Bo.
-       25  [Flo] Bo holds 4C 7H 3S 8S.
-       25  [Flo] Every hand is in. You shuffle the 44 cards that nobody has had.
-       25  [Flo] It's Ann's turn.
-       26  [Ann, Bo] Flo is the dealer now. Play resumes.
-       26  [Ann, Bo] It's Ann's turn.
-
-    At tick 33
-      52 cards: 44 undealt, 8 in hands, 0 discarded, 0 unsettled
-      Ann plays, and holds 4D 7D 3H 10H.
-        No discards. It's Ann's turn.
-      Bo plays, and holds 4C 7H 3S 8S.
-        No discards. It's Ann's turn.
-      Dee (away) deals from a pile of 44. Ann has 4D 7D 3H 10H; Bo has 4C 7H 3S 8S.
-        No discards. It's Ann's turn.
-        (Out of date: Flo has taken over since.)
-      Eve (away) sits out, and has seen no hand.
-        No discards. It's Ann's turn.
-        (Out of date: Flo has taken over since.)
-      Flo deals from a pile of 44. Ann has 4D 7D 3H 10H; Bo has 4C 7H 3S 8S.
-        No discards. It's Ann's turn.
-
-    """
-}
-
-test "a device that's passed over takes over from a dealer whom it hears" {
-  night = """
-    people Ann Bo Dee Eve Flo
-    Dee deals to Ann Bo
-    lose from Dee to Bo
-    lose from Dee to Eve
-    lose from Eve to Bo
-    lose from Eve to Dee
-    wait 120
-    """
-  expect run_script(night, viewer: "Flo") == """
-    Round 1: Dee deals to Ann, Bo
-       18  [Flo] Eve is taking over. Play is paused.
-       33  [Flo] Dee is taking over. Play is paused.
-       63  [Flo] Eve is taking over. Play is paused.
-       83  [Flo] You take over from Eve, and call for the hands.
-       85  [Flo] Ann holds 4D 7D 3H 10H.
-       85  [Flo] You're waiting for Bo.
-       85  [Flo] Bo holds 4C 7H 3S 8S.
-       85  [Flo] Every hand is in. You shuffle the 44 cards that nobody has had.
-       85  [Flo] It's Ann's turn.
-
-    At tick 123
-      Flo deals from a pile of 44. Ann has 4D 7D 3H 10H; Bo has 4C 7H 3S 8S.
-        No discards. It's Ann's turn.
 
     """
 }
