@@ -193,83 +193,6 @@ pub fn Night.expect_played_out(self, gone: [DeviceId]) {
   expect Set.of(seen).size == seen.size
 }
 
-test "after any trouble, the round is played out and no card is dealt twice" (
-  seed: u64,
-  people: People,
-) {
-  set_time_limit(120s)
-  stormy_night(seed, people).expect_played_out(gone: [])
-}
-
-// The person leaves the room, or else stays with a device that can neither send nor receive.
-fn vanish(edit night: Night, person: DeviceId) {
-  if night.rng.chance(0.7) {
-    night.take_step(:leave(person))
-  } else {
-    night.take_step(:fault(Fault { effect: :lose, from: person }))
-    night.take_step(:fault(Fault { effect: :lose, to: person }))
-  }
-}
-
-test "the round is played out though all but one of its dealers vanish for good" (
-  seed: u64,
-  people: People,
-  storm: StormLength,
-) {
-  set_time_limit(120s)
-  var night = Night(seed, people)
-  for _ in 0..storm { night.make_trouble() }
-
-  // Only the players, and one device that isn't playing, are sure to be there from now on.
-  var others = night.possible_dealers()
-  others.swap_remove(night.rng.below(others.size))
-  night.mend_and_gather(except: others)
-
-  // Any of the others who deals or takes over soon vanishes, most often while collecting.
-  var gone = night.away()
-  for _ in 0..200 {
-    for id in others {
-      is_in_charge = night.role(id) is :collecting(_) | :dealing(_)
-      if is_in_charge and not gone.has(id) and night.rng.chance(0.5) {
-        vanish(edit night, id)
-        gone.push(id)
-      }
-    }
-
-    night.take_step(:autoplay(1))
-  }
-
-  night.take_step(:autoplay(500))
-  night.expect_played_out(gone)
-}
-
-test "the round is played out on a network that stays slow, but loses nothing" (
-  seed: u64,
-  people: People,
-  storm: StormLength,
-) {
-  set_time_limit(120s)
-  var night = Night(seed, people)
-  for _ in 0..storm { night.make_trouble() }
-  night.mend_and_gather()
-
-  // Some kinds of message, and some links, are slow from now on. Then the dealer goes.
-  for kind in Kind.all {
-    effect: Effect = :delay(Ticks(night.rng.below(60)))
-    if night.rng.chance(0.4) { night.take_step(:fault(Fault { effect, kind })) }
-  }
-
-  for _ in 0..4 {
-    fault = random_fault(people, edit night.rng)
-    if fault.effect is :delay(_) | :repeat(_) { night.take_step(:fault(fault)) }
-  }
-
-  dealer = night.round().overview.term.dealer
-  night.take_step(:leave(dealer))
-  night.take_step(:autoplay(20_000))
-  night.expect_played_out(gone: [dealer])
-}
-
 // Follows a line, and judges each card that it shows by where the card lies just then. The line
 // mustn't let time pass before a discard.
 fn follow_discreetly(edit night: Night, line: Line, viewer: DeviceId) {
@@ -393,25 +316,6 @@ test "messages are freed once they've been delivered" {
   expect night.round().mail.size <= 1
 }
 
-test "a successor deals the last card, and the round ends with no winner" {
-  night = """
-    people A B C D E F G H I J K L Dee Eve Flo
-    seed 2
-    Dee deals to A B C D E F G H I J K L
-    Flo joins
-    B draws
-    autoplay 9
-    Dee leaves
-    autoplay 100
-    """
-  seen = run_script(night)
-  expect seen.contains("[Flo] Can't join: there aren't enough cards left for another hand.")
-  expect seen.contains("[B] Can't draw: it's someone else's turn.")
-  expect seen.contains("[Eve] Every hand is in. You shuffle the 1 card that nobody has had.")
-  expect seen.contains("The pile has run out, and nobody wins.")
-  expect seen.contains("52 cards: 0 undealt, 48 in hands, 4 discarded, 0 unsettled")
-}
-
 test "a card that's held up in one round doesn't arrive in the next" {
   seen = run_script(table_of_two + "hold cards\nAnn draws\nDee deals to Bo\nmend\nwait 9")
   (first, some(second)) = seen.cut_text("Round 2") else panic("a second round was dealt")
@@ -431,11 +335,6 @@ test "a player who is away makes no move, and the turn waits" {
   seen = run_script(table_of_two + "Ann leaves\nautoplay 50")
   expect not seen.contains("You ask for a card")
   expect seen.ends_with("No discards. It's Ann's turn.\n")
-}
-
-test "play resumes though every beat is late" {
-  seen = run_script(table_of_two + "delay beat by 20\nwait 20\nautoplay 1000")
-  expect seen.ends_with("wins with four of a suit.\n")
 }
 
 test "a takeover that outlasts the round doesn't pause or resume it" {

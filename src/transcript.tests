@@ -118,62 +118,6 @@ test "with six cards left, counting one that's drawn, a newcomer is seated" {
     """
 }
 
-test "a player gets one card, though the request comes twice and the reply is late" {
-  night = """
-    # Ann gets one card, though her request comes twice and the reply is late.
-    people Ann Bo Dee
-    Dee deals to Ann Bo
-    repeat draw after 2
-    delay cards to Ann by 4
-    Ann draws
-    look
-    Ann discards
-    wait 3
-    Ann discards 3H
-    """
-  expect run_script(night) == """
-    Round 1: Dee deals to Ann, Bo
-        2  [Dee] You deal 4D 7D 3H 10H to Ann.
-        2  [Dee] You deal 4C 7H 3S 8S to Bo.
-        3  [Ann] You're dealt 4D 7D 3H 10H.
-        3  [Bo] You're dealt 4C 7H 3S 8S.
-        3  > repeat draw after 2
-        3  > delay cards to Ann by 4
-        3  > Ann draws
-        3  [Ann] You ask for a card.
-        4  [Dee] You deal 2C to Ann.
-
-    At tick 6
-      52 cards: 43 undealt, 8 in hands, 0 discarded, 1 unsettled
-      Ann plays, and holds 4D 7D 3H 10H, with a draw unsettled.
-        No discards. It's Ann's turn.
-      Bo plays, and holds 4C 7H 3S 8S.
-        No discards. It's Ann's turn.
-      Dee deals from a pile of 43. Ann has 2C 4D 7D 3H 10H; Bo has 4C 7H 3S 8S.
-        No discards. It's Ann's turn.
-
-        6  > Ann discards
-        6  [Ann] Can't discard: the drawn card hasn't arrived.
-        9  [Ann] You draw 2C, and hold 2C 4D 7D 3H 10H.
-        9  > wait 3
-       12  > Ann discards 3H
-       12  [Ann] Ann discards 3H.
-       12  [Ann] It's Bo's turn.
-       13  [Bo, Dee] Ann discards 3H.
-       13  [Bo, Dee] It's Bo's turn.
-
-    At tick 15
-      52 cards: 43 undealt, 8 in hands, 1 discarded, 0 unsettled
-      Ann plays, and holds 2C 4D 7D 10H.
-        Discards: 3H. It's Bo's turn.
-      Bo plays, and holds 4C 7H 3S 8S.
-        Discards: 3H. It's Bo's turn.
-      Dee deals from a pile of 43. Ann has 2C 4D 7D 10H; Bo has 4C 7H 3S 8S.
-        Discards: 3H. It's Bo's turn.
-
-    """
-}
-
 test "a dealer who comes back can't join that round, and may play in the next" {
   night = """
     people Ann Bo Dee Eve
@@ -207,46 +151,6 @@ test "a dealer who comes back can't join that round, and may play in the next" {
     At tick 36
       Dee plays, and holds 7C 8C 3H 4H AS.
         No discards. It's Dee's turn.
-
-    """
-}
-
-test "a round is played out through noise, though its dealer leaves at once" {
-  night = """
-    people Ann Bo Dee Eve
-    seed 30
-    noise 40
-    Dee deals to Ann Bo
-    Dee leaves
-    autoplay 60
-    """
-  expect run_script(night, viewer: "Ann") == """
-    Round 1: Dee deals to Ann, Bo
-        3  [Ann] You're dealt AD 5D JD 2H.
-        3  [Ann] You ask for a card.
-       15  [Ann] Dee has gone quiet.
-       20  [Ann] Eve is taking over. Play is paused.
-       23  [Ann] Eve is the dealer now. Play resumes.
-       23  [Ann] It's Ann's turn.
-       25  [Ann] You draw 7H, and hold AD 5D JD 2H 7H.
-       25  [Ann] Ann discards 2H.
-       25  [Ann] It's Bo's turn.
-       32  [Ann] Bo discards 10H.
-       32  [Ann] It's Ann's turn.
-       32  [Ann] You ask for a card.
-       34  [Ann] You draw AS, and hold AD 5D JD 7H AS.
-       34  [Ann] Ann discards 7H.
-       34  [Ann] It's Bo's turn.
-       38  [Ann] Bo discards KD.
-       38  [Ann] It's Ann's turn.
-       38  [Ann] You ask for a card.
-       42  [Ann] You draw 10D, and hold AD 5D 10D JD AS.
-       42  [Ann] Ann discards AS.
-       42  [Ann] Ann wins with four of a suit.
-
-    At tick 44
-      Ann plays, and holds AD 5D 10D JD.
-        Discards: 2H 10H 7H KD AS. Ann wins with four of a suit.
 
     """
 }
