@@ -36,6 +36,8 @@ fn serve(edit dealer: Device, edit player: Device) {
   _ = player.hear(dealer.hear(request))
 }
 
+// ---- Turns and dealing
+
 test "a turn is one draw and then one discard from the hand" {
   var dealer = new_device(dee), player = new_device(ann), screen = Screen()
   serve(edit dealer, edit player)
@@ -83,6 +85,8 @@ test "cards go only to the player who asked" {
   cards = dealer.hear(player.draw(edit screen)) else panic("the dealer replies")
   expect [ann, bo, dee, eve].filter(id => cards.is_for(id)) == [ann]
 }
+
+// ---- Takeovers
 
 fn Device.wait(edit self, ticks: Int) {
   var screen = Screen()
@@ -176,44 +180,6 @@ test "of two successors at once, the one who is later in the list wins" {
   expect first.role is :retired and second.role is :collecting(_)
 }
 
-test "a device that has dealt, or has called for hands, can't join" {
-  var dealer = new_device(dee), successor = new_device(eve), player = new_device(ann)
-  var screen = Screen()
-  expect dealer.join(edit screen) fails :has_dealt
-  _ = dealer.hear(raise_alarm(edit player, edit successor))
-  expect dealer.join(edit screen) fails :has_dealt
-  expect successor.join(edit screen) fails :has_dealt
-  expect player.join(edit screen) fails :already_playing
-}
-
-test "a newcomer gets no cards before a seat, and never takes over" {
-  var dealer = new_device(dee), newcomer = new_device(eve), player = new_device(ann)
-  var screen = Screen()
-  _ = newcomer.join(edit screen)
-  expect newcomer.hear(dealer.next_message()) is none
-  expect newcomer.draw(edit screen) fails :not_playing
-  expect raise_alarm(edit player, edit newcomer) is none
-}
-
-test "a join is accepted just when the next discard could seat the newcomer" {
-  (dealer, newcomer) = (20, 21)
-  players = List.filled_by(each(1..=max_players), id => DeviceId(id))
-  var news = News.opening(dealer, players), screen = Screen()
-  if each(false, true) { news.table.fold(0, has_fifth: true) }
-  while not news.table.is_over() {
-    card = Card(news.table.plays.size)
-    var next = copy news.table, device = Device(newcomer, news, seed: 1)
-    next.play(card, has_won: false, newcomers: [newcomer])
-    if next.seats.has(newcomer) {
-      expect device.join(edit screen) succeeds
-    } else {
-      expect device.join(edit screen) fails :no_room
-    }
-
-    news.table.play(card, has_won: false)
-  }
-}
-
 test "a successor waits for a newcomer whom it first hears of from a record" {
   var dealer = new_device(dee), successor = new_device(eve), newcomer = new_device(flo)
   var first = new_device(ann), second = new_device(bo), screen = Screen()
@@ -300,6 +266,48 @@ test "a late message from an earlier term doesn't show that its sender is still 
   expect player.next_message()?.body == :alarm
 }
 
+// ---- Joining
+
+test "a device that has dealt, or has called for hands, can't join" {
+  var dealer = new_device(dee), successor = new_device(eve), player = new_device(ann)
+  var screen = Screen()
+  expect dealer.join(edit screen) fails :has_dealt
+  _ = dealer.hear(raise_alarm(edit player, edit successor))
+  expect dealer.join(edit screen) fails :has_dealt
+  expect successor.join(edit screen) fails :has_dealt
+  expect player.join(edit screen) fails :already_playing
+}
+
+test "a newcomer gets no cards before a seat, and never takes over" {
+  var dealer = new_device(dee), newcomer = new_device(eve), player = new_device(ann)
+  var screen = Screen()
+  _ = newcomer.join(edit screen)
+  expect newcomer.hear(dealer.next_message()) is none
+  expect newcomer.draw(edit screen) fails :not_playing
+  expect raise_alarm(edit player, edit newcomer) is none
+}
+
+test "a join is accepted just when the next discard could seat the newcomer" {
+  (dealer, newcomer) = (20, 21)
+  players = List.filled_by(each(1..=max_players), id => DeviceId(id))
+  var news = News.opening(dealer, players), screen = Screen()
+  if each(false, true) { news.table.fold(ann, has_fifth: true) }
+  while not news.table.is_over() {
+    card = Card(news.table.plays.size)
+    var next = copy news.table, device = Device(newcomer, news, seed: 1)
+    next.play(card, has_won: false, newcomers: [newcomer])
+    if next.seats.has(newcomer) {
+      expect device.join(edit screen) succeeds
+    } else {
+      expect device.join(edit screen) fails :no_room
+    }
+
+    news.table.play(card, has_won: false)
+  }
+}
+
+// ---- Knockouts
+
 // Returns the dealer and both players of a knockout, once the hands are dealt.
 fn new_knockout() -> (Device, Device, Device) {
   news = News.opening(dee, [ann, bo], is_knockout: true)
@@ -348,6 +356,8 @@ test "a winner whose reply is for the dealer alone tells everyone at the next ti
   expect first.hand().size == 5
   expect first.discard(none, edit screen) fails :round_over
 }
+
+// ---- Passing on the news
 
 // Returns the messages that the device sends of its own accord in 30 ticks.
 fn Device.messages_soon(edit self) -> List<Body> {

@@ -1,8 +1,9 @@
 import ./messages { News }
+import ./people { ann, bo, cy, dee }
 
 fn Network.send_beat(edit self) {
-  message = Message { from: 0, news: News.opening(0, [1]), body: :beat }
-  @send(message, Delivery { message: 7, to: 1 })
+  message = Message { from: ann, news: News.opening(ann, [bo]), body: :beat }
+  @send(message, Delivery { message: 7, to: bo })
 }
 
 // Returns the tick at which each copy arrives.
@@ -30,22 +31,22 @@ test "each fault has its effect" {
 }
 
 test "the latest fault that matches is the one that applies" {
-  expect arrivals_with([Fault { effect: :lose, kind: :beat, from: 0, to: 1 }]) == []
+  expect arrivals_with([Fault { effect: :lose, kind: :beat, from: ann, to: bo }]) == []
   expect arrivals_with([Fault { effect: :lose, kind: :draw }]) == [1]
-  expect arrivals_with([Fault { effect: :lose, from: 1 }]) == [1]
-  expect arrivals_with([Fault { effect: :lose, to: 0 }]) == [1]
-  expect arrivals_with([Fault { effect: :lose }, Fault { effect: :delay(2), to: 1 }]) == [3]
+  expect arrivals_with([Fault { effect: :lose, from: bo }]) == [1]
+  expect arrivals_with([Fault { effect: :lose, to: ann }]) == [1]
+  expect arrivals_with([Fault { effect: :lose }, Fault { effect: :delay(2), to: bo }]) == [3]
 }
 
 test "a message that's said to be lost for all reaches nobody" {
   var network = Network(1)
   for _ in 0..2 {
     effect: Effect = each(:lose, :delay(1))
-    network.add_fault(Fault { effect, from: each(none, 0, 1), to: each(none, 1, 2) })
+    network.add_fault(Fault { effect, from: each(none, ann, bo), to: each(none, bo, cy) })
   }
 
-  message = Message { from: 0, news: News.opening(0, [1]), body: :beat }
-  for to in 1..=3 { network.send(message, Delivery { message: 7, to }) }
+  message = Message { from: ann, news: News.opening(ann, [bo]), body: :beat }
+  for to in [bo, cy, dee] { network.send(message, Delivery { message: 7, to }) }
   if network.loses_for_all(message) { expect network.drain() == [] }
 }
 

@@ -1,4 +1,7 @@
 const opening = "people Ann Bo Dee\nDee deals to Bo Ann\n"
+const ann = 0
+const bo = 1
+const dee = 2
 
 fn step_of(line: Str) -> Step { parse(opening + line).lines[1].step }
 
@@ -11,20 +14,21 @@ fn problem_after_opening(line: Str) -> Text { problem_in(opening + line) }
 
 test "comments, blank lines and extra spaces are ignored" {
   script = parse("# A night in June\n\npeople Åsa  Dee\r\nseed 9\n Dee\tdeals to Åsa # just her\n")
+  (asa, dealer) = (0, 1)
   expect script.names == ["Åsa", "Dee"] and script.seed == 9
   expect script.lines
-    == [Line { text: "Dee deals to Åsa", step: :deal(1, [0], is_knockout: false) }]
+    == [Line { text: "Dee deals to Åsa", step: :deal(dealer, [asa], is_knockout: false) }]
 }
 
 test step_of {
-  "Ann deals to Dee Bo"            => :deal(0, [2, 1], is_knockout: false)
-  "Ann deals a knockout to Dee Bo" => :deal(0, [2, 1], is_knockout: true)
-  "Bo draws"                       => :move(1, :draw)
-  "Bo discards"                    => :move(1, :discard(none))
-  "Bo discards 10C"                => :move(1, :discard(9))
-  "Dee joins"                      => :move(2, :join)
-  "Bo folds"                       => :move(1, :fold)
-  "Dee leaves"                     => :leave(2)
+  "Ann deals to Dee Bo"            => :deal(ann, [dee, bo], is_knockout: false)
+  "Ann deals a knockout to Dee Bo" => :deal(ann, [dee, bo], is_knockout: true)
+  "Bo draws"                       => :move(bo, :draw)
+  "Bo discards"                    => :move(bo, :discard(none))
+  "Bo discards 10C"                => :move(bo, :discard(9))
+  "Dee joins"                      => :move(dee, :join)
+  "Bo folds"                       => :move(bo, :fold)
+  "Dee leaves"                     => :leave(dee)
   "noise 100"                      => :noise(100)
   "mend"                           => :mend
   "wait 0"                         => :wait(0)
@@ -34,10 +38,10 @@ test step_of {
 
 test "a fault may name a kind, a sender and a receiver" {
   expect step_of("lose") == :fault(Fault { effect: :lose })
-  expect step_of("delay to Ann by 7") == :fault(Fault { effect: :delay(7), to: 0 })
+  expect step_of("delay to Ann by 7") == :fault(Fault { effect: :delay(7), to: ann })
   expect step_of("repeat draw after 9") == :fault(Fault { effect: :repeat(9), kind: :draw })
   expect step_of("hold cards from Dee to Bo")
-    == :fault(Fault { effect: :hold, kind: :cards, from: 2, to: 1 })
+    == :fault(Fault { effect: :hold, kind: :cards, from: dee, to: bo })
 }
 
 test problem_after_opening {
