@@ -12,10 +12,10 @@ import ./messages { Body, Message, News, Term }
 import ./notices { Refusal, Screen, show_changes, standing }
 import ./player { Player }
 import ./relay { Relay, Voice }
-import ./reports { reports_truly }
+import ./reports { is_discreet, reports_truly }
 import ./steps {
-  adds_record, can_serve, deals_no_more, is_discreet, is_fresh, is_late, is_step, is_truthful,
-  keeps_count, keeps_knockout, learns, wanted_by,
+  adds_record, can_serve, deals_no_more, is_fresh, is_late, is_step, is_truthful, keeps_count,
+  keeps_knockout, learns, wanted_by,
 }
 import ./stock { Holders, Stock, add_hand, add_holders }
 import ./takeover { Watch }

@@ -8,8 +8,9 @@ import ./invariant { is_sound_device }
 import ./notices { Notice, standing }
 import ./player { Player }
 import ./preservation { State, turn_is_current }
+import ./reports { may_show }
 import ./round { Round }
-import ./steps { has_folded, has_received, is_host, is_player, may_show }
+import ./steps { has_folded, has_received, is_host, is_player }
 import ./tables { is_to_play }
 
 // A device keeps a record of every card that it has ever shown its player as theirs.

@@ -1,8 +1,28 @@
-// When a screen may say what. Which cards it may name is in src/steps.stet.
+// The rules for screens: which cards one may name, and when it may say what.
 import ./device { Device }
 import ./messages { Message, News }
 import ./notices { Notice, standing }
-import ./steps { has_received }
+import ./steps { has_received, is_host }
+
+// A device that isn't a host shows no cards but its own and the discards.
+pub spec fn may_show(device: Device, notice: Notice) -> Bool {
+  match notice {
+    :dealt(_, _) | :record(_, _, _) => is_host(device)
+    :received(cards, hand) => (every card in cards { has_received(device, card) })
+      and every card in hand { has_received(device, card) }
+    :played(play) => device.news.table.plays.has(play)
+    :asked_to_draw | :asked_to_join | :seated(_) | :turn(_) | :won(_) | :pile_ran_out => true
+    :silent(_) | :took_over(_) | :paused(_) | :waiting_for(_) | :reshuffled(_) => true
+    :resumed(_) | :retired | :dropped_cards(_) | :folded(_) | :all_folded | :survived(_) => true
+  }
+}
+
+// Whether each notice that a step added to the screen is one that the device may show.
+pub spec fn is_discreet(device: Device, before: [Notice], after: [Notice]) -> Bool {
+  every at, notice in after {
+    (at < before.size and notice == before[at]) or may_show(device, notice)
+  }
+}
 
 // Whether each notice that a step added to the screen fits what happened in that step.
 pub spec fn reports_truly(

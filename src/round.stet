@@ -11,7 +11,8 @@ import ./knockout { is_decided, move_is_decided }
 import ./messages { Message, News, Term }
 import ./notices { Notice, Screen, standing }
 import ./preservation { State, grows, message_stays_sound, move_is_sound, observes, sent_is_sound }
-import ./steps { has_folded, has_received, is_discreet, is_fresh, may_show }
+import ./reports { is_discreet, may_show }
+import ./steps { has_folded, has_received, is_fresh }
 import ./stock { Stock }
 import ./supply { is_allowed, is_supplied, move_is_supplied, pile_is_enough, sent_is_allowed }
 import ./tables { shares_knockout }

@@ -3,9 +3,9 @@ import random
 import ./game { DeviceId }
 import ./network { Delivery, Network, Ticks }
 import ./notices { Notice, Screen }
+import ./reports { may_show }
 import ./round { Action, Round }
 import ./script { Line, Move, Script }
-import ./steps { may_show }
 import ./transcript { Transcript }
 
 // The time that passes after a deal or a move. On a sound network, that's enough to complete it.

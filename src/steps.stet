@@ -4,7 +4,6 @@ import ./cards { Card, deck_size }
 import ./device { Device, Records }
 import ./game { DeviceId, hand_size }
 import ./messages { Message, News, Term }
-import ./notices { Notice }
 import ./stock { Holders, Stock, share }
 import ./tables { cards_used, has_same_plays, is_last_in, is_merge, is_to_play, turns_of }
 
@@ -354,24 +353,5 @@ pub spec fn is_truthful(sender: Device, sent: Message?) -> Bool {
 pub spec fn adds_record(before: Holders, player: DeviceId, cards: [Card], after: Holders) -> Bool {
   every card: Card {
     after.get(card) == if cards.has(card) { some(player) } else { before.get(card) }
-  }
-}
-
-// A device that isn't a host shows no cards but its own and the discards.
-pub spec fn may_show(device: Device, notice: Notice) -> Bool {
-  match notice {
-    :dealt(_, _) | :record(_, _, _) => is_host(device)
-    :received(cards, hand) => (every card in cards { has_received(device, card) })
-      and every card in hand { has_received(device, card) }
-    :played(play) => device.news.table.plays.has(play)
-    :asked_to_draw | :asked_to_join | :seated(_) | :turn(_) | :won(_) | :pile_ran_out => true
-    :silent(_) | :took_over(_) | :paused(_) | :waiting_for(_) | :reshuffled(_) => true
-    :resumed(_) | :retired | :dropped_cards(_) | :folded(_) | :all_folded | :survived(_) => true
-  }
-}
-
-pub spec fn is_discreet(device: Device, before: [Notice], after: [Notice]) -> Bool {
-  every at, notice in after {
-    (at < before.size and notice == before[at]) or may_show(device, notice)
   }
 }
