@@ -96,5 +96,5 @@ pub fn Message.is_for_all(self) -> Bool {
 }
 
 pub fn Message.is_for(self, device: DeviceId) -> Bool {
-  device != @from and (@is_for_all() or @addressee() == device)
+  device != @from and (@addressee() else device) == device
 }
