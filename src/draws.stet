@@ -4,6 +4,7 @@
 // present, has dealt them more than that, and they can't end the turn with less. A player who folds
 // stays at the total that had reached them.
 import ./cards { Card }
+import ./counting { subset_is_no_larger }
 import ./device { Device }
 import ./game { DeviceId, Table, hand_size }
 import ./history {
@@ -18,8 +19,8 @@ import ./steps {
   discards, has_folded, has_received, is_truthful, keeps_count, learns_table, received_by, resumes,
   wanted_by,
 }
+import ./stock { Holders, cards_of, share }
 import ./tables { has_plays_of, is_to_play, leads_to, precedes, turns_of }
-import ./stock { Holders, share }
 
 pub spec fn is_fair(devices: [Device], overview: Overview) -> Bool {
   is_within_requests(devices, overview, overview.stock.holders) and every device in devices {
@@ -92,7 +93,7 @@ pub proof fn has_no_more_than_asked(now: State, id: DeviceId) {
   claim received_by(now.devices[id]) <= wanted_by(now.devices[id])
 
   if now.devices[id].role is :player(player) {
-    takes_only_what_was_dealt(player.received, now.overview.stock.holders, id)
+    subset_is_no_larger(player.received.keys(), cards_of(now.overview.stock.holders, id))
   }
 }
 
@@ -168,20 +169,6 @@ proof fn actor_stays_counted(now: State, id: DeviceId, heard: Message?, next: St
   }
 }
 
-// If one stock gives a player only cards that another does, it gives them no more.
-pub proof fn share_is_within(part: Holders, whole: Holders, player: DeviceId) {
-  require every card: Card {
-    if part.get(card) == player { whole.get(card) == player }
-  }
-
-  claim share(part, player) <= share(whole, player)
-
-  fewer = part.keys().filter(card => part.get(card) == player)
-  more = whole.keys().filter(card => whole.get(card) == player)
-  prove fewer.size == share(part, player) and more.size == share(whole, player)
-  pigeonhole(fewer, card => card, more)
-}
-
 // A rebuilt stock counts only cards that had arrived, so a draw that hadn't is still owed.
 proof fn rebuilt_stock_is_fair(
   now: State,
@@ -206,7 +193,7 @@ proof fn rebuilt_stock_is_fair(
   prove every player: DeviceId {
     share(holders, player) <= share(now.overview.stock.holders, player)
   } by {
-    share_is_within(holders, now.overview.stock.holders, player)
+    subset_is_no_larger(cards_of(holders, player), cards_of(now.overview.stock.holders, player))
   }
 }
 
@@ -229,18 +216,6 @@ pub proof fn move_is_fair(now: State, id: DeviceId, heard: Message?, next: State
 
     prove is_within_requests(now.devices, now.overview, stock.holders)
   }
-}
-
-pub proof fn takes_only_what_was_dealt(cards: Set<Card>, holders: Holders, id: DeviceId) {
-  require every card: Card {
-    if cards.has(card) { holders.get(card) == id }
-  }
-
-  claim cards.size <= share(holders, id)
-
-  dealt = holders.keys().filter(card => holders.get(card) == id)
-  prove dealt.size == share(holders, id)
-  pigeonhole(cards.keys(), card => card, dealt)
 }
 
 // Each of a player's turns took one card out of their hand, and nobody else's did.

@@ -1,7 +1,8 @@
 // What the people at the table can count on at any moment of any round. These follow from the
 // invariant, and are stated apart from it so that a change to the protocol can't weaken them.
 import ./cards { Card }
-import ./draws { hand_is_what_was_kept, takes_only_what_was_dealt }
+import ./counting { subset_is_no_larger }
+import ./draws { hand_is_what_was_kept }
 import ./game { DeviceId }
 import ./history { result_is_final }
 import ./invariant { is_sound_device }
@@ -11,6 +12,7 @@ import ./preservation { State, turn_is_current }
 import ./reports { may_show }
 import ./round { Round }
 import ./steps { has_folded, has_received, is_host, is_player }
+import ./stock { cards_of }
 import ./tables { is_to_play }
 
 // A device keeps a record of every card that it has ever shown its player as theirs.
@@ -105,7 +107,7 @@ pub proof fn a_player_gets_one_card_a_turn(round: Round, id: DeviceId, player: P
     turn_is_current(State { devices: round.devices, overview: round.overview }, id)
   }
 
-  takes_only_what_was_dealt(player.received, round.overview.stock.holders, id)
+  subset_is_no_larger(player.received.keys(), cards_of(round.overview.stock.holders, id))
   hand_is_what_was_kept(player, id, own, table)
 }
 

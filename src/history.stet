@@ -4,6 +4,7 @@
 // A fifth card can be folded only in its player's turn. Whoever goes next has heard of that fold,
 // so the fifths fall in line with the plays, and a player whose turn it is knows of them all.
 import ./cards { deck_size }
+import ./counting { is_within, size_is_within }
 import ./device { Device }
 import ./game { DeviceId, Table }
 import ./invariant { is_sound, is_sound_news }
@@ -15,12 +16,6 @@ import ./steps { discards, folds, learns_table, news_in }
 import ./tables {
   cards_used, has_same_plays, is_last_in, is_merge, is_reached, is_to_play, leads_to, precedes,
   shares_knockout,
-}
-
-pub spec fn is_within(part: Set<DeviceId>, whole: Set<DeviceId>) -> Bool {
-  every id: DeviceId {
-    if part.has(id) { whole.has(id) }
-  }
 }
 
 // Whether the table could be one of this round's.
@@ -68,11 +63,6 @@ pub spec fn is_update(overview: Overview, table: Table, later: Table) -> Bool {
     and fits_history(overview, later)
     and table.plays.size <= later.plays.size
     and is_within(table.folded, later.folded)
-}
-
-pub proof fn size_is_within(part: Set<DeviceId>, whole: Set<DeviceId>) {
-  require is_within(part, whole)
-  claim part.size <= whole.size
 }
 
 pub proof fn update_follows(overview: Overview, table: Table, later: Table) {

@@ -3,9 +3,10 @@
 // Only the last player's own device declares the win. It knows its own moves, and each other
 // player's fold came with all of their plays. So its table is the latest, and nobody is left to
 // change it.
+import ./counting { size_is_within }
 import ./device { Device }
 import ./game { DeviceId }
-import ./history { extends, is_in_step, is_orderly_move, size_is_within, turn_lasts }
+import ./history { extends, is_in_step, is_orderly_move, turn_lasts }
 import ./messages { Message }
 import ./preservation { State, learned_is_sound, turn_is_current }
 import ./round { Overview }

@@ -2,6 +2,7 @@
 // Its caller picks which device acts next, and may deliver a message late, twice or never.
 import random
 import ./cards { Card }
+import ./counting { counts_only }
 import ./device { Device }
 import ./draws { fifth_is_in_turn, is_fair, is_fair_message, move_is_fair, sent_is_fair }
 import ./game { DeviceId, Table }
@@ -234,12 +235,4 @@ proof fn has_one_place(round: Round, card: Card) {
     prove every device in round.devices { not has_received(device, card) }
     prove every play in plays { play.card != card }
   }
-}
-
-proof fn counts_only<T: Exact>(items: [T], at: Int, passes: fn(T) -> Bool) {
-  require 0 <= at < items.size, every other, item in items { other == at or not passes(item) }
-  claim items.count(passes) == Int(passes(items[at]))
-
-  // Apart from that one item, this counts the same as a test that nothing passes.
-  count_differs_at(items, at, passes, _ => false)
 }

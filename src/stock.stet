@@ -31,6 +31,14 @@ pub spec fn share(holders: Holders, player: Int) -> Int {
   holders.values().count(holder => holder == player)
 }
 
+// The cards that make up that share. A proof compares shares by comparing these.
+pub spec fn cards_of(holders: Holders, player: DeviceId) -> [Card] {
+  claim every card: Card { result.has(card) == (holders.get(card) == player) }
+  claim result.size == share(holders, player) and result.all_distinct(card => card)
+
+  holders.keys().filter(card => holders.get(card) == player)
+}
+
 // Makes a pile of all the cards that nobody has been dealt.
 pub fn Stock.shuffled(take holders: Holders, edit rng: random.Rng) -> Stock {
   claim identical(result.holders, old holders)

@@ -4,10 +4,11 @@
 // allows all that it has dealt and all that it's asked for, so its pile covers the difference. A
 // fold may lower its player's allowance, but the dealer takes that card back as it hears.
 import ./cards { Card, deck_size }
+import ./counting { counts_add_up, one_gap_is_within_all, subset_is_no_larger }
 import ./device { Device }
 import ./draws {
   counts_own_turns, has_no_more_than_asked, has_one_draw_a_turn, is_counted_move, is_fair,
-  knows_own_turns, may_hold_five, share_is_within,
+  knows_own_turns, may_hold_five,
 }
 import ./game { DeviceId, Table, hand_size }
 import ./history { fits_history, is_in_step, is_update, merge_fits, turn_lasts, update_follows }
@@ -19,7 +20,7 @@ import ./steps {
   can_serve, deals_no_more, has_folded, has_received, is_new_record, is_truthful, learns_table,
   news_in, recorded_holder, resumes,
 }
-import ./stock { Holders, Stock, share }
+import ./stock { Holders, Stock, cards_of, share }
 import ./tables { cards_used, is_to_play, turns_of }
 
 // How many cards the player may have been dealt, by this table.
@@ -72,23 +73,6 @@ proof fn allowance_grows(overview: Overview, table: Table, later: Table, id: Dev
   rest = later.plays[table.plays.size..]
   prove later.plays == table.plays + rest
   if is_to_play(table, id) { turn_lasts(overview, table, later, id) }
-}
-
-proof fn counts_add_up<T: Exact>(items: [T], owner: fn(T) -> Int, people: Int) {
-  require people >= 0
-  decreases people
-  claim range_list(0, people).sum(id => items.count(item => owner(item) == id))
-    == items.count(item => 0 <= owner(item) < people)
-
-  if people > 0 { counts_add_up(items, owner, people - 1) }
-}
-
-proof fn one_gap_is_within_all(people: Int, low: fn(Int) -> Int, high: fn(Int) -> Int, one: Int) {
-  require 0 <= one < people, every id in 0..people { low(id) <= high(id) }
-  decreases people
-  claim high(one) - low(one) <= range_list(0, people).sum(high) - range_list(0, people).sum(low)
-
-  if one < people - 1 { one_gap_is_within_all(people - 1, low, high, one) }
 }
 
 proof fn allowances_so_far(table: Table, people: Int) {
@@ -177,18 +161,9 @@ proof fn folded_hand_is_allowed(now: State, table: Table, holders: Holders, play
   device = now.devices[player]
   prove has_one_draw_a_turn(now.overview, device) and fits_history(now.overview, device.news.table)
   counts_own_turns(table, now.overview.table, player)
-  if device.role is :player(own) { share_is_among(holders, player, own.received.keys()) }
-}
-
-proof fn share_is_among(holders: Holders, player: DeviceId, cards: [Card]) {
-  require every card: Card {
-    if holders.get(card) == player { cards.has(card) }
+  if device.role is :player(own) {
+    subset_is_no_larger(cards_of(holders, player), own.received.keys())
   }
-
-  claim share(holders, player) <= cards.size
-
-  dealt = holders.keys().filter(card => holders.get(card) == player)
-  pigeonhole(dealt, card => card, cards)
 }
 
 proof fn dealers_share_is_allowed(
@@ -239,10 +214,10 @@ proof fn recorded_share_is_allowed(
       and heard is some(message)
       and message.from == player
       and message.body is :hand(cards, _) {
-    share_is_among(holders, player, cards)
+    subset_is_no_larger(cards_of(holders, player), cards)
     allowance_grows(now.overview, message.news.table, news.table, player)
   } else if before.role is :collecting(records) {
-    share_is_within(holders, records.holders, player)
+    subset_is_no_larger(cards_of(holders, player), cards_of(records.holders, player))
   }
 }
 
