@@ -8,7 +8,7 @@ import ./counting { subset_is_no_larger }
 import ./device { Device }
 import ./game { DeviceId, Table, hand_size }
 import ./history {
-  extends, fits_history, is_in_step, is_orderly_move, table_still_fits, turn_lasts,
+  extends, fits_history, is_in_step, is_move_with_history, table_still_fits, turn_lasts,
 }
 import ./invariant { is_sound, is_sound_device }
 import ./messages { Message }
@@ -63,9 +63,15 @@ pub spec fn is_fair_message(devices: [Device], overview: Overview, message: Mess
   }
 }
 
-// A move from a fair state, by a device that keeps count.
-pub spec fn is_counted_move(now: State, id: DeviceId, heard: Message?, next: State) -> Bool {
-  is_orderly_move(now, id, heard, next)
+// Adds to `is_move_with_history` that the tables still fit it, that the draws were fair before the
+// move, and that the device kept count of its own.
+pub spec fn is_move_with_history_and_draws(
+  now: State,
+  id: DeviceId,
+  heard: Message?,
+  next: State,
+) -> Bool {
+  is_move_with_history(now, id, heard, next)
     and is_in_step(next.devices, next.overview)
     and extends(now.overview, next.overview)
     and is_fair(now.devices, now.overview)
@@ -131,7 +137,7 @@ proof fn turns_stay_counted(
   next: State,
   other: DeviceId,
 ) {
-  require is_counted_move(now, id, heard, next)
+  require is_move_with_history_and_draws(now, id, heard, next)
 
   spec has_played = heard is none and discards(now.devices[id], next.devices[id])
   claim turns_of(next.overview.table, other)
@@ -148,7 +154,7 @@ proof fn turns_stay_counted(
 }
 
 proof fn actor_stays_counted(now: State, id: DeviceId, heard: Message?, next: State) {
-  require is_counted_move(now, id, heard, next)
+  require is_move_with_history_and_draws(now, id, heard, next)
   claim has_one_draw_a_turn(next.overview, next.devices[id])
 
   before = now.devices[id]
@@ -177,7 +183,7 @@ proof fn rebuilt_stock_is_fair(
   next: State,
   holders: Holders,
 ) {
-  require is_counted_move(now, id, heard, next)
+  require is_move_with_history_and_draws(now, id, heard, next)
   require now.devices[id].role is not :dealing(_)
   require next.devices[id].role is :dealing(stock) and identical(stock.holders, holders)
   claim is_within_requests(now.devices, now.overview, holders)
@@ -198,7 +204,7 @@ proof fn rebuilt_stock_is_fair(
 }
 
 pub proof fn move_is_fair(now: State, id: DeviceId, heard: Message?, next: State) {
-  require is_counted_move(now, id, heard, next)
+  require is_move_with_history_and_draws(now, id, heard, next)
   claim requests_grow(now, next), is_fair(next.devices, next.overview)
 
   prove requests_grow(now, next)

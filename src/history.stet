@@ -117,8 +117,9 @@ pub proof fn merge_fits(overview: Overview, own: Table, theirs: Table, merged: T
   prove precedes(overview.history[theirs.plays.size], theirs)
 }
 
-// A move from a state that's in step. Any fifth card that it folds is folded in turn.
-pub spec fn is_orderly_move(now: State, id: DeviceId, heard: Message?, next: State) -> Bool {
+// Adds to `is_move` that the move kept the round sound, and began with every table fitting the
+// history. Any fifth card that it folds is folded in turn.
+pub spec fn is_move_with_history(now: State, id: DeviceId, heard: Message?, next: State) -> Bool {
   is_move(now, id, heard, next)
     and advances(now, next)
     and is_sound(next.devices, next.overview)
@@ -156,14 +157,14 @@ pub proof fn table_still_fits(overview: Overview, later: Overview, table: Table)
 }
 
 proof fn move_extends(now: State, id: DeviceId, heard: Message?, next: State) {
-  require is_orderly_move(now, id, heard, next)
+  require is_move_with_history(now, id, heard, next)
   claim extends(now.overview, next.overview)
 
   prove fits_history(now.overview, now.devices[id].news.table)
 }
 
 proof fn discard_fits(now: State, id: DeviceId, heard: Message?, next: State) {
-  require is_orderly_move(now, id, heard, next), extends(now.overview, next.overview)
+  require is_move_with_history(now, id, heard, next), extends(now.overview, next.overview)
   require discards(now.devices[id], next.devices[id])
   claim fits_history(next.overview, next.devices[id].news.table)
   claim cards_used(next.overview.table) <= deck_size
@@ -178,7 +179,7 @@ proof fn discard_fits(now: State, id: DeviceId, heard: Message?, next: State) {
 }
 
 proof fn fold_fits(now: State, id: DeviceId, heard: Message?, next: State) {
-  require is_orderly_move(now, id, heard, next), extends(now.overview, next.overview)
+  require is_move_with_history(now, id, heard, next), extends(now.overview, next.overview)
   require heard is none, folds(now.devices[id], next.devices[id])
   claim fits_history(next.overview, next.devices[id].news.table)
   claim cards_used(next.overview.table) <= deck_size
@@ -198,7 +199,7 @@ proof fn fold_fits(now: State, id: DeviceId, heard: Message?, next: State) {
 }
 
 proof fn actor_fits(now: State, id: DeviceId, heard: Message?, next: State) {
-  require is_orderly_move(now, id, heard, next), extends(now.overview, next.overview)
+  require is_move_with_history(now, id, heard, next), extends(now.overview, next.overview)
   claim fits_history(next.overview, next.devices[id].news.table)
   claim cards_used(next.overview.table) <= deck_size
 
@@ -215,7 +216,7 @@ proof fn actor_fits(now: State, id: DeviceId, heard: Message?, next: State) {
 }
 
 pub proof fn move_is_in_step(now: State, id: DeviceId, heard: Message?, next: State) {
-  require is_orderly_move(now, id, heard, next)
+  require is_move_with_history(now, id, heard, next)
   claim extends(now.overview, next.overview), is_in_step(next.devices, next.overview)
 
   move_extends(now, id, heard, next)

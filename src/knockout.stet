@@ -6,7 +6,7 @@
 import ./counting { size_is_within }
 import ./device { Device }
 import ./game { DeviceId }
-import ./history { extends, is_in_step, is_orderly_move, turn_lasts }
+import ./history { extends, is_in_step, is_move_with_history, turn_lasts }
 import ./messages { Message }
 import ./preservation { State, learned_is_sound, turn_is_current }
 import ./round { Overview }
@@ -22,9 +22,15 @@ pub spec fn is_decided(devices: [Device], overview: Overview) -> Bool {
     }
 }
 
-// A move from a decided state, by a device that keeps a knockout's rules.
-spec fn is_deciding_move(now: State, id: DeviceId, heard: Message?, next: State) -> Bool {
-  is_orderly_move(now, id, heard, next)
+// Adds to `is_move_with_history` that the tables still fit it, that any win before the move was
+// earned, and that the device kept a knockout's rules.
+spec fn is_move_with_history_and_knockout(
+  now: State,
+  id: DeviceId,
+  heard: Message?,
+  next: State,
+) -> Bool {
+  is_move_with_history(now, id, heard, next)
     and is_in_step(next.devices, next.overview)
     and extends(now.overview, next.overview)
     and is_decided(now.devices, now.overview)
@@ -37,7 +43,8 @@ spec fn is_deciding_move(now: State, id: DeviceId, heard: Message?, next: State)
 
 // Once the win is declared, nobody is left who can discard or fold.
 proof fn win_stands(now: State, id: DeviceId, heard: Message?, next: State, winner: DeviceId) {
-  require is_deciding_move(now, id, heard, next), now.overview.table.survivor == winner
+  require is_move_with_history_and_knockout(now, id, heard, next),
+    now.overview.table.survivor == winner
   claim is_last_in(next.overview.table, winner)
 
   prove learns_table(now.devices[id].news, heard, next.devices[id].news)
@@ -51,7 +58,8 @@ proof fn win_stands(now: State, id: DeviceId, heard: Message?, next: State, winn
 
 // A player who is the last one in by their own table is so by the latest.
 proof fn win_is_earned(now: State, id: DeviceId, heard: Message?, next: State) {
-  require is_deciding_move(now, id, heard, next), is_last_in(next.devices[id].news.table, id)
+  require is_move_with_history_and_knockout(now, id, heard, next),
+    is_last_in(next.devices[id].news.table, id)
   claim is_last_in(next.overview.table, id)
 
   turn_is_current(next, id)
@@ -59,7 +67,7 @@ proof fn win_is_earned(now: State, id: DeviceId, heard: Message?, next: State) {
 }
 
 pub proof fn move_is_decided(now: State, id: DeviceId, heard: Message?, next: State) {
-  require is_deciding_move(now, id, heard, next)
+  require is_move_with_history_and_knockout(now, id, heard, next)
   claim is_decided(next.devices, next.overview)
 
   if now.overview.table.survivor is some(winner) { win_stands(now, id, heard, next, winner) }

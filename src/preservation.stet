@@ -17,7 +17,8 @@ import ./tables { has_same_plays, is_first_in, is_merge, leads_to }
 // The whole of a round at one moment, apart from its messages.
 pub spec data State { devices: List<Device>, overview: Overview }
 
-// From a sound state, one device takes a step, and the overview keeps up with it.
+// From a sound state, one device takes a step, and the overview keeps up with it. In the proofs, a
+// move is any such step, so a tick or a message counts as well as a person's `Move`.
 pub spec fn is_move(now: State, id: DeviceId, heard: Message?, next: State) -> Bool {
   id < now.devices.size
     and next.devices.size == now.devices.size

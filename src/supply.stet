@@ -7,8 +7,8 @@ import ./cards { Card, deck_size }
 import ./counting { counts_add_up, one_gap_is_within_all, subset_is_no_larger }
 import ./device { Device }
 import ./draws {
-  counts_own_turns, has_no_more_than_asked, has_one_draw_a_turn, is_counted_move, is_fair,
-  knows_own_turns, may_hold_five,
+  counts_own_turns, has_no_more_than_asked, has_one_draw_a_turn, is_move_with_history_and_draws,
+  is_fair, knows_own_turns, may_hold_five,
 }
 import ./game { DeviceId, Table, hand_size }
 import ./history { fits_history, is_in_step, is_update, merge_fits, turn_lasts, update_follows }
@@ -291,7 +291,7 @@ pub proof fn pile_is_enough(now: State, id: DeviceId, heard: Message?) {
 }
 
 pub proof fn move_is_supplied(now: State, id: DeviceId, heard: Message?, next: State) {
-  require is_counted_move(now, id, heard, next), is_supplied(now.devices)
+  require is_move_with_history_and_draws(now, id, heard, next), is_supplied(now.devices)
   require if heard is some(message) { is_allowed(message) }
   claim is_supplied(next.devices)
 
