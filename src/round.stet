@@ -4,18 +4,19 @@ import random
 import ./cards { Card }
 import ./counting { counts_only }
 import ./device { Device }
-import ./draws { fifth_is_in_turn, is_fair, is_fair_message, move_is_fair, sent_is_fair }
+import ./draws { is_fair, is_fair_message }
 import ./game { DeviceId, Table }
-import ./history { fits_history, is_in_step, move_is_in_step, result_is_final, table_still_fits }
+import ./history { fits_history, is_in_step }
+import ./induction { move_is_valid, sent_is_valid }
 import ./invariant { is_sound, is_sound_message }
-import ./knockout { is_decided, move_is_decided }
+import ./knockout { is_decided }
 import ./messages { Message, News, Term }
 import ./notices { Notice, Screen, standing }
-import ./preservation { State, grows, message_stays_sound, move_is_sound, observes, sent_is_sound }
+import ./preservation { State, grows, observes }
 import ./reports { is_discreet, may_show }
 import ./steps { has_folded, has_received, is_fresh }
 import ./stock { Stock }
-import ./supply { is_allowed, is_supplied, move_is_supplied, pile_is_enough, sent_is_allowed }
+import ./supply { is_allowed, is_supplied, pile_is_enough }
 import ./tables { shares_knockout }
 
 pub type MessageId = Size
@@ -124,9 +125,9 @@ pub fn Round.act(edit self, id: DeviceId, action: Action, edit screen: Screen) -
     }
   }
 
+  // A dealer may take a step only if its pile covers what it's asked for.
   spec now = State { devices: @devices, overview: @overview }
   spec heard: Message? = if action is :receive(message) { @mail.get(message) } else { none }
-
   proof pile_is_enough(now, id, heard)
 
   edit device = @devices[id]
@@ -141,33 +142,12 @@ pub fn Round.act(edit self, id: DeviceId, action: Action, edit screen: Screen) -
 
   @overview.observe(device)
 
+  // The round's claims hold again for the devices and the old messages, and then for any new one.
   spec next = State { devices: @devices, overview: @overview }
-  proof move_is_sound(now, id, heard, next)
-  prove every _, message in @mail { is_sound_message(@devices, @overview, message) } by {
-    message_stays_sound(now, next, message)
-  }
-
-  proof fifth_is_in_turn(now, id, heard, next)
-  proof move_is_in_step(now, id, heard, next)
-  prove every _, message in @mail { fits_history(@overview, message.news.table) } by {
-    // A move only adds to the history, so a table that's in flight still fits it.
-    table_still_fits(now.overview, @overview, message.news.table)
-  }
-
-  proof move_is_decided(now, id, heard, next)
-  prove if now.overview.table.is_over() {
-    @overview.table.is_over() and standing(@overview.table) == standing(now.overview.table)
-  } by {
-    result_is_final(@overview, now.overview.table)
-  }
-
-  proof move_is_fair(now, id, heard, next)
-  proof move_is_supplied(now, id, heard, next)
+  proof move_is_valid(now, id, heard, next, @mail)
 
   message = try sent
-  proof sent_is_sound(next, id, message)
-  proof sent_is_fair(next, id, message)
-  proof sent_is_allowed(next, id, message)
+  proof sent_is_valid(next, id, message)
   @mail[@next_message] = message
   @next_message += 1
   @next_message - 1
