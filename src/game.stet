@@ -10,6 +10,9 @@ pub const max_players = (deck_size - 1) / hand_size
 // Each person has one device, and both go by the person's position in the script's list.
 pub type DeviceId = Size
 
+// What a person can try. A discard that names no card is of the suggested one.
+pub type Move = draw | discard(Card?) | join | fold
+
 pub data Play { player: DeviceId, card: Card }
 
 // Only the player whose turn it is adds a play. So copies of a table never disagree on the plays,

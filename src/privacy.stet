@@ -4,11 +4,10 @@
 // what's hidden from the viewer, and is proved to end up with the same transcript both times.
 import ./cards { Card }
 import ./device { Device }
-import ./game { DeviceId }
+import ./game { DeviceId, Move }
 import ./messages { News }
 import ./notices { Refusal, Screen }
 import ./round { Round }
-import ./script { Move }
 import ./transcript { Transcript }
 
 pub fn script_lines_are_hidden(before: Transcript, tick: Int, line: Str) -> ProofOnly<Bool> {

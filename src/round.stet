@@ -5,7 +5,7 @@ import ./cards { Card }
 import ./counting { counts_only }
 import ./device { Device }
 import ./draws { is_fair, is_fair_message }
-import ./game { DeviceId, Table }
+import ./game { DeviceId, Move, Table }
 import ./history { fits_history, is_in_step }
 import ./induction { move_is_valid, sent_is_valid }
 import ./invariant { is_sound, is_sound_message }
@@ -21,7 +21,7 @@ import ./tables { shares_knockout }
 
 pub type MessageId = Size
 
-pub type Action = tick | draw | discard(Card?) | join | fold | receive(MessageId)
+pub type Action = tick | move(Move) | receive(MessageId)
 
 pub type Place = pile | unsettled(DeviceId) | hand(DeviceId) | folded(DeviceId) | discards
 
@@ -133,10 +133,10 @@ pub fn Round.act(edit self, id: DeviceId, action: Action, edit screen: Screen) -
   edit device = @devices[id]
   sent: Message? = match action {
     :tick => device.tick(edit screen)
-    :draw => device.draw(edit screen)
-    :discard(choice) => device.discard(choice, edit screen)
-    :join => device.join(edit screen)
-    :fold => device.fold(edit screen)
+    :move(:draw) => device.draw(edit screen)
+    :move(:discard(choice)) => device.discard(choice, edit screen)
+    :move(:join) => device.join(edit screen)
+    :move(:fold) => device.fold(edit screen)
     :receive(message) => device.receive(@mail[message], edit screen)
   }
 

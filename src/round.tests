@@ -25,12 +25,12 @@ test "a card goes from the pile, through an unsettled draw and a hand, to the di
   var round = new_round(1)
   expect round.count(:pile) == 52
 
-  request = round.step(ann, :draw)
+  request = round.step(ann, :move(:draw))
   cards = round.deliver(request, dee)
   expect round.count(:pile) == 47 and round.count(:unsettled(ann)) == 5
 
   _ = round.deliver(cards, ann)
-  _ = round.step(ann, :discard(none))
+  _ = round.step(ann, :move(:discard(none)))
   expect round.count(:pile) == 47 and round.count(:hand(ann)) == 4 and round.count(:discards) == 1
 }
 
@@ -38,10 +38,10 @@ test "a card goes from the pile, through an unsettled draw and a hand, to the di
 // times, though recent ones are the likeliest.
 fn Round.random_step(edit self, edit rng: random.Rng, fold_chance: F64) {
   id = rng.below(people)
-  if rng.chance(fold_chance) { _ = @step(id, :fold) }
+  if rng.chance(fold_chance) { _ = @step(id, :move(:fold)) }
   if rng.chance(0.4) or @mail.is_empty() {
-    usual = [Action.tick, :tick, :draw, :discard(none)][rng.below(4)]
-    _ = @step(id, if rng.chance(0.005) { :join } else { usual })
+    usual = [Action.tick, :tick, :move(:draw), :move(:discard(none))][rng.below(4)]
+    _ = @step(id, if rng.chance(0.005) { :move(:join) } else { usual })
     return
   }
 

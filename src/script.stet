@@ -1,10 +1,8 @@
 // Reads a script. README.md lists its lines.
 import ./cards { Card, parse_card }
-import ./game { DeviceId, max_players }
+import ./game { DeviceId, Move, max_players }
 import ./messages { Kind }
 import ./network { Effect, Fault, Percent, Ticks }
-
-pub type Move = draw | discard(Card?) | join | fold
 
 pub type Step =
   | deal(dealer: DeviceId, players: List<DeviceId>, is_knockout: Bool)

@@ -1,11 +1,11 @@
 // Runs a script: passes time, carries the devices' messages and records their screens.
 import random
-import ./game { DeviceId }
+import ./game { DeviceId, Move }
 import ./network { Delivery, Network, Ticks }
 import ./notices { Notice, Screen }
 import ./reports { may_show }
 import ./round { Action, Round }
-import ./script { Line, Move, Script }
+import ./script { Line, Script }
 import ./transcript { Transcript }
 
 // The time that passes after a deal or a move. On a sound network, that's enough to complete it.
@@ -92,15 +92,8 @@ fn Simulation.deal(edit self, dealer: DeviceId, players: [DeviceId], is_knockout
 }
 
 fn Simulation.move(edit self, person: DeviceId, move: Move) {
-  action: Action = match move {
-    :draw => :draw
-    :discard(choice) => :discard(choice)
-    :join => :join
-    :fold => :fold
-  }
-
   var screens = List.filled(@people, Screen())
-  @try_step(person, action, edit screens[person]) catch refusal {
+  @try_step(person, :move(move), edit screens[person]) catch refusal {
     @transcript.add_refusal(@network.now, person, move, refusal)
   }
 

@@ -1,11 +1,10 @@
 // Puts a run into words.
 import ./cards { card_name, card_names, deck_size, full_deck }
 import ./device { Device }
-import ./game { DeviceId }
+import ./game { DeviceId, Move }
 import ./messages { News }
 import ./notices { Notice, Refusal, Screen, standing }
 import ./round { Round }
-import ./script { Move }
 
 // With a viewer, it has only what that person's device showed. Without one, it has everything.
 pub type Transcript {
