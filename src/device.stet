@@ -110,7 +110,7 @@ pub fn Device.receive(edit self, message: Message, edit screen: Screen) -> Messa
   claim answers(old self, message, self, result)
   claim resumes_at_once(old self, message, self, result)
   claim if old @relay.is_urgent
-      or (@news.table.survivor == @id and message.news.table.survivor is none) {
+      or (@news.table.knockout_winner == @id and message.news.table.knockout_winner is none) {
     result?.body == :play or @relay.is_urgent
   }
 

@@ -192,7 +192,7 @@ test "a successor waits for a newcomer whom it first hears of from a record" {
   call = raise_alarm(edit second, edit successor)
   _ = successor.hear(second.hear(call))
   _ = successor.hear(first.hear(call))
-  expect successor.role is :collecting(records) and records.missing(successor.news.table) == [flo]
+  expect successor.role is :collecting(records) and records.awaited(successor.news.table) == [flo]
 
   _ = successor.hear(newcomer.hear(call))
   expect successor.role is :dealing(stock) and stock.pile.size == 52 - 5 - 4
@@ -216,19 +216,19 @@ test "a successor who learns from a record that the round is over shows the winn
   var first = new_device(ann), second = new_device(bo)
   _ = first.hear(dealer.hear(first.draw(edit screen)))
   _ = first.discard(none, edit screen)
-  expect first.news.table.winner == ann
+  expect first.news.table.suit_winner == ann
 
   record = first.hear(raise_alarm(edit second, edit successor)) else panic("a player answers")
   screen.clear()
   _ = successor.receive(record, edit screen)
-  expect successor.news.is_paused and screen.has(:won(ann))
+  expect successor.news.is_paused and screen.has(:won_with_suit(ann))
 }
 
 test "once the round is over, nobody misses the dealer, takes over or joins" {
   var dealer = new_device(dee), idle = new_device(eve), player = new_device(ann), screen = Screen()
   _ = player.hear(dealer.hear(player.draw(edit screen)))
   _ = idle.hear(player.discard(none, edit screen))
-  expect idle.news.table.winner == ann
+  expect idle.news.table.suit_winner == ann
 
   screen.clear()
   for _ in 0..patience_ticks { _ = player.tick(edit screen) }
@@ -327,7 +327,7 @@ test "a knockout is won on the last player's device, and the others hear of it f
 
   screen.clear()
   win = second.receive(fold, edit screen)
-  expect screen == [:folded(ann), :survived(bo)] and win?.body == :play
+  expect screen == [:folded(ann), :won_knockout(bo)] and win?.body == :play
   expect second.next_message() is none
   expect first.hear(win) is none and dealer.hear(win) is none
   expect first.news == second.news and dealer.news == second.news
@@ -349,7 +349,7 @@ test "a winner whose reply is for the dealer alone tells everyone at the next ti
   _ = dealer.hear(second.fold(edit screen))
 
   request = first.hear(dealer.next_message())
-  expect first.news.table.survivor == ann and request?.body == :draw(5)
+  expect first.news.table.knockout_winner == ann and request?.body == :draw(5)
   expect first.tick(edit screen)?.body == :play and first.next_message() is none
 
   _ = first.hear(dealer.hear(request))

@@ -13,7 +13,7 @@ spec fn is_on_turn(device: Device) -> Bool {
   table = device.news.table
   is_player(device)
     and is_to_play(table, device.id)
-    and table.survivor is none
+    and table.knockout_winner is none
     and not device.news.is_paused
 }
 
@@ -38,8 +38,8 @@ pub spec fn may_fold(device: Device) -> Bool {
   is_player(device)
     and table.seats.has(device.id)
     and not has_folded(device)
-    and table.winner is none
-    and table.survivor is none
+    and table.suit_winner is none
+    and table.knockout_winner is none
     and cards_used(table) < deck_size
     and received_by(device) >= hand_size
 }

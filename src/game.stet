@@ -22,11 +22,11 @@ pub type Table {
   pub readonly seats: List<DeviceId>,  // in the order of play
   pub readonly next_seat: Size = 0,    // where the last play passed the turn, folded or not
   pub readonly plays: List<Play> = [],
-  pub readonly winner: DeviceId? = none,
+  pub readonly suit_winner: DeviceId? = none,  // who has won with four of a suit
   pub readonly folded: Set<DeviceId> = Set(),
   pub readonly fifths: Set<DeviceId> = Set(),  // those who folded with a fifth card
   pub readonly is_knockout: Bool = false,
-  pub readonly survivor: DeviceId? = none,  // who has declared a win as the last player left
+  pub readonly knockout_winner: DeviceId? = none,  // who has declared a win as the last player left
 }
   claim @next_seat < @seats.size
   // One deck is enough for every hand and every finished turn.
@@ -59,8 +59,8 @@ pub fn Table.cards_left(self) -> Int {
 }
 
 pub fn Table.is_over(self) -> Bool {
-  @winner is not none
-    or @survivor is not none
+  @suit_winner is not none
+    or @knockout_winner is not none
     or @cards_left() <= 0
     or @seats.all(seat => @folded.has(seat))
 }
@@ -72,7 +72,9 @@ pub fn Table.has_room(self, after_turns: Size = 0) -> Bool {
 }
 
 // Counts the discards, the folds and a knockout's win. All else that changes follows from those.
-pub fn Table.events(self) -> Int { @plays.size + @folded.size + Int(@survivor is not none) }
+pub fn Table.events(self) -> Int {
+  @plays.size + @folded.size + Int(@knockout_winner is not none)
+}
 
 pub fn Table.is_discarded(self, card: Card) -> Bool { @plays.any(play => play.card == card) }
 
@@ -91,11 +93,11 @@ pub fn Table.play(edit self, card: Card, has_won: Bool, newcomers: [DeviceId] = 
   claim every seat in @seats { (old @seats).has(seat) or newcomers.has(seat) }
   claim @seats.size >= (old @seats).size and cards_used(self) <= deck_size
   claim identical(@folded, old @folded) and identical(@fifths, old @fifths)
-  claim @is_knockout == old @is_knockout and @survivor is none
+  claim @is_knockout == old @is_knockout and @knockout_winner is none
 
   player = @turn() else panic("it's someone's turn until the round is over")
   @plays.push(Play { player, card })
-  if has_won { @winner = player }
+  if has_won { @suit_winner = player }
   for newcomer in newcomers {
     if @has_room() { @seats.push_unique(newcomer) }
   }
@@ -115,27 +117,28 @@ pub fn Table.fold(edit self, player: DeviceId, has_fifth: Bool) {
 // Only the player's own device may call this. Any other copy of the table may lack their fold, or a
 // discard of theirs that won or seated a newcomer.
 pub fn Table.win_if_last(edit self, player: DeviceId) {
-  claim identical(self, Table { ..old self, survivor: @survivor })
-  claim @survivor
-    == (old @survivor else if is_last_in(old self, player) { some(player) } else { none })
+  claim identical(self, Table { ..old self, knockout_winner: @knockout_winner })
+  claim @knockout_winner
+    == (old @knockout_winner else if is_last_in(old self, player) { some(player) } else { none })
 
   if not @is_knockout or @is_over() { return }
-  if @seats.all(seat => seat == player or @folded.has(seat)) { @survivor = player }
+  if @seats.all(seat => seat == player or @folded.has(seat)) { @knockout_winner = player }
 }
 
 // Keeps the newer plays, the folds of both, and a knockout's win from either.
 pub fn Table.merge(edit self, other: Table) {
   claim is_merge(old self, other, self)
-  claim @is_knockout == old @is_knockout and @survivor == (old @survivor else other.survivor)
+  claim @is_knockout == old @is_knockout
+    and @knockout_winner == (old @knockout_winner else other.knockout_winner)
 
   if other.plays.size > @plays.size {
     @seats = other.seats
     @next_seat = other.next_seat
     @plays = other.plays
-    @winner = other.winner
+    @suit_winner = other.suit_winner
   }
 
-  @survivor = @survivor else other.survivor
+  @knockout_winner = @knockout_winner else other.knockout_winner
   @folded.add_all(other.folded)
   @fifths.add_all(other.fifths)
 }

@@ -17,7 +17,7 @@ test "a round ends when a player wins" {
   table.play(0, has_won: false)
   expect not table.is_over()
   table.play(1, has_won: true)
-  expect table.is_over() and table.winner == cy
+  expect table.is_over() and table.suit_winner == cy
 }
 
 test "a round ends with no winner when the last card has been drawn" {
@@ -27,7 +27,7 @@ test "a round ends with no winner when the last card has been drawn" {
     table.play(card, has_won: false)
   }
 
-  expect table.is_over() and table.winner is none
+  expect table.is_over() and table.suit_winner is none
 }
 
 expect is_winning([13, 14, 20, 25])
@@ -97,7 +97,7 @@ test "only the last player left can win by that, and only in a knockout" {
   table.fold(hal, has_fifth: false)
   table.win_if_last(player)
   expect table.is_over() == (is_knockout and player == cy)
-  expect table.survivor == if table.is_over() { some(player) } else { none }
+  expect table.knockout_winner == if table.is_over() { some(player) } else { none }
 }
 
 test "a knockout that has ended in another way isn't won by the last player left" {
@@ -110,7 +110,7 @@ test "a knockout that has ended in another way isn't won by the last player left
 
   table.fold(bo, has_fifth: false)
   table.win_if_last(ann)
-  expect table.is_over() and table.survivor is none
+  expect table.is_over() and table.knockout_winner is none
 }
 
 test "a knockout's win survives a merge in either order" {
@@ -122,5 +122,5 @@ test "a knockout's win survives a merge in either order" {
   var one = copy behind, other = copy won
   one.merge(won)
   other.merge(behind)
-  expect one == won and other == won and won.survivor == ann
+  expect one == won and other == won and won.knockout_winner == ann
 }

@@ -39,9 +39,11 @@ spec fn names_card(notice: Notice, card: Card) -> Bool {
     :dealt(_, cards) | :record(_, cards, _) => cards.has(card)
     :received(cards, hand) => cards.has(card) or hand.has(card)
     :played(play) => play.card == card
-    :asked_to_draw | :asked_to_join | :seated(_) | :turn(_) | :won(_) | :pile_ran_out => false
+    :asked_to_draw | :asked_to_join | :seated(_) | :turn(_) | :won_with_suit(_) | :pile_ran_out =>
+      false
     :silent(_) | :took_over(_) | :paused(_) | :waiting_for(_) | :reshuffled(_) => false
-    :resumed(_) | :retired | :dropped_cards(_) | :folded(_) | :all_folded | :survived(_) => false
+    :resumed(_) | :retired | :dropped_cards(_) | :folded(_) | :all_folded | :won_knockout(_) =>
+      false
   }
 }
 
@@ -118,10 +120,10 @@ pub proof fn only_the_last_player_left_wins_a_knockout(
   id: DeviceId,
   winner: DeviceId,
 ) {
-  require id < round.devices.size, standing(round.devices[id].news.table) == :survived(winner)
+  require id < round.devices.size, standing(round.devices[id].news.table) == :won_knockout(winner)
 
   spec table = round.overview.table
-  claim table.is_knockout and table.winner is none and table.cards_left() > 0
+  claim table.is_knockout and table.suit_winner is none and table.cards_left() > 0
   claim table.seats.has(winner) and not has_folded(round.devices[winner])
   claim every seat in table.seats { seat == winner or has_folded(round.devices[seat]) }
 }

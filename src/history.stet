@@ -92,12 +92,12 @@ pub proof fn turn_lasts(overview: Overview, table: Table, later: Table, id: Devi
 pub proof fn result_is_final(overview: Overview, table: Table) {
   require has_history(overview), fits_history(overview, table), table.is_over()
   require shares_knockout(table, overview.table)
-  require if overview.table.survivor is some(id) { is_last_in(overview.table, id) }
+  require if overview.table.knockout_winner is some(id) { is_last_in(overview.table, id) }
   claim overview.table.is_over(), standing(overview.table) == standing(table)
 
   update_follows(overview, table, overview.table)
 
-  if table.survivor is not none { return }
+  if table.knockout_winner is not none { return }
 
   // Nobody can play on from a table that's over, so only folds can have come since.
   prove has_same_plays(table, overview.table)

@@ -49,7 +49,8 @@ pub proof fn move_is_valid(
   require keeps_count(now.devices[id], heard, next.devices[id])
   require keeps_knockout(now.devices[id], heard, next.devices[id])
   require later.is_knockout == table.is_knockout
-  require later.survivor == (table.survivor else next.devices[id].news.table.survivor)
+  require later.knockout_winner
+    == (table.knockout_winner else next.devices[id].news.table.knockout_winner)
 
   claim is_valid(next), advances(now, next)
   claim every _, message in mail { is_valid_message(next, message) }

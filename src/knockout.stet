@@ -17,8 +17,8 @@ import ./tables { has_same_plays, is_last_in, shares_knockout }
 pub spec fn is_decided(devices: [Device], overview: Overview) -> Bool {
   table = overview.table
   (every device in devices { shares_knockout(device.news.table, table) })
-    and if table.survivor is some(id) {
-      is_last_in(table, id) and id < devices.size and devices[id].news.table.survivor == id
+    and if table.knockout_winner is some(id) {
+      is_last_in(table, id) and id < devices.size and devices[id].news.table.knockout_winner == id
     }
 }
 
@@ -37,14 +37,14 @@ spec fn is_move_with_history_and_knockout(
     and shares_knockout(news_in(heard, now.devices[id].news).table, now.overview.table)
     and keeps_knockout(now.devices[id], heard, next.devices[id])
     and next.overview.table.is_knockout == now.overview.table.is_knockout
-    and next.overview.table.survivor
-      == (now.overview.table.survivor else next.devices[id].news.table.survivor)
+    and next.overview.table.knockout_winner
+      == (now.overview.table.knockout_winner else next.devices[id].news.table.knockout_winner)
 }
 
 // Once the win is declared, nobody is left who can discard or fold.
 proof fn win_stands(now: State, id: DeviceId, heard: Message?, next: State, winner: DeviceId) {
   require is_move_with_history_and_knockout(now, id, heard, next),
-    now.overview.table.survivor == winner
+    now.overview.table.knockout_winner == winner
   claim is_last_in(next.overview.table, winner)
 
   prove learns_table(now.devices[id].news, heard, next.devices[id].news)
@@ -70,6 +70,6 @@ pub proof fn move_is_decided(now: State, id: DeviceId, heard: Message?, next: St
   require is_move_with_history_and_knockout(now, id, heard, next)
   claim is_decided(next.devices, next.overview)
 
-  if now.overview.table.survivor is some(winner) { win_stands(now, id, heard, next, winner) }
+  if now.overview.table.knockout_winner is some(winner) { win_stands(now, id, heard, next, winner) }
   if is_last_in(next.devices[id].news.table, id) { win_is_earned(now, id, heard, next) }
 }

@@ -13,14 +13,14 @@ pub type Notice =
   | seated(DeviceId)
   | folded(DeviceId)
   | turn(DeviceId)
-  | won(DeviceId)
-  | survived(DeviceId)
+  | won_with_suit(DeviceId)
+  | won_knockout(DeviceId)
   | pile_ran_out
   | all_folded
   | silent(dealer: DeviceId)
   | took_over(from: DeviceId)
   | paused(dealer: DeviceId)
-  | record(player: DeviceId, hand: List<Card>, missing: Int)
+  | record(player: DeviceId, hand: List<Card>, owed: Int)
   | waiting_for(List<DeviceId>)
   | reshuffled(undealt: Int)
   | resumed(dealer: DeviceId)
@@ -31,9 +31,9 @@ pub type Screen = List<Notice>
 
 // Says whose turn it is, or how the round ended.
 pub fn standing(table: Table) -> Notice {
-  if table.winner is some(winner) { return :won(winner) }
+  if table.suit_winner is some(winner) { return :won_with_suit(winner) }
   if table.cards_left() <= 0 { return :pile_ran_out }
-  if table.survivor is some(survivor) { return :survived(survivor) }
+  if table.knockout_winner is some(winner) { return :won_knockout(winner) }
   if table.turn() is some(player) { :turn(player) } else { :all_folded }
 }
 

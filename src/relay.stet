@@ -45,7 +45,9 @@ pub fn Relay.new(id: DeviceId) -> Relay { Relay { rng: random.new(id) } }
 
 // Called for each message, once it has been merged into the device's news.
 pub fn Relay.hear(edit self, id: DeviceId, message: Message, news: News) {
-  if news.table.survivor == id and message.news.table.survivor is none { @is_urgent = true }
+  if news.table.knockout_winner == id and message.news.table.knockout_winner is none {
+    @is_urgent = true
+  }
 
   if message.news.is_behind(news) {
     @lag.run_for_a_beat()

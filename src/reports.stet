@@ -11,9 +11,10 @@ pub spec fn may_show(device: Device, notice: Notice) -> Bool {
     :received(cards, hand) => (every card in cards { has_received(device, card) })
       and every card in hand { has_received(device, card) }
     :played(play) => device.news.table.plays.has(play)
-    :asked_to_draw | :asked_to_join | :seated(_) | :turn(_) | :won(_) | :pile_ran_out => true
+    :asked_to_draw | :asked_to_join | :seated(_) | :turn(_) | :won_with_suit(_) | :pile_ran_out =>
+      true
     :silent(_) | :took_over(_) | :paused(_) | :waiting_for(_) | :reshuffled(_) => true
-    :resumed(_) | :retired | :dropped_cards(_) | :folded(_) | :all_folded | :survived(_) => true
+    :resumed(_) | :retired | :dropped_cards(_) | :folded(_) | :all_folded | :won_knockout(_) => true
   }
 }
 
@@ -43,10 +44,10 @@ spec fn fits(before: Device, heard: Message?, after: Device, notice: Notice) -> 
   table = after.news.table
   is_ending = table.is_over() and not before.news.table.is_over()
   match notice {
-    :won(player) => is_ending and table.winner == player
-    :survived(player) => is_ending and table.survivor == player
-    :pile_ran_out => is_ending and table.winner is none and table.cards_left() <= 0
-    :all_folded => is_ending and table.winner is none and table.cards_left() > 0
+    :won_with_suit(player) => is_ending and table.suit_winner == player
+    :won_knockout(player) => is_ending and table.knockout_winner == player
+    :pile_ran_out => is_ending and table.suit_winner is none and table.cards_left() <= 0
+    :all_folded => is_ending and table.suit_winner is none and table.cards_left() > 0
     :folded(player) => table.folded.has(player)
       and not before.news.table.folded.has(player)
       and not before.news.table.is_over()
@@ -71,7 +72,8 @@ pub spec fn is_change(before: News, after: News, notice: Notice) -> Bool {
     :folded(player) => table.folded.has(player)
       and not before.table.folded.has(player)
       and not before.table.is_over()
-    :won(_) | :survived(_) | :pile_ran_out | :all_folded => is_ending and notice == standing(table)
+    :won_with_suit(_) | :won_knockout(_) | :pile_ran_out | :all_folded =>
+      is_ending and notice == standing(table)
     :turn(player) => not table.is_over() and table.turn() == player
     :paused(_) | :resumed(_) => not table.is_over()
     else => false

@@ -36,7 +36,8 @@ pub data Overview {
 fn Overview.observe(edit self, device: Device) {
   claim observes(old self, device, self)
   claim @table.is_knockout == old @table.is_knockout
-  claim @table.survivor == (old @table.survivor else device.news.table.survivor)
+  claim @table.knockout_winner
+    == (old @table.knockout_winner else device.news.table.knockout_winner)
 
   @table.merge(device.news.table)
   @history =

@@ -180,7 +180,7 @@ pub fn Night.expect_played_out(self, gone: [DeviceId]) {
     table = round.overview.table
     device = round.devices[person]
     var has_fifth = table.fifths.has(person)
-    if table.survivor == person and device.role is :player(player) {
+    if table.knockout_winner == person and device.role is :player(player) {
       expect not player.is_waiting() or gone.has(device.news.term.dealer)
       has_fifth = player.has_drawn(person, table) and not player.is_waiting()
     }

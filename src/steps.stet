@@ -284,12 +284,12 @@ pub spec fn keeps_count(before: Device, heard: Message?, after: Device) -> Bool 
 pub spec fn keeps_knockout(before: Device, heard: Message?, after: Device) -> Bool {
   table = before.news.table
   next = after.news.table
-  known = table.survivor else news_in(heard, before.news).table.survivor
+  known = table.knockout_winner else news_in(heard, before.news).table.knockout_winner
   next.is_knockout == table.is_knockout
     and (if heard is some(message) and message.news != before.news and is_last_in(next, before.id) {
-      next.survivor == (known else some(before.id))
+      next.knockout_winner == (known else some(before.id))
     } else {
-      next.survivor == known
+      next.knockout_winner == known
     })
     and if heard is none and known is not none { identical(after.news, before.news) }
 }

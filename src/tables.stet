@@ -30,13 +30,13 @@ pub spec fn cards_used(table: Table) -> Int {
 
 // Whether it's the player's turn, in a round that isn't over.
 pub spec fn is_to_play(table: Table, player: DeviceId) -> Bool {
-  is_first_in(table, player) and table.winner is none and cards_used(table) < deck_size
+  is_first_in(table, player) and table.suit_winner is none and cards_used(table) < deck_size
 }
 
 // Whether everyone else has folded in a knockout that hasn't ended in another way.
 pub spec fn is_last_in(table: Table, player: DeviceId) -> Bool {
   table.is_knockout
-    and table.winner is none
+    and table.suit_winner is none
     and cards_used(table) < deck_size
     and table.seats.has(player)
     and every seat in table.seats { table.folded.has(seat) == (seat != player) }
@@ -45,7 +45,7 @@ pub spec fn is_last_in(table: Table, player: DeviceId) -> Bool {
 // The table is of the same kind of round as the later one, which has any win that it has.
 pub spec fn shares_knockout(table: Table, later: Table) -> Bool {
   table.is_knockout == later.is_knockout
-    and (table.survivor is none or table.survivor == later.survivor)
+    and (table.knockout_winner is none or table.knockout_winner == later.knockout_winner)
 }
 
 pub spec fn turns_of(table: Table, player: Int) -> Int {
@@ -54,7 +54,10 @@ pub spec fn turns_of(table: Table, player: Int) -> Int {
 
 // The tables have the same plays, and all that follows from them.
 pub spec fn has_same_plays(a: Table, b: Table) -> Bool {
-  a.plays == b.plays and a.seats == b.seats and a.next_seat == b.next_seat and a.winner == b.winner
+  a.plays == b.plays
+    and a.seats == b.seats
+    and a.next_seat == b.next_seat
+    and a.suit_winner == b.suit_winner
 }
 
 pub spec fn is_merge(own: Table, theirs: Table, merged: Table) -> Bool {
@@ -77,7 +80,8 @@ pub spec fn precedes(table: Table, later: Table) -> Bool {
     and if table.plays.size == later.plays.size {
       has_same_plays(table, later)
     } else {
-      table.winner is none and is_reached(table, later.folded, later.plays[table.plays.size].player)
+      table.suit_winner is none
+        and is_reached(table, later.folded, later.plays[table.plays.size].player)
     }
 }
 

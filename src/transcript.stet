@@ -92,17 +92,17 @@ fn Transcript.wording(self, notice: Notice) -> Text {
     :seated(player) => "{@names[player]} takes a seat."
     :folded(player) => "{@names[player]} folds."
     :turn(player) => "It's {@names[player]}'s turn."
-    :won(player) => "{@names[player]} wins with four of a suit."
-    :survived(player) => "{@names[player]} wins, as everyone else has folded."
+    :won_with_suit(player) => "{@names[player]} wins with four of a suit."
+    :won_knockout(player) => "{@names[player]} wins, as everyone else has folded."
     :pile_ran_out => "The pile has run out, and nobody wins."
     :all_folded => "Everyone has folded, and nobody wins."
     :silent(dealer) => "{@names[dealer]} has gone quiet."
     :took_over(from) => "You take over from {@names[from]}, and call for the hands."
     :paused(dealer) => "{@names[dealer]} is taking over. Play is paused."
     :record(player, hand, 0) => "{@names[player]} holds {card_names(hand)}."
-    :record(player, hand, missing) => {
-      owed = missing.with_noun("card", "cards")
-      "{@names[player]} holds {card_names(hand)}, and is owed {owed} that never arrived."
+    :record(player, hand, owed) => {
+      cards = owed.with_noun("card", "cards")
+      "{@names[player]} holds {card_names(hand)}, and is owed {cards} that never arrived."
     }
     :waiting_for(players) => "You're waiting for {@list(players)}."
     :reshuffled(undealt) => {
@@ -161,7 +161,7 @@ fn Transcript.private_view(self, device: Device) -> Text {
       "plays, and holds {card_names(player.hand(table))}{waiting}."
     }
     :retired => "sits out, and has dealt this round."
-    :collecting(records) => "is taking over, and waits for {@list(records.missing(table))}."
+    :collecting(records) => "is taking over, and waits for {@list(records.awaited(table))}."
     :dealing(stock) => {
       hands = table.seats.map(id => {
         cards = stock.dealt_to(id).filter(card => not table.is_discarded(card))

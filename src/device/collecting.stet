@@ -9,7 +9,7 @@ fn Records.needs(self, player: DeviceId, table: Table) -> Bool {
   not @heard.has(player) and not table.folded.has(player)
 }
 
-pub fn Records.missing(self, table: Table) -> List<DeviceId> {
+pub fn Records.awaited(self, table: Table) -> List<DeviceId> {
   table.seats.filter(player => @needs(player, table))
 }
 
@@ -49,8 +49,8 @@ fn Device.collect(edit self, player: DeviceId, cards: [Card], wanted: Int, edit 
   hand = cards.filter(card => not @news.table.is_discarded(card))
   screen.push(:record(player, hand, wanted - cards.size))
 
-  missing = records.missing(@news.table)
-  if not missing.is_empty() { screen.push(:waiting_for(missing)) }
+  awaited = records.awaited(@news.table)
+  if not awaited.is_empty() { screen.push(:waiting_for(awaited)) }
 }
 
 // Resumes play if this device is collecting, and has every hand. A draw that never reached its
@@ -72,7 +72,7 @@ fn Device.resume(edit self, edit screen: Screen) -> Message? {
   }
 
   :collecting(records) = @role else return none
-  if not records.missing(@news.table).is_empty() { return none }
+  if not records.awaited(@news.table).is_empty() { return none }
 
   var holders = records.holders
   add_holders(edit holders, @news.sealed)
