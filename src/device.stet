@@ -21,12 +21,14 @@ import ./stock { Holders, Stock, add_hand, add_holders }
 import ./takeover { Watch }
 import ./timing { beat_ticks }
 
+// An idle device is one that's `idle` or `retired`, and only those take over. An onlooker is an
+// idle device, or a newcomer who isn't seated yet.
 pub type Role =
-  | idle
-  | player(Player)
+  | idle                 // It sits out, and has seen no hand.
+  | player(Player)       // It has a seat, or is a newcomer who has asked for one.
   | collecting(Records)  // It has taken over, and doesn't have every hand yet.
-  | dealing(Stock)
-  | retired  // It has seen hands, and another device has taken over since.
+  | dealing(Stock)       // It has the pile.
+  | retired              // It has dealt or collected, and another device has taken over since.
 
 pub type Device {
   pub readonly id: DeviceId,

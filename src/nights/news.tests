@@ -165,7 +165,7 @@ test "the last player left wins on hearing of the fold from an idle device" {
     """
 }
 
-test "an onlooker tells a player who can't hear the dealer or the winner" {
+test "an idle device tells a player who can't hear the dealer or the winner" {
   night = "lose from Dee to Ann\nlose from Bo to Ann\nAnn folds\nwait 60"
   expect run_script(knockout_of_two + night, viewer: "Ann").count("] {bo_wins}") == 1
 }
