@@ -400,3 +400,14 @@ test "an onlooker passes on the end of a pause, and not its start" {
   _ = onlooker.hear(first.next_message())
   expect onlooker.messages_soon() == [:play]
 }
+
+test "a newcomer passes on the news between its requests for a seat, and misses none" {
+  var (dealer, first, _) = new_knockout()
+  var screen = Screen()
+  var newcomer = Device(eve, first.fold(edit screen).news, seed: 1)
+  _ = newcomer.join(edit screen)
+  newcomer.wait(each(0..beat_ticks))
+  _ = newcomer.hear(dealer.next_message())
+  sent = newcomer.messages_soon()
+  expect sent.count(body => body is :join) == 10 and sent.count(body => body is :play) == 1
+}
