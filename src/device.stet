@@ -73,7 +73,7 @@ pub fn Device.tick(edit self, edit screen: Screen) -> Message? {
   is_due = @age % beat_ticks == 0
   @age += 1
   @watch.tick()
-  if @is_seated() and @watch.has_just_missed_dealer() and not @news.table.is_over() {
+  if @watch.has_just_missed_dealer() and @is_seated() and not @news.table.is_over() {
     screen.push(:silent(@news.term.dealer))
   }
 
