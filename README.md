@@ -1,26 +1,81 @@
 # The Dealer Walks Away
 
-Simulates a draw-and-discard card game that's played on several devices. When the dealer's device
-vanishes, an idle one takes over, collects the players' hand records, settles the draws that were in
-flight and rebuilds the pile. A script supplies the plays, departures and message faults. The
-command prints what each person saw, and how play resumed.
+This program simulates a card game in which everyone has a device, and the device of someone who
+sits out does the dealing. It shows how the game survives when that person is called away: another
+device takes over and rebuilds the pile, and no player sees anyone else's hand. You write a script
+of plays, departures and network faults, and the program prints what each person saw.
 
-    stet build
-    tmp/main examples/walk-away.txt            # everyone's screens
-    tmp/main examples/walk-away.txt --as Bo    # only what Bo saw
+## A first night
+In this script, which is examples/first-night.txt, the dealer leaves just before Ann draws.
 
-With no file, it reads standard input. It exits with 2 for a mistake in the script, and then runs
-none of it. Each script in examples/ has its output beside it. This is from the one above, where the
-number is the tick, and the names in brackets are who saw the line:
+```
+people Ann Bo Dee Eve
+Dee deals to Ann Bo
+Dee leaves     # The dealer walks away.
+Ann draws      # Nobody is there to give her a card.
+wait 18        # Eve's device takes over.
+Ann discards
+```
 
-       26  [Eve] You take over from Dee, and call for the hands.
-       27  [Bo] Eve is taking over. Play is paused.
-       28  [Eve] Bo holds 4C 7H 3S 8S, and is owed 1 card that never arrived.
-       28  [Eve] You're waiting for Ann.
+Build the program and run the script from the project's folder:
+
+```
+stet build
+tmp/main examples/first-night.txt
+```
+
+It prints the lines below. The number is the time in ticks, and the names in brackets are the people
+who saw that line. A `>` marks a line of the script.
+
+```
+Round 1: Dee deals to Ann, Bo
+    2  [Dee] You deal 4D 7D 3H 10H to Ann.
+    2  [Dee] You deal 4C 7H 3S 8S to Bo.
+    3  [Ann] You're dealt 4D 7D 3H 10H.
+    3  [Bo] You're dealt 4C 7H 3S 8S.
+    3  > Dee leaves
+    3  > Ann draws
+    3  [Ann] You ask for a card.
+    6  > wait 18
+   15  [Ann, Bo] Dee has gone quiet.
+   17  [Eve] You take over from Dee, and call for the hands.
+   18  [Ann, Bo] Eve is taking over. Play is paused.
+   19  [Eve] Ann holds 4D 7D 3H 10H, and is owed 1 card that never arrived.
+   19  [Eve] You're waiting for Bo.
+   19  [Eve] Bo holds 4C 7H 3S 8S.
+   19  [Eve] Every hand is in. You shuffle the 44 cards that nobody has had.
+   19  [Eve] It's Ann's turn.
+   20  [Ann, Bo] Eve is the dealer now. Play resumes.
+   20  [Ann, Bo] It's Ann's turn.
+   21  [Eve] You deal QD to Ann.
+   22  [Ann] You draw QD, and hold 4D 7D QD 3H 10H.
+   24  > Ann discards
+   24  [Ann] Ann discards 3H.
+   24  [Ann] It's Bo's turn.
+   25  [Bo, Eve] Ann discards 3H.
+   25  [Bo, Eve] It's Bo's turn.
+
+At tick 27
+  52 cards: 43 undealt, 8 in hands, 1 discarded, 0 unsettled
+  Ann plays, and holds 4D 7D QD 10H.
+    Discards: 3H. It's Bo's turn.
+  Bo plays, and holds 4C 7H 3S 8S.
+    Discards: 3H. It's Bo's turn.
+  Dee (away) deals from a pile of 44. Ann has 4D 7D 3H 10H; Bo has 4C 7H 3S 8S.
+    No discards. It's Ann's turn.
+    (Out of date: Eve has taken over since.)
+  Eve deals from a pile of 43. Ann has 4D 7D QD 10H; Bo has 4C 7H 3S 8S.
+    Discards: 3H. It's Bo's turn.
+```
+
+Add `--as Ann` to see only what Ann saw. If you name no file, the program reads standard input. If
+the script has a mistake, it runs none of it and exits with 2. There are more scripts in examples/,
+each with its output beside it.
 
 ## The game
-Each player holds four cards. A turn is one draw from the pile, and one discard, face up. Whoever
-ends a turn with four cards of one suit wins. If the pile runs out first, nobody does.
+Each player holds four cards. A turn is one draw from the pile, and one discard, face up. Discards
+are never picked up or reshuffled. Whoever ends a turn with four cards of one suit wins. If the pile
+runs out first, nobody does.
 
 A seated player who has their first four cards may fold at any time: in turn or out, during a pause,
 or with no dealer. The four or five cards that had reached them lie face down for the rest of the
@@ -29,14 +84,16 @@ dealer puts it at the bottom of the pile. Turns skip folded players, and the las
 alone. If everyone folds, nobody wins.
 
 A table may agree that a round is a knockout. Then the last player left wins, once every other
-seated player has folded, unless the pile has run out too. That needs neither the turn, nor a
-dealer, nor the end of a pause. The winner's hand stays private, and a card on its way still
-arrives.
+seated player has folded, unless the pile has run out too. The winner's hand stays private, and a
+card on its way still arrives. The winner's own device declares the win as it hears of the last
+fold, since only it can know that its player hasn't moved in the meantime. So if the last two folds
+cross, nobody wins, however far apart they are. examples/knockout.txt has a win and then a crossing.
 
-The winner's own device declares that win as it hears of the last fold, and tells the others. Only
-it can know that its player hasn't folded or discarded in the meantime. So the win waits for a
-player who is away, and if the last two folds cross, nobody wins. examples/knockout.txt has a win
-and then a crossing.
+## Who is in the room
+- A **player** has a seat at the table. A **newcomer** has asked for one, and hasn't been seated.
+- The **dealer** has the pile. A **successor** has taken over, and is still collecting the hands.
+- Any other device is **idle**, even if it dealt earlier. Only an idle device takes over.
+- An **onlooker** is an idle device or a newcomer. Onlookers help to pass on the news.
 
 ## Scripts
 | Line | What it does |
@@ -70,7 +127,7 @@ MESSAGES is `[KIND] [from NAME] [to NAME]`, and a part that's left out matches a
 | `beat` | the dealer | all | I'm still here. |
 | `draw` | a player | the dealer | Deal me up to this many cards. |
 | `cards` | the dealer | a player | These are yours. |
-| `play` | a player, or a device with no seat | all | Here are the discards, seats and folds so far, and any result. |
+| `play` | a player or an onlooker | all | Here are the discards, seats and folds so far, and any result. |
 | `join` | a newcomer | all | I'd like a seat. |
 | `alarm` | a player | all | I can't hear the dealer. |
 | `call` | a successor | all | Send me your hand records. |
@@ -78,113 +135,56 @@ MESSAGES is `[KIND] [from NAME] [to NAME]`, and a part that's left out matches a
 
 ## How a takeover works
 1. Players raise an alarm after 12 silent ticks. An idle device that can't hear the dealer either
-   begins a new term, and calls for the hands. If two do, the later term wins.
-2. A player who hears of the new term pauses, stops taking cards from earlier dealers, and sends a
-   record. The plays that come with it name any newcomers, whose records are then needed too.
+   begins a new term as dealer, and calls for the hands. If two do, the later term wins.
+2. A player who hears of the new term pauses, and sends a record of their cards. The plays that come
+   with it name anyone who has been seated since, whose record is then needed too.
 3. With every record in, the successor shuffles the cards that are in none of them. A draw that had
-   arrived stands. One that hadn't goes back in the pile, and the player is dealt another.
-
-If devices keep taking over from each other and nobody discards, those that they've passed over move
-up the line, so that each gets its try.
+   arrived stands. One that hadn't goes back in the pile, and the player is dealt another. If the
+   old card comes after the pause began, it's dropped unseen, and may be dealt afresh.
 
 A successor needs no record from a player whose fold it knows. Every message carries the folds that
 its sender knows, each with its hand sealed, so a folded hand outlasts both its player and the
-dealer. Only that player's device and one that has dealt show it.
+dealer.
 
-A device with no seat passes on the news too, when it hears from someone who lacks it. So once there
-are no faults, a player, newcomer or dealer catches up with everyone in the room within 30 ticks.
-Onlookers wait a little first, and keep quiet if someone else says it, so few of a crowd speak.
-If faults hold up the `play` messages too, they all do, and a crowd of hundreds makes the run slow.
+An onlooker passes on the news when it hears from someone who lacks it. It waits a little first, and
+keeps quiet if someone else says it, so few of a crowd speak. But while faults hold up the `play`
+messages too, they all speak, and a crowd of hundreds makes the run slow.
 
-src/device.stet has the rules that each device follows, and src/invariant.stet says why they work.
-
-## What's settled
-- The game is the one above. Discards are never picked up or reshuffled.
-- A card that reaches a device too late is dropped unseen, and may be dealt afresh.
-- Someone who leaves without folding is waited for, by their turn and by any successor.
-- A newcomer who has asked for a seat never takes over, even if nobody else can deal.
-- A dealer or successor who's heard but can't hear isn't replaced. The remedy is to switch that
-  device off, with `leaves`.
-- A dealer whom the idle devices hear isn't replaced, except by a device that has been passed over.
-- A knockout waits for a last player who is away or cut off. Nobody wins if the last two folds
-  cross, however far apart they are.
-- The others announce a knockout within three ticks only if nobody has been away.
-- A winner's lost card needs a dealer. If the dealer has gone, that draw stays unsettled.
-- A newcomer who asks and leaves is seated, and waited for.
-- `Out of date` marks only a device that hasn't heard of the latest takeover to finish.
+NOTES.md has the exact rules. Its rule 6 lists the cases in which play waits instead of resuming.
 
 ## What's proved
-These hold after every step of a round, for any number of devices, in whatever order they act, and
-however messages are lost, delayed or repeated. The devices are trusted to follow the rules.
-- Every card is in exactly one place: a hand, a folded hand, an unsettled draw, the discards, or the
-  pile of the latest dealer to begin play.
-- A card that one player has been shown as theirs never joins another's hand, and is never in that
-  pile again. A dealer who doesn't know that it has been replaced may still deal its own copy, but
-  no other player takes it. A late card that was dropped unseen doesn't count, and may go to anyone.
-- A folded hand never changes, and its cards never go to another player or back in that pile. Every
-  device that knows of the fold carries just the cards that had reached its player.
-- Hand records are sent only to devices that have dealt or taken over. Such a device never becomes a
-  player in that round, and a player's device never deals.
-- Any other device may carry folded hands, but shows only its player's own cards and the discards.
-- Every device keeps the same discards in the same order, though it may lack the latest. No discard
-  or fold is undone, and each discard was of the player's own card.
-- Every device that knows that the round is over has the same result, in whatever order it heard of
-  the folds, and that result never changes. It isn't proved that every device gets to know.
-- A knockout goes only to a seated player who hasn't folded, when every other seated player has, the
-  pile hasn't run out and nobody has won with four of a suit. No other round is won that way.
-- Nobody gains a card or skips a draw. A player holds at most four cards, or five in their own turn
-  or in a hand that was folded then, and never fewer than four once they've had a turn.
-- No dealer, even one who has been replaced, has to deal more cards than its pile has.
-- Once a device knows that the round is over, it announces no more turns, folds, pauses or new
-  takeovers, and doesn't announce the result again. A successor that had already called for the
-  hands may still list them and reshuffle.
-- A screen says that late cards were dropped only if one of them is a card that its player hasn't
-  had.
+These hold for any number of devices, however messages are lost, delayed or repeated. The devices
+are trusted to follow the rules.
+- **No card is lost or doubled.** Each is in exactly one place: a hand, a folded hand, an unsettled
+  draw, the discards, or the pile of the latest dealer to begin play.
+- **A card that has reached you is never anyone else's.** No other player gets it, and it never goes
+  back in that pile, even if you fold.
+- **Your hand is private.** Only a device that has dealt or taken over is sent your record, or shows
+  cards other than its own and the discards. Such a device never plays in that round. With `--as`, a
+  person's lines of play and summaries come from their own device alone.
+- **You get one card a turn.** You never hold more than four, except for a fifth in your own turn or
+  in a hand that you folded then, and you never end a turn with fewer. The pile never runs short.
+- **Everyone agrees.** All devices keep the same discards in the same order, though some may lack
+  the latest. All that know the result have the same one, and it never changes. A knockout goes only
+  to the last player left.
+- **Your device takes every fair move,** and refuses the rest, as far as it knows the table. A
+  successor resumes play as soon as it has every hand.
 
-A device also does its part at each step. That the steps add up to a finished round is only tested.
-- It accepts a draw, a discard, a fold or a join just when the rules allow it, as far as it knows
-  the table.
-- A seated player answers the latest successor's call. A successor resumes play as soon as it has
-  a record or a fold from every seat, whichever message brings the last.
-- A player wins a knockout as soon as their device hears that everyone else has folded. That needs
-  neither the turn, nor a dealer, nor the end of a pause. Whenever the winner hears from someone who
-  doesn't know, it sends out the news, at once or at its next tick.
-- A seated player who knows of a fold replies with it to any beat from a dealer who doesn't.
-- Unless play is paused, a seated player who is owed cards asks again at each beat. A dealer meets
-  a request of its own term in full, unless it knows that the player has folded. The player takes
-  the cards unless they've folded or heard of a later takeover.
-
-What `--as` prints for one person is proved private too:
-- It has none of the script's lines or other people's refusals, and a refusal names no card.
-- Its lines of play come from that person's screen alone. So they show nobody else's hand, unless
-  that person has dealt or taken over.
-- Its summaries come from that person's device alone, and not from the sealed hands that it carries.
-
-Those three cover the ways that the transcript is written today, apart from a round's heading. A new
-way would need its own claim in src/privacy.stet.
+`stet prove --list-claims` gives the exact claims, and some smaller ones. They cover the steps that
+finish, and don't rule out a crash. Two things are checked as the program runs: that a message is
+delivered only to a device that it's for, and that a round has a dealer and 1 to 12 other players.
 
 ## What's only tested
-- That play resumes and the round ends, once the players and one other device are there and the
-  network is mended. Generated rounds try this after departures, joins and every kind of fault, with
-  everyone back, and with dealers and collecting successors gone or cut off for good. They also try
-  a network that stays slow. One that keeps losing messages can stall play.
-- That one sound device gets to deal, however many badly heard ones keep taking over.
-- That the round ends without a player who folded, once one other player has heard, even if the
-  dealer goes too.
-- That every screen announces the result, once everyone is back and the network is mended.
-- That a player, newcomer or dealer catches up within 30 ticks with whoever else is in the room,
-  once the network is mended and the late messages have come, and that few of a crowd tell them.
-- That a knockout's winner announces it straight after the last fold. If nobody has been away and
-  there are no faults, the others do within that fold's three ticks.
-- That `--as` finds the right person and prints all of their lines, and how a screen or a summary is
-  worded. Generated rounds check each card that a player is shown against where it lies just then,
-  and that every screen shows each discard once, in order, and ends with the same result.
-- That a message is sent to everyone it's meant for, and that one round's don't reach the next.
-- Turn order, winning with four of a suit, who takes over and when, which reason a refusal gives,
-  that a late card goes to the bottom of the pile, reading scripts, that just the rounds that a
-  script names are knockouts, and that each fault does what it says.
-
-## What's checked at run time
-The proofs are about steps that finish. Apart from dealing from the pile, they don't rule out a
-panic. That a message is delivered only to a device that it's for is checked at each delivery, and
-that a round has a dealer and 1 to 12 other players is checked as it begins.
+- Play resumes and the round ends, after departures, folds, joins and every kind of fault, and every
+  screen then announces the result. The tests mend the network first, or leave it slow. One that
+  keeps losing messages can stall play.
+- The right device takes over at the right time, and one sound device gets to deal however many
+  badly heard ones keep taking over.
+- The news reaches everyone in the game within the times that NOTES.md gives, and few of a crowd
+  pass it on.
+- Turns go in order, four of a suit wins, a refusal gives the right reason, and a folded player's
+  late card goes to the bottom of the pile.
+- Scripts are read correctly, each fault does what it says, and a message is sent to everyone it's
+  meant for, in its own round alone.
+- Screens and summaries are worded correctly, and `--as` finds the right person and prints all of
+  their lines.

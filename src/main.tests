@@ -37,6 +37,16 @@ test "bad input is reported, and nothing runs" with scenarios {
   })
 }
 
+const readme: Str = embed "../README.md"
+const first_night: Str = embed "../examples/first-night.txt"
+
+test "README.md's first script runs as shown" with scenarios {
+  with_tool(() => {
+    printed = run_command("", input: first_night).stdout
+    expect readme.contains("```\n{first_night}```") and readme.contains("```\n{printed}```")
+  })
+}
+
 const walk_away: Str = embed "../examples/walk-away.txt"
 const walk_away_output: Str = embed "../examples/walk-away.out"
 
