@@ -12,8 +12,8 @@
    newcomer, even if nobody else can.
 5. Everyone sees the same discards in the same order, and the same result, in whatever order folds
    reach them. No discard or fold is ever undone.
-6. Play resumes once the players who are still in, and an idle device or a dealer, are present and
-   can hear each other. Nobody gains or loses a draw by the takeover. Play waits in these cases:
+6. Play resumes once the players who are still in, and a device that may deal, are present and can
+   hear each other. Nobody gains or loses a draw by the takeover. Play waits in these cases:
    - Someone who leaves without folding is waited for, by their turn and by any successor. So is a
      newcomer who asks and leaves, since they're seated anyway.
    - So is a player whose fold no device in the room knows of.

@@ -140,7 +140,7 @@ MESSAGES is `[KIND] [from NAME] [to NAME]`, and a part that's left out matches a
    with it name anyone who has been seated since, whose record is then needed too.
 3. With every record in, the successor shuffles the cards that are in none of them. A draw that had
    arrived stands. One that hadn't goes back in the pile, and the player is dealt another. If the
-   old card comes after the pause began, it's dropped unseen, and may be dealt afresh.
+   old card comes once that player has paused, it's dropped unseen, and may be dealt afresh.
 
 A successor needs no record from a player whose fold it knows. Every message carries the folds that
 its sender knows, each with its hand sealed, so a folded hand outlasts both its player and the
@@ -167,7 +167,7 @@ are trusted to follow the rules.
 - **Everyone agrees.** All devices keep the same discards in the same order, though some may lack
   the latest. All that know the result have the same one, and it never changes. A knockout goes only
   to the last player left.
-- **Your device takes every fair move,** and refuses the rest, as far as it knows the table. A
+- **Your device accepts a move just when the rules allow it,** as far as it knows the table. A
   successor resumes play as soon as it has every hand.
 
 `stet prove --list-claims` gives the exact claims, and some smaller ones. They cover the steps that
