@@ -82,6 +82,7 @@ pub proof fn sent_is_valid(state: State, id: DeviceId, message: Message) {
   require is_valid(state), id < state.devices.size, is_truthful(state.devices[id], message)
   claim is_valid_message(state, message)
 
+  // A message that tells the truth about its sender keeps each rule because the sender does.
   sent_is_sound(state, id, message)
   sent_is_fair(state, id, message)
   sent_is_allowed(state, id, message)
